@@ -1,0 +1,86 @@
+// Each photon's own random sequence, and the flights that it draws from it.
+//
+// Drawing uses only 32-bit arithmetic, with no branches, tables or library calls, so that it gives
+// the same bits in a vector lane as it does alone.
+
+// The state of xoshiro128++, by Blackman and Vigna.
+pub data Sequence { a: u32, b: u32, c: u32, d: u32 }
+
+// A vector of length 1. z points up.
+pub data Direction { x: F32, y: F32, z: F32 }
+
+const golden_gamma: u64 = 0x9e37_79b9_7f4a_7c15
+
+// SplitMix64's output function. It never maps two numbers to the same one.
+inline fn scramble(number: u64) -> u64 {
+  first = (number ^ (number >> 30)) *% 0xbf58_476d_1ce4_e5b9
+  second = (first ^ (first >> 27)) *% 0x94d0_49bb_1331_11eb
+  second ^ (second >> 31)
+}
+
+// A sequence depends on nothing but the seed and the photon's number, so photons may go in any
+// order. The two halves scramble different numbers, so the state is never all zeros.
+pub inline fn Sequence.of_photon(seed: u64, photon: Size) -> Sequence {
+  start = scramble(seed) +% (u64(photon) * 2) *% golden_gamma
+  low = scramble(start +% golden_gamma)
+  high = scramble(start +% golden_gamma +% golden_gamma)
+  Sequence { a: u32.wrap(low), b: u32(low >> 32), c: u32.wrap(high), d: u32(high >> 32) }
+}
+
+pub inline fn Sequence.next(edit self) -> u32 {
+  drawn = (@a +% @d).rotate_left(7) +% @a
+  shifted = @b <<% 9
+  @c ^= @a
+  @d ^= @b
+  @b ^= @c
+  @a ^= @d
+  @c ^= shifted
+  @d = @d.rotate_left(11)
+  drawn
+}
+
+// Turns random bits into a direction, with all directions equally likely. The top 16 bits choose
+// the height, and the rest choose the bearing.
+pub inline fn direction(bits: u32) -> Direction {
+  z = (F32(i32(bits >> 16)) - 32_767.5) / 32_768.0
+  across = ((1.0 - z) * (1.0 + z)).sqrt()
+
+  // These are Chebyshev fits of the sine and cosine of `turn` right angles, for -1 < turn < 1.
+  turn = (F32(i32(bits & 0x7fff)) - 16_383.5) / 16_384.0
+  t = turn * turn
+  sine = turn
+    * (1.5707963 + t * (-0.64596376 + t * (0.07968992 + t * (-0.004674144 + t * 0.0001516717))))
+  cosine = 0.99999995 + t * (-1.2336982 + t * (0.25365067 + t * (-0.020810515 + t * 0.00085813447)))
+
+  x = across * cosine
+  Direction { x: if bits & 0x8000 == 0 { x } else { -x }, y: across * sine, z }
+}
+
+const bits_of_root_half: u32 = 0x3f35_04f3
+const ln_2: F32 = 0.6931472
+
+// Turns random bits into an exponentially distributed length, whose mean is 1. It's never 0.
+pub inline fn free_paths(bits: u32) -> F32 {
+  // The answer is -ln(odd / 2^24). Split odd into 2^exponent * (1 + f), with 1 + f near 1.
+  odd = F32(i32((bits >> 8) | 1))
+  offset = odd.bits() -% bits_of_root_half
+  exponent = i32(offset >> 23)
+  f = F32.from_bits((offset & 0x7f_ffff) + bits_of_root_half) - 1.0
+
+  // This is a Chebyshev fit of ln(1 + f) / f.
+  high = 0.19913348 + f * (-0.17278206 + f * (0.16126248 + f * -0.09895351))
+  ratio = 0.99999997 + f * (-0.50000375 + f * (0.33334606 + f * (-0.24968907 + f * high)))
+  F32(24 - exponent) * ln_2 - f * ratio
+}
+
+// A probability, in units of 2^-31, so that both "never" and "always" are exact.
+pub type Odds = u32 where it <= 1 << 31
+
+pub const always: Odds = 1 << 31
+
+pub inline fn happens(odds: Odds, bits: u32) -> Bool {
+  claim if odds == 0 { not result }
+  claim if odds == always { result }
+
+  bits >> 1 < odds
+}
