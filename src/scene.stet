@@ -1,0 +1,81 @@
+// The lantern: a hollow globe with its top sliced off, and a flame on its axis.
+import ./chance { Odds }
+
+// In millimeters. `diameter` is the outside's, and heights are measured from the table.
+pub data Globe { diameter: F64, height: F64, flame: F64 }
+
+// How often light is scattered and absorbed, per millimeter that it travels.
+pub data Material { scattering: F64, absorption: F64 }
+
+// Positions are 32-bit floats, good to about 1e-7 of the radius. A wall or a mean free path has to
+// be much longer than that, or rounding would decide where the photons go.
+const finest_detail = 1e-5
+
+pub table Problem | message: Str {
+  no_size         | "the diameter must be above 0"
+  bad_height      | "the height must be above 0, and no more than the diameter"
+  negative_rate   | "scattering and absorption can't be negative"
+  too_dense       | "(scattering + absorption) * diameter can't be above 200,000"
+  wall_too_thin   | "the wall must be at least 1/200,000 of the diameter"
+  no_hollow       | "the wall leaves no hollow inside"
+  flame_outside   | "the flame must be in the hollow, clear of the wall and below the rim"
+}
+
+// One lantern, as its photons see it. The origin is the globe's center, and its outer radius is 1.
+pub type Scene {
+  pub readonly hollow_squared: F32,  // The square of the inner radius.
+  pub readonly rim: F32,
+  pub readonly flame: F32,
+  pub readonly mean_free_path: F32,    // This is infinite in a clear material.
+  pub readonly absorption_odds: Odds,  // The chance that a collision absorbs the photon.
+}
+
+pub fn Scene.new(globe: Globe, material: Material, wall: F64) -> Scene {
+  claim if succeeds and material.absorption == 0.0 { result.absorption_odds == 0 }
+
+  // Each test is written so that a NaN fails it.
+  radius = globe.diameter / 2.0
+  if not (radius > 0.0) { fail Problem.no_size }
+  if not (0.0 < globe.height <= globe.diameter) { fail Problem.bad_height }
+  if not (material.scattering >= 0.0 and material.absorption >= 0.0) { fail Problem.negative_rate }
+
+  collision_rate = material.scattering + material.absorption
+  if not (collision_rate * radius * finest_detail <= 1.0) { fail Problem.too_dense }
+  if not (wall / radius >= finest_detail) { fail Problem.wall_too_thin }
+  if not (wall < radius) { fail Problem.no_hollow }
+  if not (wall < globe.flame < globe.diameter - wall and globe.flame < globe.height) {
+    fail Problem.flame_outside
+  }
+
+  hollow = 1.0 - wall / radius
+  Scene {
+    hollow_squared: F32(hollow * hollow),
+    rim: F32(globe.height / radius - 1.0),
+    flame: F32(globe.flame / radius - 1.0),
+    mean_free_path: if collision_rate == 0.0 {
+      F32.infinity()
+    } else {
+      F32(1.0 / (collision_rate * radius))
+    },
+    absorption_odds: absorption_odds(material),
+  }
+}
+
+fn absorption_odds(material: Material) -> Odds {
+  if material.absorption == 0.0 { return 0 }
+
+  share = material.absorption / (material.scattering + material.absorption)
+  odds = (share * F64(chance.always)).round().to_int(0, chance.always)
+    else panic("a share of two rates is between 0 and 1")
+  u32(odds)
+}
+
+// The outside is divided into bands of equal height, from the bottom to the rim. On a sphere, those
+// have equal areas too.
+pub const band_count = 8
+pub type Band = Int where 0 <= it < band_count
+
+// The clamp is for a height that rounding has put just past either end.
+pub inline fn Scene.band_at(self, z: F32) -> Band {
+  ((z + 1.0) * (F32(band_count) / (@rim + 1.0))).to_int_clamped(0, band_count - 1)
+}
