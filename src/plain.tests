@@ -1,0 +1,106 @@
+// These tests hold the plain walk to answers that are known from physics.
+import math { tau }
+import random
+import ./scene { Globe, Material, band_count }
+
+const photons = 20_000
+const batch = Batch { seed: 1, count: photons, max_steps: 100_000 }
+const closed_globe = Globe { diameter: 100.0, height: 100.0, flame: 50.0 }
+const open_globe = Globe { diameter: 100.0, height: 80.0, flame: 25.0 }
+const clear = Material { scattering: 0.0, absorption: 0.0 }
+
+// Allows four standard errors.
+fn is_share(count: Int, probability: F64) -> Bool {
+  expected = F64(photons) * probability
+  (F64(count) - expected).abs() <= 4.0 * (expected * (1.0 - probability)).sqrt()
+}
+
+test "a tinted wall dims the light by the Beer-Lambert law" {
+  wall = each(1.0, 8.0, 30.0)
+  counts = follow(Scene(closed_globe, Material { scattering: 0.0, absorption: 0.1 }, wall), batch)
+  expect is_share(counts.through_wall(), (-0.1 * wall).exp())
+  expect counts.absorbed == photons - counts.through_wall()
+  expect counts.steps == photons
+}
+
+// The share of the flame's light that heads for the open globe's surface below this height.
+fn share_below(height: F64) -> F64 {
+  rise = height - open_globe.flame
+  ring_squared = height * (open_globe.diameter - height)
+  (1.0 + rise / (rise * rise + ring_squared).sqrt()) / 2.0
+}
+
+test "through a clear wall, each band gets light by its solid angle" {
+  counts = follow(Scene(open_globe, clear, 5.0), batch)
+  for band, glow in counts.glow {
+    expect is_share(glow, share_below(10.0 * F64(band + 1)) - share_below(10.0 * F64(band)))
+  }
+
+  expect is_share(counts.out_the_top, 1.0 - share_below(80.0))
+  expect counts.escaped() == photons
+}
+
+test "a flame at the center of a closed globe lights it evenly" {
+  counts = follow(Scene(closed_globe, Material { scattering: 0.5, absorption: 0.0 }, 4.0), batch)
+  for glow in counts.glow { expect is_share(glow, 1.0 / F64(band_count)) }
+  expect counts.through_wall() == photons
+}
+
+test "a limit of one step cuts off just the photons that scatter" {
+  wax = Material { scattering: 0.3, absorption: 0.1 }
+  counts = follow(Scene(closed_globe, wax, 2.0), Batch { ..batch, max_steps: 1 })
+  collides = 1.0 - F64(-0.8).exp()
+  expect is_share(counts.cut_off, 0.75 * collides)
+  expect is_share(counts.absorbed, 0.25 * collides)
+  expect counts.photons() == photons and counts.steps == photons
+}
+
+// A second opinion that shares no code with the walk, and doesn't intersect lines with spheres. It
+// creeps along in millimeters, and asks at each point whether it's in the material.
+fn creep(material: Material, wall: F64, edit rng: random.Rng) -> Fate {
+  radius = open_globe.diameter / 2.0
+  rate = material.scattering + material.absorption
+  var x = 0.0, y = 0.0, z = open_globe.flame - radius
+  loop {
+    up = 2.0 * rng.float() - 1.0
+    bearing = tau * rng.float()
+    (east, north) = ((1.0 - up * up).sqrt() * bearing.cos(), (1.0 - up * up).sqrt() * bearing.sin())
+    var path_left = -(1.0 - rng.float()).ln() / rate
+    while path_left > 0.0 {
+      from_center = (x * x + y * y + z * z).sqrt()
+      if z + radius > open_globe.height { return :out_the_top }
+      if from_center > radius {
+        return :through_wall(((z + radius) / 10.0).to_int_clamped(0, 7))
+      }
+
+      // It can safely go as far as the nearest surface.
+      past_hollow = from_center - (radius - wall)
+      var stride = max(min(past_hollow.abs(), radius - from_center), 0.01)
+      if past_hollow > 0.0 {
+        stride = min(stride, path_left)
+        path_left -= stride
+      }
+
+      (x, y, z) = (x + stride * east, y + stride * north, z + stride * up)
+    }
+
+    if z + radius > open_globe.height { return :out_the_top }
+    if rng.chance(material.absorption / rate) { return :absorbed }
+  }
+}
+
+// Whether two counts of the same thing are within four standard errors of each other.
+fn agree(a: Int, b: Int) -> Bool { F64((a - b).abs()) <= 4.0 * F64(a + b).sqrt() }
+
+test "a wall that scatters and absorbs agrees with a separate model" {
+  set_time_limit(120s)
+  wax = Material { scattering: 0.8, absorption: 0.02 }
+  var rng = random.new(7), model = Tally {}
+  for _ in 0..photons { model.record(creep(wax, 5.0, edit rng), 0) }
+
+  counts = follow(Scene(open_globe, wax, 5.0), batch)
+  for band in 0..band_count { expect agree(counts.glow[band], model.glow[band]) }
+  expect agree(counts.through_wall(), model.through_wall())
+  expect agree(counts.out_the_top, model.out_the_top)
+  expect agree(counts.absorbed, model.absorbed)
+}

@@ -1,0 +1,34 @@
+// What became of the photons.
+import ./scene { Band, band_count }
+
+// A step is one flight, from the flame or a scattering to the next collision or the way out.
+pub type StepLimit = u32 where it >= 1
+
+// The photons to launch are those numbered `first..first + count`.
+pub data Batch { seed: u64, first: Size = 0, count: Size, max_steps: StepLimit }
+
+// The first two are the ways to escape.
+pub type Fate = through_wall(Band) | out_the_top | absorbed | cut_off
+
+pub data Tally {
+  glow: [Int; band_count] = [0; band_count],  // Photons that came through each band of the wall.
+  out_the_top: Int = 0,
+  absorbed: Int = 0,
+  cut_off: Int = 0,
+  steps: Int = 0,  // The total for all of the photons.
+}
+
+pub fn Tally.through_wall(self) -> Int { @glow.sum() }
+pub fn Tally.escaped(self) -> Int { @through_wall() + @out_the_top }
+pub fn Tally.photons(self) -> Int { @escaped() + @absorbed + @cut_off }
+
+pub inline fn Tally.record(edit self, fate: Fate, steps: u32) {
+  match fate {
+    :through_wall(band) => @glow[band] += 1
+    :out_the_top => @out_the_top += 1
+    :absorbed => @absorbed += 1
+    :cut_off => @cut_off += 1
+  }
+
+  @steps += steps
+}
