@@ -1,0 +1,79 @@
+// Turns the counts into brightness and evenness, and lays them out as a table.
+import unicode
+import ./tally { Tally }
+
+pub data Row { wall: F64, counts: Tally }
+
+// With fewer photons than this in the brightest band, chance alone can cost about ten points of
+// evenness.
+const enough_for_evenness = 1000
+
+const bars: List<Text> = ["▁", "▂", "▃", "▄", "▅", "▆", "▇", "█"]
+
+const headings: List<Text> = [
+  "wall mm", "brightness", "evenness", "bottom..rim", "escaped", "(by top)", "absorbed", "cut off",
+  "mean steps",
+]
+
+fn brightest_band(counts: Tally) -> Int { counts.glow.max() else panic("there are bands") }
+fn dimmest_band(counts: Tally) -> Int { counts.glow.min() else panic("there are bands") }
+
+fn percent(part: Int, whole: Int) -> Text { "{(100.0 * F64(part) / F64(whole)).to_fixed(1)}%" }
+
+// The share of the flame's light that comes out through the wall.
+fn brightness(counts: Tally) -> Text { percent(counts.through_wall(), counts.photons()) }
+
+fn is_evenness_rough(counts: Tally) -> Bool { 0 < brightest_band(counts) < enough_for_evenness }
+
+// The dimmest band's light, as a share of the brightest's. A dark lantern has no evenness.
+fn evenness(counts: Tally) -> Text {
+  if brightest_band(counts) == 0 { return "-" }
+  mark = if is_evenness_rough(counts) { "~" } else { "" }
+  "{mark}{percent(dimmest_band(counts), brightest_band(counts))}"
+}
+
+// A bar for each band, scaled to the brightest. A band with no light at all is a dot.
+fn profile(counts: Tally) -> Text {
+  brightest = F64(brightest_band(counts))
+  var text = ""
+  for glow in counts.glow {
+    if glow == 0 {
+      text.add("·")
+      continue
+    }
+
+    eighths = (8.0 * F64(glow) / brightest).round().to_int_clamped(1, 8)
+    text.add(bars[eighths - 1])
+  }
+
+  text
+}
+
+fn cells(row: Row) -> List<Text> {
+  counts = row.counts
+  [
+    "{row.wall}",
+    brightness(counts),
+    evenness(counts),
+    profile(counts),
+    "{counts.escaped()}",
+    "{counts.out_the_top}",
+    "{counts.absorbed}",
+    "{counts.cut_off}",
+    (F64(counts.steps) / F64(counts.photons())).to_fixed(1),
+  ]
+}
+
+pub fn text(rows: [Row]) -> Text {
+  lines = [headings] + rows.map(row => cells(row))
+  var output = unicode.format_table(lines, List.filled(headings.size, unicode.Align.right))
+  if rows.any(row => is_evenness_rough(row.counts)) {
+    output.add("~ Too few photons got through to judge evenness well. Raise --photons.\n")
+  }
+
+  if rows.any(row => row.counts.cut_off > 0) {
+    output.add("Some photons were cut off, so the glow may be brighter. Raise --max-steps.\n")
+  }
+
+  output
+}

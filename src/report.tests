@@ -1,0 +1,32 @@
+const lit = Tally {
+  glow: [8000, 7000, 6000, 5000, 4000, 3000, 2000, 1000],
+  out_the_top: 10_000,
+  absorbed: 4000,
+  steps: 1_025_000,
+}
+
+test "a row gives brightness, evenness and every count" {
+  expect text([Row { wall: 2.5, counts: lit }]) == """
+    wall mm  brightness  evenness  bottom..rim  escaped  (by top)  absorbed  cut off  mean steps
+        2.5       72.0%     12.5%     █▇▆▅▄▃▂▁    46000     10000      4000        0        20.5
+
+    """
+}
+
+test "a dark lantern has no evenness" {
+  dark = Tally { absorbed: 5, steps: 5 }
+  expect (brightness(dark), evenness(dark), profile(dark)) == ("0.0%", "-", "········")
+}
+
+test "evenness from a few photons is marked as rough" {
+  dim = Tally { glow: [999, 500, 1, 0, 1, 1, 1, 1] }
+  expect (evenness(dim), profile(dim)) == ("~0.0%", "█▄▁·▁▁▁▁")
+  expect text([Row { wall: 1.0, counts: dim }]).ends_with("Raise --photons.\n")
+  expect evenness(Tally { glow: [1000; 8] }) == "100.0%"
+}
+
+test "photons that were cut off are pointed out, and don't add to the brightness" {
+  cut = Tally { ..lit, cut_off: 22_000 }
+  expect brightness(cut) == "50.0%"
+  expect text([Row { wall: 1.0, counts: cut }]).ends_with("Raise --max-steps.\n")
+}
