@@ -3,6 +3,8 @@
 // Drawing uses only 32-bit arithmetic, with no branches, tables or library calls, so that it gives
 // the same bits in a vector lane as it does alone.
 
+pub type Count = Int where it >= 0
+
 // The state of xoshiro128++, by Blackman and Vigna.
 pub data Sequence { a: u32, b: u32, c: u32, d: u32 }
 
@@ -20,7 +22,7 @@ inline fn scramble(number: u64) -> u64 {
 
 // A sequence depends on nothing but the seed and the photon's number, so photons may go in any
 // order. The two halves scramble different numbers, so the state is never all zeros.
-pub inline fn Sequence.of_photon(seed: u64, photon: Size) -> Sequence {
+pub inline fn Sequence.of_photon(seed: u64, photon: Count) -> Sequence {
   start = scramble(seed) +% (u64(photon) * 2) *% golden_gamma
   low = scramble(start +% golden_gamma)
   high = scramble(start +% golden_gamma +% golden_gamma)

@@ -1,5 +1,5 @@
 // The plain walk, which follows photons one by one.
-import ./chance { Sequence }
+import ./chance { Count, Sequence }
 import ./scene { Scene }
 import ./tally { Batch, Fate, StepLimit, Tally }
 
@@ -14,7 +14,7 @@ pub fn follow(scene: Scene, batch: Batch) -> Tally {
 }
 
 // Returns the photon's fate, and how many steps it took.
-fn follow_photon(scene: Scene, seed: u64, photon: Size, max_steps: StepLimit) -> (Fate, u32) {
+fn follow_photon(scene: Scene, seed: u64, photon: Count, max_steps: StepLimit) -> (Fate, u32) {
   var sequence = Sequence.of_photon(seed, photon)
   var x = F32(0), y = F32(0), z = scene.flame, steps: u32 = 0
   while steps < max_steps {

@@ -1,11 +1,12 @@
 // What became of the photons.
+import ./chance { Count }
 import ./scene { Band, band_count }
 
 // A step is one flight, from the flame or a scattering to the next collision or the way out.
 pub type StepLimit = u32 where it >= 1
 
 // The photons to launch are those numbered `first..first + count`.
-pub data Batch { seed: u64, first: Size = 0, count: Size, max_steps: StepLimit }
+pub data Batch { seed: u64, first: Count = 0, count: Count, max_steps: StepLimit }
 
 // The first two are the ways to escape.
 pub type Fate = through_wall(Band) | out_the_top | absorbed | cut_off

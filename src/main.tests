@@ -1,0 +1,66 @@
+// These tests run the real main on a simulated machine.
+import server/scenarios { CommandResult, run_command }
+
+fn with_tool(scene: fn()) { scenarios.run(main, autostart: false, scene) }
+
+// One column of the table that a run prints, without its heading.
+fn column(arguments: Str, at: Int) -> List<Text> {
+  run = run_command(arguments)
+  expect run.exit_code == 0 and run.stderr == ""
+  run.stdout.lines().filter(line => line.starts_with(" ")).map(line => line.words().list()[at])
+}
+
+const wall_column = 0
+const brightness_column = 1
+const escaped_column = 4
+const absorbed_column = 6
+const cut_off_column = 7
+
+test "it tries eight walls, unless it's given some" with scenarios {
+  with_tool(() => {
+    expect column("--photons 20", wall_column) == ["1", "2", "3", "4", "5", "6", "7", "8"]
+    expect column("--photons 20 3 0.5 3", wall_column) == ["3", "0.5", "3"]
+  })
+}
+
+test "a wall's counts depend on the seed, and not on the other walls" with scenarios {
+  with_tool(() => {
+    alone = run_command("--photons 300 2").stdout.lines()[1]
+    expect run_command("--photons 300 1 2").stdout.lines()[2] == alone
+    expect run_command("--photons 300 --seed 2 2").stdout.lines()[1] != alone
+  })
+}
+
+test "a material's rates can be replaced" with scenarios {
+  with_tool(() => {
+    expect run_command("--photons 200 --material porcelain 1")
+      == run_command("--photons 200 --scattering 4 --absorption 0.01 1")
+    expect column("--photons 200 --absorption 0 1 8", absorbed_column) == ["0", "0"]
+    expect column("--photons 200 --scattering 0 --absorption 0 1", escaped_column) == ["200"]
+  })
+}
+
+test "the shape and the step limit can be chosen" with scenarios {
+  with_tool(() => {
+    closed = "--photons 200 --absorption 0 --diameter 50 --height 50 --flame 25"
+    expect column("{closed} 2", brightness_column) == ["100.0%"]
+    expect column("{closed} --max-steps 1 20", cut_off_column) == ["200"]
+  })
+}
+
+fn refusal(message: Str) -> CommandResult {
+  CommandResult { exit_code: 2, stderr: "lantern: {message}\n" }
+}
+
+test "a mistake gets a reason, and no numbers" with scenarios {
+  with_tool(() => {
+    expect run_command("1 60")
+      == refusal("can't try a wall of 60 mm: the wall leaves no hollow inside")
+    expect run_command("--absorption -1")
+      == refusal("can't try a wall of 1 mm: scattering and absorption can't be negative")
+    expect run_command("--photons 0") == refusal("--photons must be at least 1 (see --help)")
+    expect run_command("--max-steps 0") == refusal("--max-steps must be at least 1 (see --help)")
+    expect run_command("nan")
+      == refusal("WALL has to be a number, such as 0.5 or 1e-8 (see --help)")
+  })
+}
