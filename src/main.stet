@@ -1,5 +1,6 @@
 import cli
 import io
+import ./swarm
 import ./plain
 import ./report
 import ./scene { Globe, Material, Scene }
@@ -27,6 +28,7 @@ data Options {
   photons: PhotonCount = 100_000,  // photons to launch for each thickness
   max_steps: StepLimit = 100_000,  // cut a photon off after this many flights
   seed: u64 = 1,                   // the same seed gives the same counts
+  plain: Bool,                     // follow photons one by one: slower, with the same counts
 }
 
 Options is cli.Cli {
@@ -72,7 +74,8 @@ fn main() -> u8 {
   batch = Batch { seed: options.seed, count: options.photons, max_steps: options.max_steps }
   var rows = List<report.Row>()
   for at, lantern in scenes {
-    rows.push(report.Row { wall: walls[at], counts: plain.follow(lantern, batch) })
+    counts = if options.plain { plain.follow(lantern, batch) } else { swarm.follow(lantern, batch) }
+    rows.push(report.Row { wall: walls[at], counts })
   }
 
   Console.print(report.text(rows).trim_end())

@@ -1,0 +1,125 @@
+// The fast walk. Photons step together, one in each vector lane, and a fresh one takes over a lane
+// as soon as its photon has finished.
+//
+// The floats here are computed in the same order as in plain.stet, which is what makes the two
+// give exactly the same counts. So a change to either's arithmetic has to be made in both.
+import masks { Lane64 }
+import ./chance { Count, Sequence }
+import ./plain
+import ./scene { Scene }
+import ./tally { Batch, Fate, StepLimit, Tally }
+
+// This is several vectors' worth, so that one's square roots overlap with the next one's work.
+const lane_count = 64
+
+// What a step did to a lane's photon.
+const in_flight: u32 = 0
+const through_wall: u32 = 1
+const out_the_top: u32 = 2
+const absorbed: u32 = 3
+const cut_off: u32 = 4
+
+type Lanes {
+  x: [F32; lane_count] = [0.0; lane_count],
+  y: [F32; lane_count] = [0.0; lane_count],
+  z: [F32; lane_count] = [0.0; lane_count],
+
+  // The words of each photon's Sequence.
+  a: [u32; lane_count] = [0; lane_count],
+  b: [u32; lane_count] = [0; lane_count],
+  c: [u32; lane_count] = [0; lane_count],
+  d: [u32; lane_count] = [0; lane_count],
+
+  steps: [u32; lane_count] = [0; lane_count],
+  outcome: [u32; lane_count] = [0; lane_count],
+}
+
+inline fn Lanes.launch(edit self, lane: Lane64, flame: F32, sequence: Sequence) {
+  (@x[lane], @y[lane], @z[lane]) = (0.0, 0.0, flame)
+  (@a[lane], @b[lane], @c[lane], @d[lane]) = (sequence.a, sequence.b, sequence.c, sequence.d)
+  @steps[lane] = 0
+}
+
+inline fn at_least_zero(value: F32) -> F32 {
+  if value > 0.0 { value } else { 0.0 }
+}
+
+// Takes one step in every lane, with no branches. A lane that has no photon steps too, and what it
+// computes is ignored.
+inline fn Lanes.step(edit self, scene: Scene, max_steps: StepLimit) {
+  for k in 0..lane_count {
+    var sequence = Sequence { a: @a[k], b: @b[k], c: @c[k], d: @d[k] }
+    heading = chance.direction(sequence.next())
+    free_path = chance.free_paths(sequence.next()) * scene.mean_free_path
+    is_absorbed = chance.happens(scene.absorption_odds, sequence.next())
+    (@a[k], @b[k], @c[k], @d[k]) = (sequence.a, sequence.b, sequence.c, sequence.d)
+
+    (x, y, z) = (@x[k], @y[k], @z[k])
+    nearest = -(x * heading.x + y * heading.y + z * heading.z)
+    miss_squared = x * x + y * y + z * z - nearest * nearest
+
+    // A line that misses the hollow gets a chord of no length.
+    half_chord = at_least_zero(scene.hollow_squared - miss_squared).sqrt()
+    enters = at_least_zero(nearest - half_chord)
+    in_hollow = at_least_zero(nearest + half_chord - enters)
+    reach = if enters < free_path { free_path + in_hollow } else { free_path }
+
+    to_outside = nearest + at_least_zero(1.0 - miss_squared).sqrt()
+    reaches_outside = reach >= to_outside
+    distance = if reaches_outside { to_outside } else { reach }
+    new_z = z + distance * heading.z
+    (@x[k], @y[k], @z[k]) = (x + distance * heading.x, y + distance * heading.y, new_z)
+
+    steps = @steps[k] +% 1  // Only an empty lane's count can wrap.
+    @steps[k] = steps
+
+    // Each line overrides those above it.
+    var outcome = if steps == max_steps { cut_off } else { in_flight }
+    outcome = if is_absorbed { absorbed } else { outcome }
+    outcome = if reaches_outside { through_wall } else { outcome }
+    outcome = if new_z > scene.rim { out_the_top } else { outcome }
+    @outcome[k] = outcome
+  }
+}
+
+inline fn Lanes.fate(self, lane: Lane64, scene: Scene) -> Fate {
+  match @outcome[lane] {
+    swarm.through_wall => :through_wall(scene.band_at(@z[lane]))
+    swarm.out_the_top => :out_the_top
+    swarm.absorbed => :absorbed
+    swarm.cut_off => :cut_off
+    else => panic("a photon in flight has no fate yet")
+  }
+}
+
+pub simd fn follow(scene: Scene, batch: Batch) -> Tally {
+  tested claim same as plain.follow
+
+  var lanes = Lanes {}, counts = Tally {}, launched: Count = 0
+  var busy: u64 = 0  // This has a bit for each lane that has a photon.
+  for lane in 0..min(lane_count, batch.count) {
+    lanes.launch(lane, scene.flame, Sequence.of_photon(batch.seed, batch.first + launched))
+    launched += 1
+    busy |= u64(1) << lane
+  }
+
+  while busy != 0 {
+    lanes.step(scene, batch.max_steps)
+
+    var finished = busy & masks.bitmask_x64(k => lanes.outcome[k] != in_flight)
+    while finished != 0 {
+      lane = masks.first_set_bit(finished)
+      finished = masks.clear_first_set_bit(finished)
+      counts.record(lanes.fate(lane, scene), lanes.steps[lane])
+
+      if launched < batch.count {
+        lanes.launch(lane, scene.flame, Sequence.of_photon(batch.seed, batch.first + launched))
+        launched += 1
+      } else {
+        busy &= ~(u64(1) << lane)
+      }
+    }
+  }
+
+  counts
+}
