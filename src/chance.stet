@@ -41,6 +41,11 @@ pub inline fn Sequence.next(edit self) -> u32 {
   drawn
 }
 
+// The coefficients start with the constant term.
+inline fn quartic(x: F32, terms: [F32; 5]) -> F32 {
+  terms[4].mul_add(x, terms[3]).mul_add(x, terms[2]).mul_add(x, terms[1]).mul_add(x, terms[0])
+}
+
 // Turns random bits into a direction, with all directions equally likely. The top 16 bits choose
 // the height, and the rest choose the bearing.
 pub inline fn direction(bits: u32) -> Direction {
@@ -50,9 +55,8 @@ pub inline fn direction(bits: u32) -> Direction {
   // These are Chebyshev fits of the sine and cosine of `turn` right angles, for -1 < turn < 1.
   turn = (F32(i32(bits & 0x7fff)) - 16_383.5) / 16_384.0
   t = turn * turn
-  sine = turn
-    * (1.5707963 + t * (-0.64596376 + t * (0.07968992 + t * (-0.004674144 + t * 0.0001516717))))
-  cosine = 0.99999995 + t * (-1.2336982 + t * (0.25365067 + t * (-0.020810515 + t * 0.00085813447)))
+  sine = turn * quartic(t, [1.5707963, -0.64596376, 0.07968992, -0.004674144, 0.0001516717])
+  cosine = quartic(t, [0.99999995, -1.2336982, 0.25365067, -0.020810515, 0.00085813447])
 
   x = across * cosine
   Direction { x: if bits & 0x8000 == 0 { x } else { -x }, y: across * sine, z }
@@ -70,8 +74,8 @@ pub inline fn free_paths(bits: u32) -> F32 {
   f = F32.from_bits((offset & 0x7f_ffff) + bits_of_root_half) - 1.0
 
   // This is a Chebyshev fit of ln(1 + f) / f.
-  high = 0.19913348 + f * (-0.17278206 + f * (0.16126248 + f * -0.09895351))
-  ratio = 0.99999997 + f * (-0.50000375 + f * (0.33334606 + f * (-0.24968907 + f * high)))
+  high = quartic(f, [-0.24968907, 0.19913348, -0.17278206, 0.16126248, -0.09895351])
+  ratio = high.mul_add(f, 0.33334606).mul_add(f, -0.50000375).mul_add(f, 0.99999997)
   F32(24 - exponent) * ln_2 - f * ratio
 }
 

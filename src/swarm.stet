@@ -4,7 +4,7 @@
 // The floats here are computed in the same order as in plain.stet, which is what makes the two
 // give exactly the same counts. So a change to either's arithmetic has to be made in both.
 import masks { Lane64 }
-import ./chance { Count, Sequence }
+import ./chance { Count, Direction, Sequence }
 import ./plain
 import ./scene { Scene }
 import ./tally { Batch, Fate, StepLimit, Tally }
@@ -30,6 +30,13 @@ type Lanes {
   c: [u32; lane_count] = [0; lane_count],
   d: [u32; lane_count] = [0; lane_count],
 
+  // The flight that's been drawn.
+  heading_x: [F32; lane_count] = [0.0; lane_count],
+  heading_y: [F32; lane_count] = [0.0; lane_count],
+  heading_z: [F32; lane_count] = [0.0; lane_count],
+  free_path: [F32; lane_count] = [0.0; lane_count],
+  absorption_bits: [u32; lane_count] = [0; lane_count],
+
   steps: [u32; lane_count] = [0; lane_count],
   outcome: [u32; lane_count] = [0; lane_count],
 }
@@ -44,15 +51,26 @@ inline fn at_least_zero(value: F32) -> F32 {
   if value > 0.0 { value } else { 0.0 }
 }
 
-// Takes one step in every lane, with no branches. A lane that has no photon steps too, and what it
-// computes is ignored.
-inline fn Lanes.step(edit self, scene: Scene, max_steps: StepLimit) {
+// Draws every lane's next flight. This is a separate pass from `fly` because one long chain of
+// arithmetic would leave the processor waiting on it.
+inline fn Lanes.draw(edit self, scene: Scene) {
   for k in 0..lane_count {
     var sequence = Sequence { a: @a[k], b: @b[k], c: @c[k], d: @d[k] }
     heading = chance.direction(sequence.next())
-    free_path = chance.free_paths(sequence.next()) * scene.mean_free_path
-    is_absorbed = chance.happens(scene.absorption_odds, sequence.next())
+    (@heading_x[k], @heading_y[k], @heading_z[k]) = (heading.x, heading.y, heading.z)
+    @free_path[k] = chance.free_paths(sequence.next()) * scene.mean_free_path
+    @absorption_bits[k] = sequence.next()
     (@a[k], @b[k], @c[k], @d[k]) = (sequence.a, sequence.b, sequence.c, sequence.d)
+  }
+}
+
+// Makes every lane's flight, with no branches. A lane that has no photon flies too, and what it
+// computes is ignored.
+inline fn Lanes.fly(edit self, scene: Scene, max_steps: StepLimit) {
+  for k in 0..lane_count {
+    heading = Direction { x: @heading_x[k], y: @heading_y[k], z: @heading_z[k] }
+    free_path = @free_path[k]
+    is_absorbed = chance.happens(scene.absorption_odds, @absorption_bits[k])
 
     (x, y, z) = (@x[k], @y[k], @z[k])
     nearest = -(x * heading.x + y * heading.y + z * heading.z)
@@ -104,7 +122,8 @@ pub simd fn follow(scene: Scene, batch: Batch) -> Tally {
   }
 
   while busy != 0 {
-    lanes.step(scene, batch.max_steps)
+    lanes.draw(scene)
+    lanes.fly(scene, batch.max_steps)
 
     var finished = busy & masks.bitmask_x64(k => lanes.outcome[k] != in_flight)
     while finished != 0 {
