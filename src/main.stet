@@ -1,5 +1,6 @@
 import cli
 import io
+import parallel
 import ./swarm
 import ./plain
 import ./report
@@ -72,11 +73,11 @@ fn main() -> u8 {
   }
 
   batch = Batch { seed: options.seed, count: options.photons, max_steps: options.max_steps }
-  var rows = List<report.Row>()
-  for at, lantern in scenes {
+  rows = parallel.filled_by(walls.size, at => {
+    lantern = scenes[at]
     counts = if options.plain { plain.follow(lantern, batch) } else { swarm.follow(lantern, batch) }
-    rows.push(report.Row { wall: walls[at], counts })
-  }
+    report.Row { wall: walls[at], counts }
+  })
 
   Console.print(report.text(rows).trim_end())
   0

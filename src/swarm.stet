@@ -4,6 +4,7 @@
 // The floats here are computed in the same order as in plain.stet, which is what makes the two
 // give exactly the same counts. So a change to either's arithmetic has to be made in both.
 import masks { Lane64 }
+import parallel
 import ./chance { Count, Direction, Sequence }
 import ./plain
 import ./scene { Scene }
@@ -110,7 +111,7 @@ inline fn Lanes.fate(self, lane: Lane64, scene: Scene) -> Fate {
   }
 }
 
-pub simd fn follow(scene: Scene, batch: Batch) -> Tally {
+simd fn follow_in_lanes(scene: Scene, batch: Batch) -> Tally {
   tested claim same as plain.follow
 
   var lanes = Lanes {}, counts = Tally {}, launched: Count = 0
@@ -140,5 +141,27 @@ pub simd fn follow(scene: Scene, batch: Batch) -> Tally {
     }
   }
 
+  counts
+}
+
+type PartSize = Int where it >= 1
+
+// Lanes stand idle while a part's last photons finish, so much smaller parts would waste time.
+const default_part_size = 50_000
+
+// Halves the batch until its parts are small enough, and shares those among the cores.
+pub fn follow(scene: Scene, batch: Batch, part_size: PartSize = default_part_size) -> Tally {
+  if batch.count <= part_size { return follow_in_lanes(scene, batch) }
+
+  half = batch.count / 2
+  early = Batch { ..batch, count: half }
+  late = Batch { ..batch, first: batch.first + half, count: batch.count - half }
+  (early_counts, late_counts) = parallel.both_complete(
+    () => follow(scene, early, part_size),
+    () => follow(scene, late, part_size),
+  )
+
+  var counts = early_counts
+  counts.add(late_counts)
   counts
 }

@@ -21,6 +21,12 @@ test "lanes give the plain counts when photons meet every fate" {
   expect counts.out_the_top > 0 and counts.absorbed > 0 and counts.cut_off > 0
 }
 
+test "the counts don't depend on how the cores share the photons" {
+  lantern = Scene(globe, wax, 3.0)
+  batch = Batch { seed: 2, first: 11, count: 151, max_steps: 20 }
+  expect follow(lantern, batch, each(1, 7, 75, 150)) == plain.follow(lantern, batch)
+}
+
 test "lanes give the plain counts at the edges of what's allowed" {
   material = Material { scattering: each(0.0, 1e-300, 1999.0), absorption: each(0.0, 0.5) }
   shape = Globe { diameter: 100.0, height: each(50.001, 100.0), flame: 50.0 }

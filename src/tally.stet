@@ -33,3 +33,11 @@ pub inline fn Tally.record(edit self, fate: Fate, steps: u32) {
 
   @steps += steps
 }
+
+pub fn Tally.add(edit self, other: Tally) {
+  for band in 0..band_count { @glow[band] += other.glow[band] }
+  @out_the_top += other.out_the_top
+  @absorbed += other.absorbed
+  @cut_off += other.cut_off
+  @steps += other.steps
+}
