@@ -1,11 +1,16 @@
 // The plain walk, which follows photons one by one.
 import ./chance { Count, Sequence }
 import ./scene { Scene }
-import ./tally { Batch, Fate, StepLimit, Tally }
+import ./tally { Batch, Fate, StepLimit, Tally, counted }
 
 pub fn follow(scene: Scene, batch: Batch) -> Tally {
+  claim counted(result) == batch.count
+  claim if scene.absorption_odds == 0 { result.absorbed == 0 }
+
   var counts = Tally {}
   for launched in 0..batch.count {
+    invariant counted(counts) == launched
+
     (fate, steps) = follow_photon(scene, batch.seed, batch.first + launched, batch.max_steps)
     counts.record(fate, steps)
   }
@@ -15,6 +20,8 @@ pub fn follow(scene: Scene, batch: Batch) -> Tally {
 
 // Returns the photon's fate, and how many steps it took.
 fn follow_photon(scene: Scene, seed: u64, photon: Count, max_steps: StepLimit) -> (Fate, u32) {
+  claim if scene.absorption_odds == 0 { result.0 is not :absorbed }
+
   var sequence = Sequence.of_photon(seed, photon)
   var x = F32(0), y = F32(0), z = scene.flame, steps: u32 = 0
   while steps < max_steps {

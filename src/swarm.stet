@@ -8,7 +8,7 @@ import parallel
 import ./chance { Count, Direction, Sequence }
 import ./plain
 import ./scene { Scene }
-import ./tally { Batch, Fate, StepLimit, Tally }
+import ./tally { Batch, Fate, StepLimit, Tally, counted }
 
 // This is several vectors' worth, so that one's square roots overlap with the next one's work.
 const lane_count = 64
@@ -68,6 +68,10 @@ inline fn Lanes.draw(edit self, scene: Scene) {
 // Makes every lane's flight, with no branches. A lane that has no photon flies too, and what it
 // computes is ignored.
 inline fn Lanes.fly(edit self, scene: Scene, max_steps: StepLimit) {
+  claim if scene.absorption_odds == 0 {
+    every k in 0..lane_count { @outcome[k] != absorbed }
+  }
+
   for k in 0..lane_count {
     heading = Direction { x: @heading_x[k], y: @heading_y[k], z: @heading_z[k] }
     free_path = @free_path[k]
@@ -111,24 +115,62 @@ inline fn Lanes.fate(self, lane: Lane64, scene: Scene) -> Fate {
   }
 }
 
+inline fn with_lane(mask: u64, lane: Lane64) -> u64 {
+  claim if not has_bit(mask, lane) { result.count_ones() == mask.count_ones() + 1 } by bits
+
+  mask | (u64(1) << lane)
+}
+
+inline fn without_lane(mask: u64, lane: Lane64) -> u64 {
+  claim if has_bit(mask, lane) { result.count_ones() == mask.count_ones() - 1 } by bits
+
+  mask & ~(u64(1) << lane)
+}
+
+proof fn first_is_busy(finished: u64, busy: u64, lane: Lane64) {
+  require finished & busy == finished, lane == finished.trailing_zeros()
+  claim has_bit(busy, lane) by bits
+  claim (finished & (finished - 1)) & (busy & ~(u64(1) << lane))
+    == finished & (finished - 1) by bits
+}
+
 simd fn follow_in_lanes(scene: Scene, batch: Batch) -> Tally {
   tested claim same as plain.follow
+  claim counted(result) == batch.count
+  claim if scene.absorption_odds == 0 { result.absorbed == 0 }
 
   var lanes = Lanes {}, counts = Tally {}, launched: Count = 0
   var busy: u64 = 0  // This has a bit for each lane that has a photon.
   for lane in 0..min(lane_count, batch.count) {
+    invariant launched == lane and busy.count_ones() == lane
+    invariant if lane < lane_count { busy >> lane == 0 }
+
     lanes.launch(lane, scene.flame, Sequence.of_photon(batch.seed, batch.first + launched))
     launched += 1
-    busy |= u64(1) << lane
+    busy = with_lane(busy, lane)
   }
 
   while busy != 0 {
+    // Each photon that's been launched is either counted or in a lane.
+    invariant counted(counts) + busy.count_ones() == launched
+    invariant launched == batch.count or (launched < batch.count and busy != 0)
+    invariant if scene.absorption_odds == 0 { counts.absorbed == 0 }
+
     lanes.draw(scene)
     lanes.fly(scene, batch.max_steps)
 
     var finished = busy & masks.bitmask_x64(k => lanes.outcome[k] != in_flight)
     while finished != 0 {
+      invariant finished & busy == finished
+      invariant counted(counts) + busy.count_ones() == launched
+      invariant launched == batch.count or (launched < batch.count and busy != 0)
+      invariant if scene.absorption_odds == 0 { counts.absorbed == 0 }
+      invariant if scene.absorption_odds == 0 {
+        every k in 0..lane_count { lanes.outcome[k] != absorbed }
+      }
+
       lane = masks.first_set_bit(finished)
+      proof first_is_busy(finished, busy, lane)
       finished = masks.clear_first_set_bit(finished)
       counts.record(lanes.fate(lane, scene), lanes.steps[lane])
 
@@ -136,7 +178,7 @@ simd fn follow_in_lanes(scene: Scene, batch: Batch) -> Tally {
         lanes.launch(lane, scene.flame, Sequence.of_photon(batch.seed, batch.first + launched))
         launched += 1
       } else {
-        busy &= ~(u64(1) << lane)
+        busy = without_lane(busy, lane)
       }
     }
   }
@@ -151,6 +193,9 @@ const default_part_size = 50_000
 
 // Halves the batch until its parts are small enough, and shares those among the cores.
 pub fn follow(scene: Scene, batch: Batch, part_size: PartSize = default_part_size) -> Tally {
+  claim counted(result) == batch.count
+  claim if scene.absorption_odds == 0 { result.absorbed == 0 }
+
   if batch.count <= part_size { return follow_in_lanes(scene, batch) }
 
   half = batch.count / 2

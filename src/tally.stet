@@ -21,9 +21,22 @@ pub data Tally {
 
 pub fn Tally.through_wall(self) -> Int { @glow.sum() }
 pub fn Tally.escaped(self) -> Int { @through_wall() + @out_the_top }
-pub fn Tally.photons(self) -> Int { @escaped() + @absorbed + @cut_off }
+
+pub fn Tally.photons(self) -> Int {
+  claim result == counted(self)
+
+  @escaped() + @absorbed + @cut_off
+}
+
+// The photons that have been counted, under any fate.
+pub spec fn counted(counts: Tally) -> Int {
+  counts.glow.sum() + counts.out_the_top + counts.absorbed + counts.cut_off
+}
 
 pub inline fn Tally.record(edit self, fate: Fate, steps: u32) {
+  claim counted(self) == counted(old self) + 1
+  claim @absorbed == old @absorbed + if fate is :absorbed { 1 } else { 0 }
+
   match fate {
     :through_wall(band) => @glow[band] += 1
     :out_the_top => @out_the_top += 1
@@ -35,6 +48,9 @@ pub inline fn Tally.record(edit self, fate: Fate, steps: u32) {
 }
 
 pub fn Tally.add(edit self, other: Tally) {
+  claim counted(self) == counted(old self) + counted(other)
+  claim @absorbed == old @absorbed + other.absorbed
+
   for band in 0..band_count { @glow[band] += other.glow[band] }
   @out_the_top += other.out_the_top
   @absorbed += other.absorbed
