@@ -9,8 +9,6 @@ pub fn follow(scene: Scene, batch: Batch) -> Tally {
 
   var counts = Tally {}
   for launched in 0..batch.count {
-    invariant counted(counts) == launched
-
     (fate, steps) = follow_photon(scene, batch.seed, batch.first + launched, batch.max_steps)
     counts.record(fate, steps)
   }

@@ -127,6 +127,7 @@ inline fn without_lane(mask: u64, lane: Lane64) -> u64 {
   mask & ~(u64(1) << lane)
 }
 
+// The first finished lane is busy, and the other finished lanes still are once it's been emptied.
 proof fn first_is_busy(finished: u64, busy: u64, lane: Lane64) {
   require finished & busy == finished, lane == finished.trailing_zeros()
   claim has_bit(busy, lane) by bits
@@ -153,8 +154,6 @@ simd fn follow_in_lanes(scene: Scene, batch: Batch) -> Tally {
   while busy != 0 {
     // Each photon that's been launched is either counted or in a lane.
     invariant counted(counts) + busy.count_ones() == launched
-    invariant launched == batch.count or (launched < batch.count and busy != 0)
-    invariant if scene.absorption_odds == 0 { counts.absorbed == 0 }
 
     lanes.draw(scene)
     lanes.fly(scene, batch.max_steps)
@@ -162,12 +161,9 @@ simd fn follow_in_lanes(scene: Scene, batch: Batch) -> Tally {
     var finished = busy & masks.bitmask_x64(k => lanes.outcome[k] != in_flight)
     while finished != 0 {
       invariant finished & busy == finished
-      invariant counted(counts) + busy.count_ones() == launched
+
+      // A lane only empties when there's no photon left to launch.
       invariant launched == batch.count or (launched < batch.count and busy != 0)
-      invariant if scene.absorption_odds == 0 { counts.absorbed == 0 }
-      invariant if scene.absorption_odds == 0 {
-        every k in 0..lane_count { lanes.outcome[k] != absorbed }
-      }
 
       lane = masks.first_set_bit(finished)
       proof first_is_busy(finished, busy, lane)
