@@ -1,0 +1,14 @@
+#!/bin/sh
+# Runs the built program at the finest detail that it accepts, and on a very large batch.
+set -e
+
+# A wall that's 100 times thinner and 100 times denser should glow alike, if rounding is harmless.
+"$PROGRAM" --photons 4000000 --scattering 15 --absorption 1 0.0601 > coarse
+"$PROGRAM" --photons 4000000 --scattering 1500 --absorption 100 0.000601 > fine
+awk 'FNR == 2 { brightness[++n] = $2 + 0 }
+  END { gap = brightness[1] - brightness[2]; exit n != 2 || gap > 0.25 || gap < -0.25 }' coarse fine
+
+# By the Beer-Lambert law, 1/e of the light gets through. The tolerance is four standard errors.
+"$PROGRAM" --photons 100000001 --height 120 --flame 60 --scattering 0 --absorption 0.2 5 > large
+awk 'NR == 2 { gap = $5 - 36787944; ok = $5 + $7 == 100000001 && gap < 19300 && gap > -19300 }
+  END { exit !ok }' large
