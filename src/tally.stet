@@ -7,6 +7,7 @@ pub type StepLimit = u32 where it >= 1
 
 // The photons to launch are those numbered `first..first + count`.
 pub data Batch { seed: u64, first: Count = 0, count: Count, max_steps: StepLimit }
+  where count <= Int.max_value() - first
 
 // The first two are the ways to escape.
 pub type Fate = through_wall(Band) | out_the_top | absorbed | cut_off
