@@ -12,3 +12,14 @@
    within their random noise.
 5. A lantern that can't be built, or can't be simulated accurately, is refused with a reason. I never
    get numbers for it.
+
+## Other rules
+- A wall must be at least 1/200,000 of the diameter, and so must the mean distance between collisions.
+  SPEC.md gives no such limit, but below it the rounding of 32-bit positions would skew the answer.
+- If any thickness is refused, none is tried, and the exit code is 2.
+- A step is one flight. A photon that escapes or is absorbed on its last allowed step isn't cut off.
+- Every thickness uses the same random sequences, so its row doesn't depend on what else is listed.
+- A height equal to the diameter makes a closed globe. A wall that's thicker than the sliced-off cap
+  also closes the top, and light that comes through that flat lid counts as leaving by the top.
+- Evenness is marked `~` if the brightest band has fewer than 1,000 photons, and is `-` if no light
+  comes through the wall.
