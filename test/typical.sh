@@ -11,6 +11,18 @@ check() {
 }
 
 check
+# A seed has to keep giving the counts that it always has.
+diff - lanes <<'END'
+wall mm  brightness  evenness  bottom..rim  escaped  (by top)  absorbed  cut off  mean steps
+      1       72.9%     53.4%     █▇▆▅▅▅▄▄    98321     25453      1679        0         7.7
+      2       59.3%     61.5%     █▇▆▆▆▅▅▅    95366     36066      4634        0        19.4
+      3       49.5%     65.4%     █▇▆▆▆▆▆▅    92003     42549      7997        0        33.2
+      4       41.8%     66.3%     █▇▆▆▆▆▆▅    88246     46474     11754        0        48.0
+      5       35.7%     67.7%     █▇▆▆▆▆▆▅    84549     48850     15451        0        63.0
+      6       30.8%     68.2%     █▇▆▆▆▆▆▅    80805     50050     19195        0        78.2
+      7       26.6%     66.0%     █▇▆▆▆▆▆▅    77038     50404     22962        0        93.5
+      8       23.1%     65.7%     █▇▆▆▆▆▆▅    73314     50242     26686        0       108.0
+END
 # By default, each wall is dimmer than the last, and no photon is cut off.
 awk '/^ / { if ((NR > 2 && $2 + 0 >= last) || $8 != 0) exit 1; last = $2 + 0 }' lanes
 
