@@ -49,17 +49,18 @@ inline fn quartic(x: F32, terms: [F32; 5]) -> F32 {
 // Turns random bits into a direction, with all directions equally likely. The top 16 bits choose
 // the height, and the rest choose the bearing.
 pub inline fn direction(bits: u32) -> Direction {
-  z = (F32(i32(bits >> 16)) - 32_767.5) / 32_768.0
-  across = ((1.0 - z) * (1.0 + z)).sqrt()
+  z = F32(i32(bits >> 16)).mul_add(1.0 / 32_768.0, -32_767.5 / 32_768.0)
+  across = (-z).mul_add(z, 1.0).sqrt()
 
   // These are Chebyshev fits of the sine and cosine of `turn` right angles, for -1 < turn < 1.
-  turn = (F32(i32(bits & 0x7fff)) - 16_383.5) / 16_384.0
+  turn = F32(i32(bits & 0x7fff)).mul_add(1.0 / 16_384.0, -16_383.5 / 16_384.0)
   t = turn * turn
   sine = turn * quartic(t, [1.5707963, -0.64596376, 0.07968992, -0.004674144, 0.0001516717])
   cosine = quartic(t, [0.99999995, -1.2336982, 0.25365067, -0.020810515, 0.00085813447])
 
+  // A subtraction can be done in chosen lanes by one instruction, where `-x` takes two.
   x = across * cosine
-  Direction { x: if bits & 0x8000 == 0 { x } else { -x }, y: across * sine, z }
+  Direction { x: if bits & 0x8000 != 0 { 0.0 - x } else { x }, y: across * sine, z }
 }
 
 const bits_of_root_half: u32 = 0x3f35_04f3
@@ -67,16 +68,16 @@ const ln_2: F32 = 0.6931472
 
 // Turns random bits into an exponentially distributed length, whose mean is 1. It's never 0.
 pub inline fn free_paths(bits: u32) -> F32 {
-  // The answer is -ln(odd / 2^24). Split odd into 2^exponent * (1 + f), with 1 + f near 1.
+  // The answer is -ln(odd / 2^24). Split that fraction into 2^exponent * (1 + f), with 1 + f near
+  // 1. The exponent is left where a float keeps it, 23 bits up.
   odd = F32(i32((bits >> 8) | 1))
-  offset = odd.bits() -% bits_of_root_half
-  exponent = i32(offset >> 23)
-  f = F32.from_bits((offset & 0x7f_ffff) + bits_of_root_half) - 1.0
+  exponent = (odd.bits() -% (bits_of_root_half + (24 << 23))) & 0xff80_0000
+  f = F32.from_bits(odd.bits() -% exponent).mul_add(1.0 / F32(1 << 24), -1.0)
 
   // This is a Chebyshev fit of ln(1 + f) / f.
   high = quartic(f, [-0.24968907, 0.19913348, -0.17278206, 0.16126248, -0.09895351])
   ratio = high.mul_add(f, 0.33334606).mul_add(f, -0.50000375).mul_add(f, 0.99999997)
-  F32(24 - exponent) * ln_2 - f * ratio
+  F32(i32.wrap(exponent)) * (-ln_2 / F32(1 << 23)) - f * ratio
 }
 
 // A probability, in units of 2^-31, so that both "never" and "always" are exact.

@@ -70,3 +70,45 @@ test "the first flights of successive photons average out as they should" {
   expect (z_squared / F64(count) - 1.0 / 3.0).abs() < 0.009
   expect (length / F64(count) - 1.0).abs() < 0.029
 }
+
+// These two define every bit of a flight, and so the counts that a seed gives.
+fn plain_direction(bits: u32) -> Direction {
+  z = (F32(i32(bits >> 16)) - 32_767.5) / 32_768.0
+  across = ((1.0 - z) * (1.0 + z)).sqrt()
+
+  turn = (F32(i32(bits & 0x7fff)) - 16_383.5) / 16_384.0
+  t = turn * turn
+  sine = turn * quartic(t, [1.5707963, -0.64596376, 0.07968992, -0.004674144, 0.0001516717])
+  cosine = quartic(t, [0.99999995, -1.2336982, 0.25365067, -0.020810515, 0.00085813447])
+
+  x = across * cosine
+  Direction { x: if bits & 0x8000 == 0 { x } else { -x }, y: across * sine, z }
+}
+
+fn plain_free_paths(bits: u32) -> F32 {
+  odd = F32(i32((bits >> 8) | 1))
+  offset = odd.bits() -% bits_of_root_half
+  exponent = i32(offset >> 23)
+  f = F32.from_bits((offset & 0x7f_ffff) + bits_of_root_half) - 1.0
+
+  high = quartic(f, [-0.24968907, 0.19913348, -0.17278206, 0.16126248, -0.09895351])
+  ratio = high.mul_add(f, 0.33334606).mul_add(f, -0.50000375).mul_add(f, 0.99999997)
+  F32(24 - exponent) * ln_2 - f * ratio
+}
+
+test "every height and every bearing is exactly the plain one" {
+  for half in 0..1 << 16 {
+    bits = u32(half * 0x1_0001)
+    expect direction(bits) == plain_direction(bits)
+  }
+}
+
+test "every length is exactly the plain one" {
+  set_time_limit(120s)
+  for bits in 0..1 << 32 by 512 { expect free_paths(u32(bits)) == plain_free_paths(u32(bits)) }
+}
+
+test "any bits give exactly the plain flight" (bits: u32) {
+  expect direction(bits) == plain_direction(bits)
+  expect free_paths(bits) == plain_free_paths(bits)
+}
