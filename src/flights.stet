@@ -1,0 +1,103 @@
+// The next flights of many photons, drawn a vector at a time.
+//
+// Drawing takes three passes, because one long chain of arithmetic would leave the processor
+// waiting on it. `draw_bits` comes first, and the other two may follow in either order.
+import ./chance { Count, Sequence }
+
+// A vector holds this many 32-bit numbers.
+pub const lane_count = 16
+
+// A slot has room for one photon.
+pub const slot_count = 128
+pub type Slot = Int where 0 <= it < slot_count
+pub type SlotCount = Int where 0 <= it <= slot_count
+
+// How many vectors' worth of slots are in use.
+pub type Vectors = Int where 0 <= it <= slot_count / lane_count
+
+pub type Flights {
+  // The words of each photon's Sequence.
+  a: [u32; slot_count] = [0; slot_count],
+  b: [u32; slot_count] = [0; slot_count],
+  c: [u32; slot_count] = [0; slot_count],
+  d: [u32; slot_count] = [0; slot_count],
+
+  heading_bits: [u32; slot_count] = [0; slot_count],
+  length_bits: [u32; slot_count] = [0; slot_count],
+  pub readonly absorption_bits: [u32; slot_count] = [0; slot_count],
+
+  pub readonly heading_x: [F32; slot_count] = [0.0; slot_count],
+  pub readonly heading_y: [F32; slot_count] = [0.0; slot_count],
+  pub readonly heading_z: [F32; slot_count] = [0.0; slot_count],
+  pub readonly free_path: [F32; slot_count] = [0.0; slot_count],
+}
+
+pub inline fn Flights.new() -> Flights { Flights {} }
+
+// Puts the photons numbered `first..first + count` in the first slots, with their first flights.
+pub inline fn Flights.start(
+  edit self,
+  seed: u64,
+  first: Count,
+  count: SlotCount,
+  mean_free_path: F32,
+) {
+  require count <= Int.max_value() - first
+
+  for slot in 0..count { @set_sequence(slot, Sequence.of_photon(seed, first + slot)) }
+
+  vectors = count.ceil_div(lane_count)
+  @draw_bits(vectors)
+  @draw_lengths(vectors, mean_free_path)
+  @draw_headings(vectors)
+}
+
+inline fn Flights.sequence(self, slot: Slot) -> Sequence {
+  Sequence { a: @a[slot], b: @b[slot], c: @c[slot], d: @d[slot] }
+}
+
+inline fn Flights.set_sequence(edit self, slot: Slot, sequence: Sequence) {
+  (@a[slot], @b[slot], @c[slot], @d[slot]) = (sequence.a, sequence.b, sequence.c, sequence.d)
+}
+
+pub inline fn Flights.draw_bits(edit self, vectors: Vectors) {
+  for vector in 0..vectors {
+    for k in 0..lane_count {
+      slot = vector * lane_count + k
+      var sequence = @sequence(slot)
+      @heading_bits[slot] = sequence.next()
+      @length_bits[slot] = sequence.next()
+      @absorption_bits[slot] = sequence.next()
+      @set_sequence(slot, sequence)
+    }
+  }
+}
+
+pub inline fn Flights.draw_lengths(edit self, vectors: Vectors, mean_free_path: F32) {
+  for vector in 0..vectors {
+    for k in 0..lane_count {
+      slot = vector * lane_count + k
+      @free_path[slot] = chance.free_paths(@length_bits[slot]) * mean_free_path
+    }
+  }
+}
+
+pub inline fn Flights.draw_headings(edit self, vectors: Vectors) {
+  for vector in 0..vectors {
+    for k in 0..lane_count {
+      slot = vector * lane_count + k
+      heading = chance.direction(@heading_bits[slot])
+      (@heading_x[slot], @heading_y[slot], @heading_z[slot]) = (heading.x, heading.y, heading.z)
+    }
+  }
+}
+
+// Gives a slot to one of `other`'s photons, with the flight that it has drawn.
+pub inline fn Flights.adopt(edit self, slot: Slot, other: Flights, from: Slot) {
+  @set_sequence(slot, other.sequence(from))
+  @heading_x[slot] = other.heading_x[from]
+  @heading_y[slot] = other.heading_y[from]
+  @heading_z[slot] = other.heading_z[from]
+  @free_path[slot] = other.free_path[from]
+  @absorption_bits[slot] = other.absorption_bits[from]
+}
