@@ -50,13 +50,17 @@ pub inline fn Ledger.record(edit self, codes: [u32; lane_count]) {
 
 // Adds the page to the totals, and wipes it.
 pub simd fn Ledger.turn_page(edit self) {
+  claim @next_row == 0
+
   lines = @next_row / 4 + 1
   for code in 1..code_count {
     var found = [u8(0); line_size]
     for line in 0..lines {
       invariant every k in 0..line_size { found[k] <= line }
 
-      for k in 0..line_size { found[k] += u8(@page[line * line_size + k] == u8(code)) }
+      for k in 0..line_size {
+        if @page[line * line_size + k] == u8(code) { found[k] += 1 }
+      }
     }
 
     for k in 0..lane_count {

@@ -1,6 +1,5 @@
 import cli
 import io
-import parallel
 import ./swarm
 import ./plain
 import ./report
@@ -73,12 +72,13 @@ fn main() -> u8 {
   }
 
   batch = Batch { seed: options.seed, count: options.photons, max_steps: options.max_steps }
-  rows = parallel.filled_by(walls.size, at => {
-    lantern = scenes[at]
-    counts = if options.plain { plain.follow(lantern, batch) } else { swarm.follow(lantern, batch) }
-    report.Row { wall: walls[at], counts }
-  })
+  counts = if options.plain {
+    plain.follow_each(scenes, batch)
+  } else {
+    swarm.follow_each(scenes, batch)
+  }
 
+  rows = List.filled_by(walls.size, at => report.Row { wall: walls[at], counts: counts[at] })
   Console.print(report.text(rows).trim_end())
   0
 }

@@ -1,7 +1,19 @@
 // The plain walk, which follows photons one by one.
+import parallel
 import ./chance { Count, Sequence }
 import ./scene { Scene }
 import ./tally { Batch, Fate, StepLimit, Tally, counted }
+
+// Returns the counts for each scene.
+pub fn follow_each(scenes: [Scene], batch: Batch) -> List<Tally> {
+  tested claim result.size == scenes.size
+  tested claim every counts in result { counted(counts) == batch.count }
+  tested claim every at, counts in result {
+    if scenes[at].absorption_odds == 0 { counts.absorbed == 0 }
+  }
+
+  parallel.map(scenes, scene => follow(scene, batch))
+}
 
 pub fn follow(scene: Scene, batch: Batch) -> Tally {
   claim counted(result) == batch.count

@@ -29,6 +29,10 @@ pub type Scene {
   pub readonly mean_free_path: F32,    // This is infinite in a clear material.
   pub readonly absorption_odds: Odds,  // The chance that a collision absorbs the photon.
 }
+  where 0.0 <= hollow_squared < 1.0
+    and -1.0 <= flame <= 1.0
+    and flame <= rim
+    and mean_free_path > 0.0
 
 pub fn Scene.new(globe: Globe, material: Material, wall: F64) -> Scene {
   claim if succeeds and material.absorption == 0.0 { result.absorption_odds == 0 }
@@ -60,6 +64,9 @@ pub fn Scene.new(globe: Globe, material: Material, wall: F64) -> Scene {
     absorption_odds: absorption_odds(material),
   }
 }
+
+// This is equal for lanterns that differ only in their walls.
+pub fn Scene.apart_from_wall(self) -> Scene { Scene { ..self, hollow_squared: 0.0 } }
 
 fn absorption_odds(material: Material) -> Odds {
   if material.absorption == 0.0 { return 0 }

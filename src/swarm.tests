@@ -3,48 +3,85 @@ import ./scene { Globe, Material }
 const globe = Globe { diameter: 100.0, height: 80.0, flame: 30.0 }
 const wax = Material { scattering: 1.0, absorption: 0.02 }
 
-fn check(lantern: Scene, batch: Batch) -> Tally {
-  counts = follow(lantern, batch)
-  expect counts == plain.follow(lantern, batch)
-  expect counts.photons() == batch.count
-  counts
+fn sweep(shape: Globe, material: Material, walls: [F64]) -> List<Scene> {
+  walls.map(wall => Scene(shape, material, wall))
 }
 
+fn check(lanterns: [Scene], batch: Batch) -> List<Tally> {
+  tallies = follow_each(lanterns, batch)
+  expect tallies == plain.follow_each(lanterns, batch)
+  expect tallies.all(counts => counts.photons() == batch.count)
+  tallies
+}
+
+fn first_walls(count: Size) -> List<F64> { List.filled_by(count, at => 3.0 - 0.15 * F64(at)) }
+
 test "lanes give the plain counts, however many of them are filled" {
-  count = each(0, 1, 2, 63, 64, 65, 127, 128, 129)
-  _ = check(Scene(globe, wax, 3.0), Batch { seed: 5, count, max_steps: 1000 })
+  count = each(0, 1, 2, 15, 16, 17, 63, 64, 65, 127, 128, 129, 256, 257)
+  walls = first_walls(each(1, 2, 4, 8))
+  _ = check(sweep(globe, wax, walls), Batch { seed: 5, count, max_steps: 1000 })
+}
+
+test "lanes give the plain counts for any number of walls" {
+  walls = first_walls(each(0..=17))
+  _ = check(sweep(globe, wax, walls), Batch { seed: 6, count: 150, max_steps: 30 })
 }
 
 test "lanes give the plain counts when photons meet every fate" {
-  counts = check(Scene(globe, wax, 6.0), Batch { seed: 9, count: 3000, max_steps: 40 })
-  expect counts.glow.all(glow => glow > 0)
-  expect counts.out_the_top > 0 and counts.absorbed > 0 and counts.cut_off > 0
+  lanterns = sweep(globe, wax, [6.0, 2.0, 6.0, 4.0, 3.0])
+  for counts in check(lanterns[..each(1, 5)], Batch { seed: 9, count: 3000, max_steps: 40 }) {
+    expect counts.glow.all(glow => glow > 0)
+    expect counts.out_the_top > 0 and counts.absorbed > 0 and counts.cut_off > 0
+  }
+}
+
+test "lanterns that differ in more than their walls don't share their flights" {
+  lanterns = sweep(globe, wax, [1.0, 2.0])
+    + sweep(globe, Material { ..wax, absorption: 0.0 }, [2.0])
+    + sweep(Globe { ..globe, height: 60.0 }, wax, [1.0, 2.0, 3.0])
+  _ = check(lanterns, Batch { seed: 8, count: 100, max_steps: 100 })
 }
 
 test "the counts don't depend on how the cores share the photons" {
-  lantern = Scene(globe, wax, 3.0)
+  lanterns = sweep(globe, wax, first_walls(each(1, 8)))
   batch = Batch { seed: 2, first: 11, count: 151, max_steps: 20 }
-  expect follow(lantern, batch, each(1, 7, 75, 150)) == plain.follow(lantern, batch)
+  tallies = follow_group(lanterns, batch, each(1, 7, 75, 150))
+  for at, lantern in lanterns { expect tallies[at] == plain.follow(lantern, batch) }
 }
 
 test "lanes give the plain counts at the edges of what's allowed" {
   material = Material { scattering: each(0.0, 1e-300, 1999.0), absorption: each(0.0, 0.5) }
   shape = Globe { diameter: 100.0, height: each(50.001, 100.0), flame: 50.0 }
-  lantern = Scene(shape, material, each(0.000_51, 49.999))
-  _ = check(lantern, Batch { seed: 3, count: 70, max_steps: each(u32(1), 50) })
+  lanterns = sweep(shape, material, [0.000_51, 49.999])
+  batch = Batch { seed: 3, count: 70, max_steps: each(u32(1), 50) }
+  expect check(lanterns, batch) == check(lanterns[..1], batch) + check(lanterns[1..], batch)
+}
+
+test "the last photons can be given the highest step limit" {
+  batch = Batch { seed: 4, first: Int.max_value() - 20, count: 20, max_steps: u32.max_value() }
+  _ = check(sweep(globe, wax, [1.0]), batch)
 }
 
 type Percent = Int where 0 <= it <= 100
 
-data Design { wall: Percent, flame: Percent, rim: Percent, scattering: u8, absorption: u8 }
+data Design {
+  wall: Percent,
+  thinner_walls: [Percent; 8],  // Each is a share of the first.
+  wall_count: Int where 1 <= it <= 9,
+  flame: Percent,
+  rim: Percent,
+  scattering: u8,
+  absorption: u8,
+}
 
-// Every Design is a lantern that can be built.
-fn Design.scene(self) -> Scene {
+// Every Design is a sweep of lanterns that can be built.
+fn Design.scenes(self) -> List<Scene> {
   wall = 0.1 + 0.4 * F64(@wall)
+  walls = [wall] + @thinner_walls.map(share => wall * F64(share + 1) / 101.0)
   flame = wall + (100.0 - 2.0 * wall) * F64(@flame + 1) / 102.0
   height = 100.0 - (100.0 - flame) * F64(@rim) / 101.0
   material = Material { scattering: F64(@scattering) / 32.0, absorption: F64(@absorption) / 512.0 }
-  Scene(Globe { diameter: 100.0, height, flame }, material, wall)
+  sweep(Globe { diameter: 100.0, height, flame }, material, walls[..@wall_count])
 }
 
 test "lanes give the plain counts for any lantern" (
@@ -54,6 +91,6 @@ test "lanes give the plain counts for any lantern" (
   count: u8,
   steps: u8,
 ) {
-  counts = check(design.scene(), Batch { seed, first, count, max_steps: u32(steps) + 1 })
-  if design.absorption == 0 { expect counts.absorbed == 0 }
+  tallies = check(design.scenes(), Batch { seed, first, count, max_steps: u32(steps) + 1 })
+  if design.absorption == 0 { expect tallies.all(counts => counts.absorbed == 0) }
 }
