@@ -24,9 +24,11 @@ simd fn follow_in_lanes<n>(group: [Scene], batch: Batch) -> Tallies {
   for lane in 0..group.size * n { walking.set_wall(lane, group[lane / n]) }
 
   vectors: Vectors = min(batch.count, slot_count).ceil_div(lane_count)
-  every_row = masks.bitmask_x64(row => row * n < vectors * lane_count)
-  var launched: Count = 0, tick: Tick = 0, vacant_rows = every_row
+  var launched: Count = 0, tick: Tick = 0
+  var vacant_rows = masks.bitmask_x64(row => row * n < vectors * lane_count)
   loop {
+    // A flight from near a surface, or from the flame, can't be left to `drift`.
+    var exposed_rows = walking.rows_at_surface()
     while vacant_rows != 0 {
       row = pop_row<n>(edit vacant_rows)
       var vacancies = u64(walking.vacancies(row))
@@ -39,7 +41,8 @@ simd fn follow_in_lanes<n>(group: [Scene], batch: Batch) -> Tallies {
         }
 
         flying.adopt(slot, fresh, launched % slot_count)
-        walking.launch(slot, tick +% batch.max_steps, edit book)
+        walking.launch(slot, tick, batch.max_steps, edit book)
+        exposed_rows |= u64(1) << row
         launched += 1
       }
     }
@@ -49,13 +52,15 @@ simd fn follow_in_lanes<n>(group: [Scene], batch: Batch) -> Tallies {
     tick = tick +% 1
 
     // The next flights are drawn between the passes, while the processor waits for their results.
+    // Each part is drawn just after the last pass that reads this flight's.
     walking.plan(flying, vectors, lantern, tick)
+    crossing_rows = walking.drift(vectors, lantern, tick) | exposed_rows
     flying.draw_bits(vectors)
-    walking.measure(flying, every_row)
-    walking.fly(flying, every_row, lantern, edit book)
+    ending_rows = walking.cross_hollow(flying, crossing_rows, lantern, tick)
     flying.draw_lengths(vectors, lantern.mean_free_path)
+    walking.settle(flying, ending_rows, lantern, tick, edit book)
     flying.draw_headings(vectors)
-    vacant_rows = every_row & masks.bitmask_x64(row => walking.vacancies(row) != 0)
+    vacant_rows = ending_rows & masks.bitmask_x64(row => walking.vacancies(row) != 0)
   }
 
   book.turn_page()

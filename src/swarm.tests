@@ -57,6 +57,18 @@ test "lanes give the plain counts at the edges of what's allowed" {
   expect check(lanterns, batch) == check(lanterns[..1], batch) + check(lanterns[1..], batch)
 }
 
+test "a flight that starts and ends in the wall may have crossed the hollow" {
+  hazy = Material { scattering: each(0.05, 0.2), absorption: 0.0 }
+  lanterns = sweep(globe, hazy, [25.0, 3.0, 10.0, 20.0, 29.0])
+  _ = check(lanterns, Batch { seed: 10, count: 1000, max_steps: 1000 })
+}
+
+test "lanes give the plain counts where rounding decides which side of a surface a photon is on" {
+  dense = Material { scattering: 1990.0, absorption: 5.0 }
+  lanterns = sweep(globe, dense, List.filled(5, each(0.000_51, 0.001, 0.003)))
+  _ = check(lanterns, Batch { seed: 11, count: 3000, max_steps: 1000 })
+}
+
 test "the last photons can be given the highest step limit" {
   batch = Batch { seed: 4, first: Int.max_value() - 20, count: 20, max_steps: u32.max_value() }
   _ = check(sweep(globe, wax, [1.0]), batch)

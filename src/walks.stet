@@ -2,6 +2,10 @@
 // vector lane to itself. A row is one vector of walks: `n` photons, each in up to `16 / n` walls.
 // Lane k of a row has its photon `k % n`, in wall `k / n`.
 //
+// A step goes through a sieve. `drift` moves every row as if the wall had no surfaces, which is
+// right for most of them. `cross_hollow` moves those that came near a surface again, and `settle`
+// finds the fates in those that may have left the lantern or been stopped.
+//
 // Positions are rounded at just the same points as in plain.stet, which is what makes the two give
 // exactly the same counts. So a change to either's arithmetic has to be made in both.
 import masks { Lane16 }
@@ -9,6 +13,7 @@ import ./chance
 import ./flights { Flights, Slot, Vectors, lane_count, slot_count }
 import ./ledger { Ledger, no_fate }
 import ./scene { Scene }
+import ./tally { StepLimit }
 
 type Floats = [F32; lane_count]
 const zeros: Floats = [0.0; lane_count]
@@ -19,32 +24,53 @@ const nowhere = F32.nan()
 // Counts the steps that all of the photons take together. It wraps around.
 pub type Tick = u32
 
+// Rounding, and a heading whose length isn't quite 1, can shift a squared distance from the center
+// by up to about 2.5e-6. A shortcut is only taken with this much to spare.
+const slack: F32 = 4e-6
+
+// These are the bits of a float that's above any `room`. They're added to the code of a collision
+// that stops a photon, so that it can also serve as a margin that no walk has.
+const too_wide: u32 = 0x4000_0000
+
 pub type Walks<n> {
-  x: [F32; slot_count / n * lane_count],
-  y: [F32; slot_count / n * lane_count],
-  z: [F32; slot_count / n * lane_count],
+  // Each step reads one half of these and writes the other, so that a row can be moved again.
+  x: [F32; 2 * slot_count / n * lane_count],
+  y: [F32; 2 * slot_count / n * lane_count],
+  z: [F32; 2 * slot_count / n * lane_count],
 
-  // These describe a walk's line of flight, from one pass to the next.
-  // How far it's past its point nearest the center.
-  past_nearest: [F32; slot_count / n * lane_count],
+  // These describe the line of a flight that came near a surface, from one pass to the next.
+  past_nearest: [F32; slot_count / n * lane_count],  // From its point that's nearest the center.
   miss_squared: [F32; slot_count / n * lane_count],
-  length: [F32; slot_count / n * lane_count],  // Half of its chord of the hollow.
+  length: [F32; slot_count / n * lane_count],  // Half of its chord, and later the flight's reach.
 
-  last_tick: [Tick; slot_count] = [0; slot_count],
+  // These are the same in every wall. The floats are kept as bits, since it's only integers that
+  // the compiler can load and repeat in pairs by one instruction.
+  move_x: [u32; slot_count] = [0; slot_count],
+  move_y: [u32; slot_count] = [0; slot_count],
+  move_z: [u32; slot_count] = [0; slot_count],
+  margin: [u32; slot_count] = [0; slot_count],
   collision: [u32; slot_count] = [0; slot_count],  // The fate of a photon that doesn't get out.
+  last_tick: [Tick; slot_count] = [0; slot_count],
 
-  // Each lane's wall.
+  // Each lane's wall. In squared distances from the center, it reaches from `hollow_squared` to 1.
+  // `middle` is halfway, and `room` is the square of how far it's safe to be from there.
   hollow_squared: Floats = zeros,
+  middle: Floats = zeros,
+  room: Floats = zeros,
   flame: Floats = [nowhere; lane_count],
 
-  alive: [u16; 64] = [0; 64],  // The lanes of each row whose walks outlasted its latest flight.
+  // These are sets of each row's lanes, as `cross_hollow` and `settle` last left them.
+  safe: [u16; 64] = [0; 64],
+  alive: [u16; 64] = [0; 64],
+
+  widest: Floats = zeros,  // Every lane has the largest `1 - hollow_squared`.
 }
 
 pub inline fn Walks.new<n>() -> Walks<n> {
   Walks<n> {
-    x: [0.0; slot_count / n * lane_count],
-    y: [0.0; slot_count / n * lane_count],
-    z: [nowhere; slot_count / n * lane_count],
+    x: [0.0; 2 * slot_count / n * lane_count],
+    y: [0.0; 2 * slot_count / n * lane_count],
+    z: [nowhere; 2 * slot_count / n * lane_count],
     past_nearest: [0.0; slot_count / n * lane_count],
     miss_squared: [0.0; slot_count / n * lane_count],
     length: [0.0; slot_count / n * lane_count],
@@ -52,14 +78,29 @@ pub inline fn Walks.new<n>() -> Walks<n> {
 }
 
 pub inline fn Walks.set_wall<n>(edit self, lane: Lane16, scene: Scene) {
+  width = 1.0 - scene.hollow_squared
+  leeway = at_least_zero(width / 2.0 - slack)
   @hollow_squared[lane] = scene.hollow_squared
+  @middle[lane] = 1.0 - width / 2.0
+  @room[lane] = leeway * leeway
   @flame[lane] = scene.flame
+  if width > @widest[0] { @widest = [width; lane_count] }
 }
 
+// Where the positions after this tick begin.
+inline fn half_after<n>(tick: Tick) -> Int { Int(tick & 1) * (slot_count / n * lane_count) }
+inline fn half_before<n>(tick: Tick) -> Int { half_after<n>(~tick) }
+
 // Starts a photon's walk through every wall.
-pub inline fn Walks.launch<n>(edit self, slot: Slot, last_tick: Tick, edit book: Ledger) {
-  @last_tick[slot] = last_tick
-  at = slot / n * lane_count
+pub inline fn Walks.launch<n>(
+  edit self,
+  slot: Slot,
+  tick: Tick,
+  max_steps: StepLimit,
+  edit book: Ledger,
+) {
+  @last_tick[slot] = tick +% max_steps
+  at = half_after<n>(tick) + slot / n * lane_count
   photon = u32(slot % n)
   for k in 0..lane_count {
     is_own = u32(k % n) == photon
@@ -71,7 +112,13 @@ pub inline fn Walks.launch<n>(edit self, slot: Slot, last_tick: Tick, edit book:
   book.begin_walks(k => (u32(k % n) == photon) & (not @flame[k].is_nan()))
 }
 
-// Decides what the collision at the end of each flight would do, which is the same in every wall.
+// Only a flight that's longer than the lantern meets this cap, and `drift` never takes one. With
+// it, the compiler knows that there's no NaN for `bits` to test for.
+inline fn capped_bits(value: F32) -> u32 {
+  (if value < 4.0 { value } else { 4.0 }).bits()
+}
+
+// Works out the parts of this tick's flights that are the same in every wall.
 pub inline fn Walks.plan<n>(
   edit self,
   flying: Flights,
@@ -83,10 +130,65 @@ pub inline fn Walks.plan<n>(
     for k in 0..lane_count {
       slot = vector * lane_count + k
       is_absorbed = chance.happens(scene.absorption_odds, flying.absorption_bits[slot])
-      otherwise = if @last_tick[slot] == tick { ledger.cut_off } else { no_fate }
-      @collision[slot] = if is_absorbed { ledger.absorbed } else { otherwise }
+      otherwise = if @last_tick[slot] == tick { too_wide + ledger.cut_off } else { no_fate }
+      collision = if is_absorbed { too_wide + ledger.absorbed } else { otherwise }
+
+      path = flying.free_path[slot]
+      @margin[slot] = capped_bits((path * @widest[k]).mul_add(path, F32.from_bits(collision)))
+      @collision[slot] = collision
+      @move_x[slot] = capped_bits(path * flying.heading_x[slot])
+      @move_y[slot] = capped_bits(path * flying.heading_y[slot])
+      @move_z[slot] = capped_bits(path * flying.heading_z[slot])
     }
   }
+}
+
+const every_lane: u16 = 0xffff
+
+// Moves a row, and returns the lanes that are then well inside their walls, or have no walk.
+//
+// A flight of length L that dips into the hollow ends with a squared distance that's within L^2 of
+// `hollow_squared`. A margin of at least L^2 times the wall's width rules that out.
+inline fn Walks.move_row<n>(
+  edit self,
+  at: Size,
+  x: Floats,
+  y: Floats,
+  z: Floats,
+  margin: Floats,
+  rim: F32,
+) -> u16 {
+  require at + lane_count <= 2 * slot_count / n * lane_count
+
+  var needed = zeros
+  for k in 0..lane_count {
+    off_middle = z[k].mul_add(z[k], y[k].mul_add(y[k], x[k].mul_add(x[k], -@middle[k])))
+    needed[k] = off_middle.mul_add(off_middle, margin[k])
+  }
+
+  for k in 0..lane_count { (@x[at + k], @y[at + k], @z[at + k]) = (x[k], y[k], z[k]) }
+  masks.bitmask_x16(k => (not (z[k] > rim)) & (not (needed[k] >= @room[k])))
+}
+
+// Moves each walk by its free path. That's its whole step if it began well inside its wall, unless
+// it's in one of the rows that this returns.
+pub inline fn Walks.drift<n>(edit self, vectors: Vectors, scene: Scene, tick: Tick) -> u64 {
+  var doubtful: u64 = 0
+  for row in reverse 0..vectors * (lane_count / n) {
+    var x = zeros, y = zeros, z = zeros, margin = zeros
+    for k in 0..lane_count {
+      (from, slot) = (half_before<n>(tick) + row * lane_count + k, row * n + k % n)
+      x[k] = @x[from] + F32.from_bits(@move_x[slot])
+      y[k] = @y[from] + F32.from_bits(@move_y[slot])
+      z[k] = @z[from] + F32.from_bits(@move_z[slot])
+      margin[k] = F32.from_bits(@margin[slot])
+    }
+
+    safe = @move_row(half_after<n>(tick) + row * lane_count, x, y, z, margin, scene.rim)
+    doubtful = (doubtful <<% 1) + u64(safe < every_lane)
+  }
+
+  doubtful
 }
 
 inline fn at_least_zero(value: F32) -> F32 {
@@ -105,13 +207,14 @@ pub inline fn pop_row<n>(edit rows: u64) -> Int {
 
 // Finds how each line of flight passes the hollow. This is a separate pass because one long chain
 // of arithmetic would leave the processor waiting on it.
-pub inline fn Walks.measure<n>(edit self, flying: Flights, rows: u64) {
+inline fn Walks.measure<n>(edit self, flying: Flights, rows: u64, tick: Tick) {
   var left = rows
   while left != 0 {
     row = pop_row<n>(edit left)
     for k in 0..lane_count {
       (at, slot) = (row * lane_count + k, row * n + k % n)
-      (x, y, z) = (@x[at], @y[at], @z[at])
+      from = half_before<n>(tick) + at
+      (x, y, z) = (@x[from], @y[from], @z[from])
       past = x * flying.heading_x[slot] + y * flying.heading_y[slot] + z * flying.heading_z[slot]
       miss_squared = x * x + y * y + z * z - past * past
       (@past_nearest[at], @miss_squared[at]) = (past, miss_squared)
@@ -122,24 +225,63 @@ pub inline fn Walks.measure<n>(edit self, flying: Flights, rows: u64) {
   }
 }
 
-// Makes the flights that have been measured, and records the walks that they end.
-pub inline fn Walks.fly<n>(edit self, flying: Flights, rows: u64, scene: Scene, edit book: Ledger) {
-  var left = rows
+// Makes these rows' flights again, adding any stretch across the hollow. That's a walk's whole step
+// unless it's in one of the rows that this returns.
+pub inline fn Walks.cross_hollow<n>(
+  edit self,
+  flying: Flights,
+  rows: u64,
+  scene: Scene,
+  tick: Tick,
+) -> u64 {
+  @measure(flying, rows, tick)
+
+  var left = rows, doubtful: u64 = 0
   while left != 0 {
     row = pop_row<n>(edit left)
-    var codes = [no_fate; lane_count], heights = [F32(0); lane_count]
+    var x = zeros, y = zeros, z = zeros, margin = zeros, reach = zeros
     for k in 0..lane_count {
       (at, slot) = (row * lane_count + k, row * n + k % n)
       (past, half_chord, free_path) = (@past_nearest[at], @length[at], flying.free_path[slot])
-      enters = at_least_zero(-past - half_chord)
+      enters = at_least_zero(past.mul_add(-1.0, -half_chord))  // This is one instruction.
       in_hollow = at_least_zero(half_chord - past - enters)
-      reach = if enters < free_path { free_path + in_hollow } else { free_path }
+      reach[k] = if enters < free_path { free_path + in_hollow } else { free_path }
 
-      to_outside = at_least_zero(1.0 - @miss_squared[at]).sqrt() - past
+      from = half_before<n>(tick) + at
+      x[k] = @x[from] + reach[k] * flying.heading_x[slot]
+      y[k] = @y[from] + reach[k] * flying.heading_y[slot]
+      z[k] = @z[from] + reach[k] * flying.heading_z[slot]
+      margin[k] = F32.from_bits(@collision[slot])
+    }
+
+    for k in 0..lane_count { @length[row * lane_count + k] = reach[k] }
+    safe = @move_row(half_after<n>(tick) + row * lane_count, x, y, z, margin, scene.rim)
+    @safe[row] = safe
+    doubtful |= u64(safe < every_lane) << row
+  }
+
+  doubtful
+}
+
+// Records the walks in these rows that this tick's flights have ended, and empties their lanes.
+pub inline fn Walks.settle<n>(
+  edit self,
+  flying: Flights,
+  rows: u64,
+  scene: Scene,
+  tick: Tick,
+  edit book: Ledger,
+) {
+  var left = rows
+  while left != 0 {
+    row = pop_row<n>(edit left)
+    var codes = [no_fate; lane_count], heights = zeros
+    for k in 0..lane_count {
+      (at, slot) = (row * lane_count + k, row * n + k % n)
+      reach = @length[at]
+      to_outside = at_least_zero(1.0 - @miss_squared[at]).sqrt() - @past_nearest[at]
       distance = if reach < to_outside { reach } else { to_outside }
-      @x[at] += distance * flying.heading_x[slot]
-      @y[at] += distance * flying.heading_y[slot]
-      z = @z[at] + distance * flying.heading_z[slot]
+      z = @z[half_before<n>(tick) + at] + distance * flying.heading_z[slot]
 
       // Each line overrides those above it. A lane with no walk fails all three tests.
       var code = if reach < to_outside { @collision[slot] } else { no_fate }
@@ -149,10 +291,15 @@ pub inline fn Walks.fly<n>(edit self, flying: Flights, rows: u64, scene: Scene, 
       heights[k] = if code == no_fate { z } else { nowhere }
     }
 
-    for k in 0..lane_count { @z[row * lane_count + k] = heights[k] }
+    for k in 0..lane_count { @z[half_after<n>(tick) + row * lane_count + k] = heights[k] }
     @alive[row] = masks.bitmask_x16(k => not heights[k].is_nan())
     book.record(codes)
   }
+}
+
+// The rows with a walk that has stopped too near a surface to drift from there.
+pub inline fn Walks.rows_at_surface<n>(self) -> u64 {
+  masks.bitmask_x64(row => @alive[row] & ~@safe[row] != 0)
 }
 
 // This has a bit for each of a row's photons that has finished in every wall.

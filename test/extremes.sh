@@ -8,6 +8,13 @@ set -e
 awk 'FNR == 2 { brightness[++n] = $2 + 0 }
   END { gap = brightness[1] - brightness[2]; exit n != 2 || gap > 0.25 || gap < -0.25 }' coarse fine
 
+# There the lanes' shortcuts have the least to spare. Each number of walls has a layout of its own.
+for walls in "0.000601" "0.000601 0.002" "0.001 0.002 0.003" "0.000601 0.001 0.002 0.003 30"; do
+  fine="--photons 50000 --max-steps 300 --scattering 1650 --absorption 10 $walls"
+  "$PROGRAM" $fine > lanes
+  "$PROGRAM" --plain $fine | diff lanes -
+done
+
 # By the Beer-Lambert law, 1/e of the light gets through. The tolerance is four standard errors.
 "$PROGRAM" --photons 100000001 --height 120 --flame 60 --scattering 0 --absorption 0.2 5 > large
 awk 'NR == 2 { gap = $5 - 36787944; ok = $5 + $7 == 100000001 && gap < 19300 && gap > -19300 }
