@@ -22,7 +22,7 @@ type PageRow = Int where 0 <= it < page_rows
 pub type Ledger {
   page: [u8; page_rows * lane_count] = [0; page_rows * lane_count],
   totals: [[Int; lane_count]; code_count] = [[0; lane_count]; code_count],
-  steps: [Int; lane_count] = [0; lane_count],
+  steps: [u64; lane_count] = [0; lane_count],
   walking: [u32; lane_count] = [0; lane_count],  // Walks that have begun and not yet ended.
   next_row: PageRow = 0,
 }
@@ -82,6 +82,6 @@ pub fn Ledger.tally(self, lane: Lane16) -> Tally {
     out_the_top: @totals[out_the_top][lane],
     absorbed: @totals[absorbed][lane],
     cut_off: @totals[cut_off][lane],
-    steps: @steps[lane],
+    steps: Int(@steps[lane]),
   }
 }

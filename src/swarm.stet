@@ -31,30 +31,33 @@ simd fn follow_in_lanes<n>(group: [Scene], batch: Batch) -> Tallies {
     var exposed_rows = walking.rows_at_surface()
     while vacant_rows != 0 {
       row = pop_row<n>(edit vacant_rows)
-      var vacancies = u64(walking.vacancies(row))
+      var vacancies = u64(walking.vacancies(row)), filled: u32 = 0
       while vacancies != 0 and launched < batch.count {
-        slot = row * n + masks.first_set_bit(vacancies)
+        place = masks.first_set_bit(vacancies)
         vacancies = masks.clear_first_set_bit(vacancies)
         if launched % slot_count == 0 {
           count = min(batch.count - launched, slot_count)
           fresh.start(batch.seed, batch.first + launched, count, lantern.mean_free_path)
         }
 
-        flying.adopt(slot, fresh, launched % slot_count)
-        walking.launch(slot, tick, batch.max_steps, edit book)
-        exposed_rows |= u64(1) << row
+        flying.adopt(row * n + place, fresh, launched % slot_count)
+        walking.limit_steps(row * n + place, tick, batch.max_steps)
+        filled |= u32(1) << place
         launched += 1
       }
+
+      walking.launch(row, filled, tick, edit book)
+      exposed_rows |= u64(1) << row
     }
 
     if not book.has_walks() { break }
-    book.count_step()
     tick = tick +% 1
 
     // The next flights are drawn between the passes, while the processor waits for their results.
     // Each part is drawn just after the last pass that reads this flight's.
     walking.plan(flying, vectors, lantern, tick)
     crossing_rows = walking.drift(vectors, lantern, tick) | exposed_rows
+    book.count_step()
     flying.draw_bits(vectors)
     ending_rows = walking.cross_hollow(flying, crossing_rows, lantern, tick)
     flying.draw_lengths(vectors, lantern.mean_free_path)

@@ -91,25 +91,26 @@ pub inline fn Walks.set_wall<n>(edit self, lane: Lane16, scene: Scene) {
 inline fn half_after<n>(tick: Tick) -> Int { Int(tick & 1) * (slot_count / n * lane_count) }
 inline fn half_before<n>(tick: Tick) -> Int { half_after<n>(~tick) }
 
-// Starts a photon's walk through every wall.
-pub inline fn Walks.launch<n>(
-  edit self,
-  slot: Slot,
-  tick: Tick,
-  max_steps: StepLimit,
-  edit book: Ledger,
-) {
+// A photon that's launched after this tick may take `max_steps` more.
+pub inline fn Walks.limit_steps<n>(edit self, slot: Slot, tick: Tick, max_steps: StepLimit) {
   @last_tick[slot] = tick +% max_steps
-  at = half_after<n>(tick) + slot / n * lane_count
-  photon = u32(slot % n)
+}
+
+// Starts a walk through every wall, for each of the row's photons that has a bit in `photons`.
+pub inline fn Walks.launch<n>(edit self, row: Size, photons: u32, tick: Tick, edit book: Ledger) {
+  require row < slot_count / n
+
+  at = half_after<n>(tick) + row * lane_count
+  var flames = zeros
   for k in 0..lane_count {
-    is_own = u32(k % n) == photon
-    @x[at + k] = if is_own { 0.0 } else { @x[at + k] }
-    @y[at + k] = if is_own { 0.0 } else { @y[at + k] }
-    @z[at + k] = if is_own { @flame[k] } else { @z[at + k] }
+    is_new = photons & (u32(1) << (k % n)) != 0
+    @x[at + k] = if is_new { 0.0 } else { @x[at + k] }
+    @y[at + k] = if is_new { 0.0 } else { @y[at + k] }
+    @z[at + k] = if is_new { @flame[k] } else { @z[at + k] }
+    flames[k] = if is_new { @flame[k] } else { nowhere }
   }
 
-  book.begin_walks(k => (u32(k % n) == photon) & (not @flame[k].is_nan()))
+  book.begin_walks(k => not flames[k].is_nan())
 }
 
 // Only a flight that's longer than the lantern meets this cap, and `drift` never takes one. With
