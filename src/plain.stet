@@ -6,9 +6,9 @@ import ./tally { Batch, Fate, StepLimit, Tally, counted }
 
 // Returns the counts for each scene.
 pub fn follow_each(scenes: [Scene], batch: Batch) -> List<Tally> {
-  tested claim result.size == scenes.size
-  tested claim every counts in result { counted(counts) == batch.count }
-  tested claim every at, counts in result {
+  claim result.size == scenes.size
+  claim every counts in result { counted(counts) == batch.count }
+  claim every at, counts in result {
     if scenes[at].absorption_odds == 0 { counts.absorbed == 0 }
   }
 
