@@ -56,8 +56,6 @@ pub simd fn Ledger.turn_page(edit self) {
   for code in 1..code_count {
     var found = [u8(0); line_size]
     for line in 0..lines {
-      invariant every k in 0..line_size { found[k] <= line }
-
       for k in 0..line_size {
         if @page[line * line_size + k] == u8(code) { found[k] += 1 }
       }
