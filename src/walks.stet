@@ -24,9 +24,9 @@ const nowhere = F32.nan()
 // Counts the steps that all of the photons take together. It wraps around.
 pub type Tick = u32
 
-// Rounding, and a heading whose length isn't quite 1, can shift a squared distance from the center
-// by up to about 2.5e-6. A shortcut is only taken with this much to spare.
-const slack: F32 = 4e-6
+// A heading's squared length is within 6e-7 of 1. Over a whole diameter, that and rounding can
+// shift a squared distance from the center by about 4e-6. A shortcut needs this much to spare.
+const slack: F32 = 6e-6
 
 // These are the bits of a float that's above any `room`. They're added to the code of a collision
 // that stops a photon, so that it can also serve as a margin that no walk has.
