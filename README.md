@@ -37,16 +37,27 @@ There's no refraction or surface reflection, and no candle or table. The two mat
 For a real one, give its *reduced* scattering coefficient.
 
 ## Speed
-64 photons step together in SIMD lanes, and a fresh one takes over each lane as it empties. The run
-above, of 45 million steps, takes about 0.14 s on one core with AVX-512, and 0.04 s on four. `--plain`
-follows the photons one by one, and takes about 1.5 s on one core.
+128 photons step together in SIMD lanes, and a fresh one takes over as each finishes. A photon draws
+the same flights at every thickness, so it draws them once and goes through up to eight walls side by
+side. A flight that stays well inside its wall skips the geometry.
+
+| Eight walls, on four cores with AVX-512 | Steps | Time |
+|-|-|-|
+| The run above | 45 million | 0.02 s |
+| `--photons 10000000` | 4.5 billion | 1.3 s |
+| `--photons 10000000 --material porcelain` | 8.3 billion | 1.9 s |
+
+The two long runs take about 2 MB of memory, and slow/sweep.sh checks their tables. Walls that go side
+by side wait for the slowest, so one that's far thicker than the rest is quicker in a run of its own.
+`--plain` follows the photons one by one, and takes about 30 times as long.
 
 ## What's proved, and what's tested
-Proved, for both the SIMD walk and the plain one:
+Proved, for the plain walk (`--plain`) only:
 - Escaped, absorbed and cut off add up to exactly the number of photons asked for.
 - A material that absorbs nothing never records an absorption.
 
 Only tested:
+- Those two rules, for the SIMD walk that runs by default.
 - The two walks give exactly the same counts, on generated lanterns and in full-size runs. They share
   the random sequences, the sampling and the choice of band, which have their own tests.
 - The counts agree with the Beer-Lambert law, with solid angles and with a separately written model.
