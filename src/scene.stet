@@ -8,8 +8,9 @@ pub data Globe { diameter: F64, height: F64, flame: F64 }
 pub data Material { scattering: F64, absorption: F64 }
 
 // Positions are 32-bit floats, good to about 1e-7 of the radius. A wall or a mean free path has to
-// be much longer than that, or rounding would decide where the photons go.
-const finest_detail = 1e-5
+// be much longer than that, or rounding would decide where the photons go. So the diameter may be
+// at most 200,000 of either. The fraction lets in a figure that's on the limit as it was typed.
+const finest_detail = 200_000.000_000_001
 
 pub table Problem | message: Str {
   no_size         | "the diameter must be above 0"
@@ -38,32 +39,29 @@ pub fn Scene.new(globe: Globe, material: Material, wall: F64) -> Scene {
   claim if succeeds and material.absorption == 0.0 { result.absorption_odds == 0 }
 
   // Each test is written so that a NaN fails it.
-  radius = globe.diameter / 2.0
-  if not (radius > 0.0) { fail Problem.no_size }
+  if not (globe.diameter > 0.0) { fail Problem.no_size }
   if not (0.0 < globe.height <= globe.diameter) { fail Problem.bad_height }
   if not (material.scattering >= 0.0 and material.absorption >= 0.0) { fail Problem.negative_rate }
 
-  collision_rate = material.scattering + material.absorption
-  if not (collision_rate * radius * finest_detail <= 1.0) { fail Problem.too_dense }
-  if not (wall / radius >= finest_detail) { fail Problem.wall_too_thin }
-  if not (wall < radius) { fail Problem.no_hollow }
+  paths_across = (material.scattering + material.absorption) * globe.diameter
+  if not (paths_across <= finest_detail) { fail Problem.too_dense }
+  if not (wall > 0.0 and globe.diameter / wall <= finest_detail) { fail Problem.wall_too_thin }
+  if not (wall < globe.diameter - wall) { fail Problem.no_hollow }
   if not (wall < globe.flame < globe.diameter - wall and globe.flame < globe.height) {
     fail Problem.flame_outside
   }
 
-  hollow = 1.0 - wall / radius
+  hollow = 1.0 - globe.in_radii(wall)
   Scene {
     hollow_squared: F32(hollow * hollow),
-    rim: F32(globe.height / radius - 1.0),
-    flame: F32(globe.flame / radius - 1.0),
-    mean_free_path: if collision_rate == 0.0 {
-      F32.infinity()
-    } else {
-      F32(1.0 / (collision_rate * radius))
-    },
+    rim: F32(globe.in_radii(globe.height) - 1.0),
+    flame: F32(globe.in_radii(globe.flame) - 1.0),
+    mean_free_path: if paths_across == 0.0 { F32.infinity() } else { F32(2.0 / paths_across) },
     absorption_odds: absorption_odds(material),
   }
 }
+
+fn Globe.in_radii(self, length: F64) -> F64 { length / @diameter * 2.0 }
 
 // This is equal for lanterns that differ only in their walls.
 pub fn Scene.apart_from_wall(self) -> Scene { Scene { ..self, hollow_squared: 0.0 } }

@@ -41,6 +41,18 @@ test "detail that's too fine to simulate is refused" {
   expect Scene(globe, wax, 0.000_49) fails :wall_too_thin
 }
 
+test "a wall or a material that's just on the limit is accepted" {
+  for tenths in 10..3000 {
+    diameter = F64(tenths) / 10.0
+    shape = Globe { diameter, height: diameter, flame: diameter / 2.0 }
+    thinnest = "{5 * tenths}e-7".to_float() else panic("that's a number")
+    densest = Material { scattering: 200_000.0 / diameter, absorption: 0.0 }
+    expect Scene(shape, densest, thinnest) succeeds
+    expect Scene(shape, densest, thinnest * 0.999_999) fails :wall_too_thin
+    expect Scene(shape, Material { ..densest, absorption: 1e-6 }, thinnest) fails :too_dense
+  }
+}
+
 test "a lantern of any size gives a refusal or a sound scene" (
   diameter: F64,
   material: Material,
