@@ -3,7 +3,7 @@ import io
 import ./swarm
 import ./plain
 import ./report
-import ./scene { Globe, Material, Scene }
+import ./scene { Globe, Material, Scene, is_allowed }
 import ./tally { Batch, StepLimit }
 
 // These materials are made up. Their rates are per millimeter.
@@ -58,7 +58,19 @@ fn Options.chosen_material(self) -> Material {
 
 fn main() -> u8 {
   options = cli.read<Options>("lantern") catch e { return cli.report(e) }
-  walls = if options.walls.is_empty() { default_walls } else { options.walls }
+  predict(options, if options.walls.is_empty() { default_walls } else { options.walls })
+}
+
+// Prints the table for these walls, and returns the exit code.
+fn predict(options: Options, walls: [F64]) -> u8 {
+  spec are_allowed = every wall in walls {
+    is_allowed(options.globe(), options.chosen_material(), wall)
+  }
+
+  claim if are_allowed { result == 0 and Console.print called }
+  claim if not are_allowed {
+    result == 2 and io.print_error called and Console.print never called
+  }
 
   // Check every thickness first, so that a mistake in the last doesn't wait for the others.
   var scenes = List<Scene>()

@@ -20,6 +20,7 @@ test "it tries eight walls, unless it's given some" with scenarios {
   with_tool(() => {
     expect column("--photons 20", wall_column) == ["1", "2", "3", "4", "5", "6", "7", "8"]
     expect column("--photons 20 3 0.5 3", wall_column) == ["3", "0.5", "3"]
+    expect column("--photons 20 0.0006", wall_column) == ["0.0006"]
   })
 }
 

@@ -35,8 +35,55 @@ pub type Scene {
     and flame <= rim
     and mean_free_path > 0.0
 
+// The flame has room inside the wall and below the rim, and the material doesn't make light.
+pub spec fn can_be_built(globe: Globe, material: Material, wall: F64) -> Bool {
+  0.0 < wall < globe.flame < globe.height <= globe.diameter
+    and globe.flame < globe.diameter - wall
+    and material.scattering >= 0.0
+    and material.absorption >= 0.0
+}
+
+spec fn is_too_thin(globe: Globe, wall: F64) -> Bool {
+  not (wall / globe.diameter * 200_000.000_000_001 >= 1.0)
+}
+
+spec fn is_too_dense(globe: Globe, material: Material) -> Bool {
+  not ((material.scattering + material.absorption) * globe.diameter <= 200_000.000_000_001)
+}
+
+pub spec fn is_allowed(globe: Globe, material: Material, wall: F64) -> Bool {
+  can_be_built(globe, material, wall)
+    and not (is_too_thin(globe, wall) or is_too_dense(globe, material))
+}
+
+// What each refusal tells the user.
+spec fn is_true_of(problem: Problem, globe: Globe, material: Material, wall: F64) -> Bool {
+  match problem {
+    :no_size => not (globe.diameter > 0.0)
+    :bad_height => not (0.0 < globe.height <= globe.diameter)
+    :negative_rate => not (material.scattering >= 0.0 and material.absorption >= 0.0)
+    :too_dense => is_too_dense(globe, material)
+    :wall_too_thin => is_too_thin(globe, wall)
+    :no_hollow => not (wall < globe.diameter - wall)
+    :flame_outside => not (wall < globe.flame < min(globe.diameter - wall, globe.height))
+  }
+}
+
 pub fn Scene.new(globe: Globe, material: Material, wall: F64) -> Scene {
+  claim succeeds == is_allowed(globe, material, wall)
+  claim every problem: Problem {
+    if fails problem { is_true_of(problem, globe, material, wall) }
+  }
+
+  tested claim never panics
   claim if succeeds and material.absorption == 0.0 { result.absorption_odds == 0 }
+
+  // No wall or mean free path is under 80 roundings of a position, and no flame is in the wall.
+  claim if succeeds and 1e-6 <= globe.diameter <= 1e6 {
+    result.hollow_squared <= 0.999_981
+      and result.mean_free_path >= 0.99e-5
+      and result.flame * result.flame <= result.hollow_squared + 1e-6
+  }
 
   // Each test is written so that a NaN fails it.
   if not (globe.diameter > 0.0) { fail Problem.no_size }
@@ -45,13 +92,19 @@ pub fn Scene.new(globe: Globe, material: Material, wall: F64) -> Scene {
 
   paths_across = (material.scattering + material.absorption) * globe.diameter
   if not (paths_across <= finest_detail) { fail Problem.too_dense }
-  if not (wall > 0.0 and globe.diameter / wall <= finest_detail) { fail Problem.wall_too_thin }
+  if not (wall / globe.diameter * finest_detail >= 1.0) { fail Problem.wall_too_thin }
   if not (wall < globe.diameter - wall) { fail Problem.no_hollow }
   if not (wall < globe.flame < globe.diameter - wall and globe.flame < globe.height) {
     fail Problem.flame_outside
   }
 
   hollow = 1.0 - globe.in_radii(wall)
+  prove if paths_across > 0.0 { 2.0 / paths_across >= 2.0 / finest_detail }
+  prove if 1e-6 <= globe.diameter <= 1e6 { -1e-9 <= hollow <= 0.999_990_1 }
+  prove if 1e-6 <= globe.diameter <= 1e6 {
+    (globe.in_radii(globe.flame) - 1.0).abs() <= hollow + 1e-9
+  }
+
   Scene {
     hollow_squared: F32(hollow * hollow),
     rim: F32(globe.in_radii(globe.height) - 1.0),

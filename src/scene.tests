@@ -74,3 +74,18 @@ test "bands have equal heights, from the bottom to the rim" {
 
   expect scene.band_at(-1.000_001) == 0 and scene.band_at(0.5) == band_count - 1
 }
+
+type Millimeters = Int where -1 <= it <= 9
+
+// Whole numbers this small often tie, and have no rounding.
+test "a lantern is accepted just when its flame has room" (
+  diameter: Millimeters,
+  height: Millimeters,
+  flame: Millimeters,
+  wall: Millimeters,
+) {
+  shape = Globe { diameter: F64(diameter), height: F64(height), flame: F64(flame) }
+  is_in_hollow = (2 * flame - diameter).abs() < diameter - 2 * wall
+  has_room = wall > 0 and is_in_hollow and flame < height <= diameter
+  expect (Scene(shape, wax, F64(wall)) succeeds) == has_room
+}
