@@ -1,12 +1,14 @@
 // The plain walk, which follows photons one by one.
 import parallel
-import ./chance { Count, Sequence }
-import ./scene { Scene }
-import ./tally { Batch, Fate, StepLimit, Tally, counted }
+import ./chance { Count, Direction, Sequence }
+import ./model
+import ./scene { Point, Scene }
+import ./tally { Batch, Fate, StepLimit, Tally, column_of, counted }
 
 // Returns the counts for each scene.
 pub fn follow_each(scenes: [Scene], batch: Batch) -> List<Tally> {
   claim result.size == scenes.size
+  claim every at, counts in result { model.is_tally(counts, scenes[at], batch) }
   claim every counts in result { counted(counts) == batch.count }
   claim every at, counts in result {
     if scenes[at].absorption_odds == 0 { counts.absorbed == 0 }
@@ -16,11 +18,16 @@ pub fn follow_each(scenes: [Scene], batch: Batch) -> List<Tally> {
 }
 
 pub fn follow(scene: Scene, batch: Batch) -> Tally {
+  claim model.is_tally(result, scene, batch)
   claim counted(result) == batch.count
   claim if scene.absorption_odds == 0 { result.absorbed == 0 }
 
   var counts = Tally {}
   for launched in 0..batch.count {
+    invariant every column in 0..tally.column_count {
+      counts.column(column) == model.total(scene, batch, launched, column)
+    }
+
     (fate, steps) = follow_photon(scene, batch.seed, batch.first + launched, batch.max_steps)
     counts.record(fate, steps)
   }
@@ -30,40 +37,67 @@ pub fn follow(scene: Scene, batch: Batch) -> Tally {
 
 // Returns the photon's fate, and how many steps it took.
 fn follow_photon(scene: Scene, seed: u64, photon: Count, max_steps: StepLimit) -> (Fate, u32) {
+  spec ending = model.ending_of_photon(scene, seed, photon, max_steps)
+  claim column_of(result.0) == ending.column and result.1 == ending.steps
   claim if scene.absorption_odds == 0 { result.0 is not :absorbed }
 
   var sequence = Sequence.of_photon(seed, photon)
-  var x = F32(0), y = F32(0), z = scene.flame, steps: u32 = 0
+  var at = Point { x: 0.0, y: 0.0, z: scene.flame }, steps: u32 = 0
   while steps < max_steps {
-    steps += 1
-    heading = chance.direction(sequence.next())
-    var distance = chance.free_paths(sequence.next()) * scene.mean_free_path
+    spec rest =
+      model.ending(scene, at, model.draw(sequence, scene.mean_free_path), max_steps - steps)
 
-    // The line of flight comes nearest to the center after this distance, which may be negative.
-    nearest = -(x * heading.x + y * heading.y + z * heading.z)
-    miss_squared = x * x + y * y + z * z - nearest * nearest
-
-    // Only the material uses up a free path, so a stretch across the hollow is added to it.
-    if miss_squared < scene.hollow_squared {
-      half_chord = (scene.hollow_squared - miss_squared).sqrt()
-      enters = if nearest - half_chord > 0.0 { nearest - half_chord } else { 0.0 }
-      leaves = nearest + half_chord
-      if leaves > 0.0 and enters < distance { distance += leaves - enters }
+    invariant if steps < max_steps {
+      rest.column == ending.column and steps + rest.steps == ending.steps
     }
 
-    to_outside = if miss_squared < 1.0 { nearest + (1.0 - miss_squared).sqrt() } else { nearest }
-    reaches_outside = distance >= to_outside
-    if reaches_outside { distance = to_outside }
+    invariant if steps >= max_steps {
+      ending.column == tally.cut_off_column and ending.steps == steps
+    }
 
-    x += distance * heading.x
-    y += distance * heading.y
-    z += distance * heading.z
+    steps += 1
+    heading = chance.direction(sequence.next())
+    free_path = chance.free_paths(sequence.next()) * scene.mean_free_path
+    landing = fly(at, heading, free_path, scene.hollow_squared)
+    at = landing.at
 
     // The lantern is convex, so light that has left never meets it again.
-    if z > scene.rim { return (:out_the_top, steps) }
-    if reaches_outside { return (:through_wall(scene.band_at(z)), steps) }
+    if at.z > scene.rim { return (:out_the_top, steps) }
+    if landing.is_outside { return (:through_wall(scene.band_at(at.z)), steps) }
     if chance.happens(scene.absorption_odds, sequence.next()) { return (:absorbed, steps) }
   }
 
   (:cut_off, steps)
+}
+
+pub data Landing { at: Point, is_outside: Bool }
+
+// One flight, which ends at a collision or at the globe's outer surface.
+pub inline fn fly(from: Point, heading: Direction, free_path: F32, hollow_squared: F32) -> Landing {
+  Point { x, y, z } = from
+  var distance = free_path
+
+  // The line of flight comes nearest to the center after this distance, which may be negative.
+  nearest = -(x * heading.x + y * heading.y + z * heading.z)
+  miss_squared = x * x + y * y + z * z - nearest * nearest
+
+  // Only the material uses up a free path, so a stretch across the hollow is added to it.
+  if miss_squared < hollow_squared {
+    half_chord = (hollow_squared - miss_squared).sqrt()
+    enters = if nearest - half_chord > 0.0 { nearest - half_chord } else { 0.0 }
+    leaves = nearest + half_chord
+    if leaves > 0.0 and enters < distance { distance += leaves - enters }
+  }
+
+  to_outside = if miss_squared < 1.0 { nearest + (1.0 - miss_squared).sqrt() } else { nearest }
+  is_outside = distance >= to_outside
+  if is_outside { distance = to_outside }
+
+  at = Point {
+    x: x + distance * heading.x,
+    y: y + distance * heading.y,
+    z: z + distance * heading.z,
+  }
+
+  Landing { at, is_outside }
 }

@@ -22,6 +22,9 @@ pub table Problem | message: Str {
   flame_outside   | "the flame must be in the hollow, clear of the wall and below the rim"
 }
 
+// In the same units as a Scene. z points up.
+pub data Point { x: F32, y: F32, z: F32 }
+
 // One lantern, as its photons see it. The origin is the globe's center, and its outer radius is 1.
 pub type Scene {
   pub readonly hollow_squared: F32,  // The square of the inner radius.

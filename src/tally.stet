@@ -34,7 +34,47 @@ pub spec fn counted(counts: Tally) -> Int {
   counts.glow.sum() + counts.out_the_top + counts.absorbed + counts.cut_off
 }
 
+// Proofs take a tally a column at a time. The first has the steps, and each fate has one more.
+pub const column_count = band_count + 4
+pub const steps_column = 0
+pub const top_column = band_count + 1
+pub const absorbed_column = band_count + 2
+pub const cut_off_column = band_count + 3
+
+pub spec fn column_of(fate: Fate) -> Int {
+  match fate {
+    :through_wall(band) => band + 1
+    :out_the_top => top_column
+    :absorbed => absorbed_column
+    :cut_off => cut_off_column
+  }
+}
+
+pub spec fn Tally.column(self, column: Int) -> Int {
+  if 1 <= column <= band_count { return @glow[column - 1] }
+  match column {
+    tally.steps_column => @steps
+    tally.top_column => @out_the_top
+    tally.absorbed_column => @absorbed
+    tally.cut_off_column => @cut_off
+    else => 0
+  }
+}
+
+// How a walk ends: the column of its fate, and the steps that it takes to get there.
+pub spec data Ending { column: Int, steps: Int }
+
+// What the walk adds to a column.
+pub spec fn Ending.worth(self, column: Int) -> Int {
+  if column == steps_column { @steps } else if column == @column { 1 } else { 0 }
+}
+
 pub inline fn Tally.record(edit self, fate: Fate, steps: u32) {
+  claim every column in 0..column_count {
+    @column(column)
+      == (old self).column(column) + Ending { column: column_of(fate), steps }.worth(column)
+  }
+
   claim counted(self) == counted(old self) + 1
   claim @absorbed == old @absorbed + if fate is :absorbed { 1 } else { 0 }
 
@@ -49,6 +89,10 @@ pub inline fn Tally.record(edit self, fate: Fate, steps: u32) {
 }
 
 pub fn Tally.add(edit self, other: Tally) {
+  claim every column in 0..column_count {
+    @column(column) == (old self).column(column) + other.column(column)
+  }
+
   claim counted(self) == counted(old self) + counted(other)
   claim @absorbed == old @absorbed + other.absorbed
 
