@@ -2,7 +2,8 @@
 //
 // Drawing takes three passes, because one long chain of arithmetic would leave the processor
 // waiting on it. `draw_bits` comes first, and the other two may follow in either order.
-import ./chance { Count, Sequence }
+import ./chance { Count, Direction, Sequence }
+import ./geometry { shortened }
 
 // A vector holds this many 32-bit numbers.
 pub const lane_count = 16
@@ -52,6 +53,10 @@ pub inline fn Flights.start(
   @draw_headings(vectors)
 }
 
+pub inline fn Flights.heading(self, slot: Slot) -> Direction {
+  Direction { x: @heading_x[slot], y: @heading_y[slot], z: @heading_z[slot] }
+}
+
 inline fn Flights.sequence(self, slot: Slot) -> Sequence {
   Sequence { a: @a[slot], b: @b[slot], c: @c[slot], d: @d[slot] }
 }
@@ -77,7 +82,7 @@ pub inline fn Flights.draw_lengths(edit self, vectors: Vectors, mean_free_path: 
   for vector in 0..vectors {
     for k in 0..lane_count {
       slot = vector * lane_count + k
-      @free_path[slot] = chance.free_paths(@length_bits[slot]) * mean_free_path
+      @free_path[slot] = shortened(chance.free_paths(@length_bits[slot]) * mean_free_path)
     }
   }
 }

@@ -6,13 +6,13 @@
 // right for most of them. `cross_hollow` moves those that came near a surface again, and `settle`
 // finds the fates in those that may have left the lantern or been stopped.
 //
-// Positions are rounded at just the same points as in plain.stet, which is what makes the two give
-// exactly the same counts. So a change to either's arithmetic has to be made in both.
+// The arithmetic for one lane is in geometry.stet, with the proof that the sieve is safe.
 import masks { Lane16 }
 import ./chance
 import ./flights { Flights, Slot, Vectors, lane_count, slot_count }
+import ./geometry { Line, line_of, moved }
 import ./ledger { Ledger, no_fate }
-import ./scene { Scene }
+import ./scene { Point, Scene }
 import ./tally { StepLimit }
 
 type Floats = [F32; lane_count]
@@ -24,24 +24,20 @@ const nowhere = F32.nan()
 // Counts the steps that all of the photons take together. It wraps around.
 pub type Tick = u32
 
-// A heading's squared length is within 6e-7 of 1. Over a whole diameter, that and rounding can
-// shift a squared distance from the center by about 4e-6. A shortcut needs this much to spare.
-const slack: F32 = 6e-6
-
 // These are the bits of a float that's above any `room`. They're added to the code of a collision
 // that stops a photon, so that it can also serve as a margin that no walk has.
 const too_wide: u32 = 0x4000_0000
 
 pub type Walks<n> {
   // Each step reads one half of these and writes the other, so that a row can be moved again.
-  x: [F32; 2 * slot_count / n * lane_count],
-  y: [F32; 2 * slot_count / n * lane_count],
-  z: [F32; 2 * slot_count / n * lane_count],
+  x: [[Floats; slot_count / n]; 2],
+  y: [[Floats; slot_count / n]; 2],
+  z: [[Floats; slot_count / n]; 2],
 
   // These describe the line of a flight that came near a surface, from one pass to the next.
-  past_nearest: [F32; slot_count / n * lane_count],  // From its point that's nearest the center.
-  miss_squared: [F32; slot_count / n * lane_count],
-  length: [F32; slot_count / n * lane_count],  // Half of its chord, and later the flight's reach.
+  past_nearest: [Floats; slot_count / n],  // From its point that's nearest the center.
+  miss_squared: [Floats; slot_count / n],
+  length: [Floats; slot_count / n],  // Half of its chord, and later the flight's reach.
 
   // These are the same in every wall. The floats are kept as bits, since it's only integers that
   // the compiler can load and repeat in pairs by one instruction.
@@ -52,8 +48,7 @@ pub type Walks<n> {
   collision: [u32; slot_count] = [0; slot_count],  // The fate of a photon that doesn't get out.
   last_tick: [Tick; slot_count] = [0; slot_count],
 
-  // Each lane's wall. In squared distances from the center, it reaches from `hollow_squared` to 1.
-  // `middle` is halfway, and `room` is the square of how far it's safe to be from there.
+  // Each lane's wall.
   hollow_squared: Floats = zeros,
   middle: Floats = zeros,
   room: Floats = zeros,
@@ -68,28 +63,35 @@ pub type Walks<n> {
 
 pub inline fn Walks.new<n>() -> Walks<n> {
   Walks<n> {
-    x: [0.0; 2 * slot_count / n * lane_count],
-    y: [0.0; 2 * slot_count / n * lane_count],
-    z: [nowhere; 2 * slot_count / n * lane_count],
-    past_nearest: [0.0; slot_count / n * lane_count],
-    miss_squared: [0.0; slot_count / n * lane_count],
-    length: [0.0; slot_count / n * lane_count],
+    x: [[zeros; slot_count / n]; 2],
+    y: [[zeros; slot_count / n]; 2],
+    z: [[[nowhere; lane_count]; slot_count / n]; 2],
+    past_nearest: [zeros; slot_count / n],
+    miss_squared: [zeros; slot_count / n],
+    length: [zeros; slot_count / n],
   }
 }
 
 pub inline fn Walks.set_wall<n>(edit self, lane: Lane16, scene: Scene) {
-  width = 1.0 - scene.hollow_squared
-  leeway = at_least_zero(width / 2.0 - slack)
+  width = geometry.width(scene.hollow_squared)
   @hollow_squared[lane] = scene.hollow_squared
-  @middle[lane] = 1.0 - width / 2.0
-  @room[lane] = leeway * leeway
+  @middle[lane] = geometry.middle(scene.hollow_squared)
+  @room[lane] = geometry.room(scene.hollow_squared)
   @flame[lane] = scene.flame
   if width > @widest[0] { @widest = [width; lane_count] }
 }
 
-// Where the positions after this tick begin.
-inline fn half_after<n>(tick: Tick) -> Int { Int(tick & 1) * (slot_count / n * lane_count) }
-inline fn half_before<n>(tick: Tick) -> Int { half_after<n>(~tick) }
+type Half = Int where 0 <= it <= 1
+
+// Where the positions after this tick are.
+inline fn half_after(tick: Tick) -> Half { Int(tick & 1) }
+inline fn half_before(tick: Tick) -> Half { half_after(~tick) }
+
+inline fn Walks.point<n>(self, half: Half, row: Size, lane: Lane16) -> Point {
+  require row < slot_count / n
+
+  Point { x: @x[half][row][lane], y: @y[half][row][lane], z: @z[half][row][lane] }
+}
 
 // A photon that's launched after this tick may take `max_steps` more.
 pub inline fn Walks.limit_steps<n>(edit self, slot: Slot, tick: Tick, max_steps: StepLimit) {
@@ -100,21 +102,21 @@ pub inline fn Walks.limit_steps<n>(edit self, slot: Slot, tick: Tick, max_steps:
 pub inline fn Walks.launch<n>(edit self, row: Size, photons: u32, tick: Tick, edit book: Ledger) {
   require row < slot_count / n
 
-  at = half_after<n>(tick) + row * lane_count
+  half = half_after(tick)
   var flames = zeros
   for k in 0..lane_count {
     is_new = photons & (u32(1) << (k % n)) != 0
-    @x[at + k] = if is_new { 0.0 } else { @x[at + k] }
-    @y[at + k] = if is_new { 0.0 } else { @y[at + k] }
-    @z[at + k] = if is_new { @flame[k] } else { @z[at + k] }
+    @x[half][row][k] = if is_new { 0.0 } else { @x[half][row][k] }
+    @y[half][row][k] = if is_new { 0.0 } else { @y[half][row][k] }
+    @z[half][row][k] = if is_new { @flame[k] } else { @z[half][row][k] }
     flames[k] = if is_new { @flame[k] } else { nowhere }
   }
 
   book.begin_walks(k => not flames[k].is_nan())
 }
 
-// Only a flight that's longer than the lantern meets this cap, and `drift` never takes one. With
-// it, the compiler knows that there's no NaN for `bits` to test for.
+// Only a margin that no walk has can meet this cap. With it, the compiler knows that there's no NaN
+// for `bits` to test for.
 inline fn capped_bits(value: F32) -> u32 {
   (if value < 4.0 { value } else { 4.0 }).bits()
 }
@@ -135,7 +137,7 @@ pub inline fn Walks.plan<n>(
       collision = if is_absorbed { too_wide + ledger.absorbed } else { otherwise }
 
       path = flying.free_path[slot]
-      @margin[slot] = capped_bits((path * @widest[k]).mul_add(path, F32.from_bits(collision)))
+      @margin[slot] = capped_bits(geometry.margin(path, @widest[k], F32.from_bits(collision)))
       @collision[slot] = collision
       @move_x[slot] = capped_bits(path * flying.heading_x[slot])
       @move_y[slot] = capped_bits(path * flying.heading_y[slot])
@@ -147,27 +149,24 @@ pub inline fn Walks.plan<n>(
 const every_lane: u16 = 0xffff
 
 // Moves a row, and returns the lanes that are then well inside their walls, or have no walk.
-//
-// A flight of length L that dips into the hollow ends with a squared distance that's within L^2 of
-// `hollow_squared`. A margin of at least L^2 times the wall's width rules that out.
 inline fn Walks.move_row<n>(
   edit self,
-  at: Size,
+  half: Half,
+  row: Size,
   x: Floats,
   y: Floats,
   z: Floats,
   margin: Floats,
   rim: F32,
 ) -> u16 {
-  require at + lane_count <= 2 * slot_count / n * lane_count
+  require row < slot_count / n
 
   var needed = zeros
   for k in 0..lane_count {
-    off_middle = z[k].mul_add(z[k], y[k].mul_add(y[k], x[k].mul_add(x[k], -@middle[k])))
-    needed[k] = off_middle.mul_add(off_middle, margin[k])
+    needed[k] = geometry.room_needed(Point { x: x[k], y: y[k], z: z[k] }, @middle[k], margin[k])
   }
 
-  for k in 0..lane_count { (@x[at + k], @y[at + k], @z[at + k]) = (x[k], y[k], z[k]) }
+  (@x[half][row], @y[half][row], @z[half][row]) = (x, y, z)
   masks.bitmask_x16(k => (not (z[k] > rim)) & (not (needed[k] >= @room[k])))
 }
 
@@ -178,22 +177,18 @@ pub inline fn Walks.drift<n>(edit self, vectors: Vectors, scene: Scene, tick: Ti
   for row in reverse 0..vectors * (lane_count / n) {
     var x = zeros, y = zeros, z = zeros, margin = zeros
     for k in 0..lane_count {
-      (from, slot) = (half_before<n>(tick) + row * lane_count + k, row * n + k % n)
-      x[k] = @x[from] + F32.from_bits(@move_x[slot])
-      y[k] = @y[from] + F32.from_bits(@move_y[slot])
-      z[k] = @z[from] + F32.from_bits(@move_z[slot])
+      (from, slot) = (@point(half_before(tick), row, k), row * n + k % n)
+      x[k] = from.x + F32.from_bits(@move_x[slot])
+      y[k] = from.y + F32.from_bits(@move_y[slot])
+      z[k] = from.z + F32.from_bits(@move_z[slot])
       margin[k] = F32.from_bits(@margin[slot])
     }
 
-    safe = @move_row(half_after<n>(tick) + row * lane_count, x, y, z, margin, scene.rim)
+    safe = @move_row(half_after(tick), row, x, y, z, margin, scene.rim)
     doubtful = (doubtful <<% 1) + u64(safe < every_lane)
   }
 
   doubtful
-}
-
-inline fn at_least_zero(value: F32) -> F32 {
-  if value > 0.0 { value } else { 0.0 }
 }
 
 // A set of rows has a bit for each. This takes out the first.
@@ -213,15 +208,9 @@ inline fn Walks.measure<n>(edit self, flying: Flights, rows: u64, tick: Tick) {
   while left != 0 {
     row = pop_row<n>(edit left)
     for k in 0..lane_count {
-      (at, slot) = (row * lane_count + k, row * n + k % n)
-      from = half_before<n>(tick) + at
-      (x, y, z) = (@x[from], @y[from], @z[from])
-      past = x * flying.heading_x[slot] + y * flying.heading_y[slot] + z * flying.heading_z[slot]
-      miss_squared = x * x + y * y + z * z - past * past
-      (@past_nearest[at], @miss_squared[at]) = (past, miss_squared)
-
-      // A line that misses the hollow gets a chord of no length.
-      @length[at] = at_least_zero(@hollow_squared[k] - miss_squared).sqrt()
+      line = line_of(@point(half_before(tick), row, k), flying.heading(row * n + k % n))
+      (@past_nearest[row][k], @miss_squared[row][k]) = (line.past_nearest, line.miss_squared)
+      @length[row][k] = geometry.half_chord(line.miss_squared, @hollow_squared[k])
     }
   }
 }
@@ -242,26 +231,44 @@ pub inline fn Walks.cross_hollow<n>(
     row = pop_row<n>(edit left)
     var x = zeros, y = zeros, z = zeros, margin = zeros, reach = zeros
     for k in 0..lane_count {
-      (at, slot) = (row * lane_count + k, row * n + k % n)
-      (past, half_chord, free_path) = (@past_nearest[at], @length[at], flying.free_path[slot])
-      enters = at_least_zero(past.mul_add(-1.0, -half_chord))  // This is one instruction.
-      in_hollow = at_least_zero(half_chord - past - enters)
-      reach[k] = if enters < free_path { free_path + in_hollow } else { free_path }
-
-      from = half_before<n>(tick) + at
-      x[k] = @x[from] + reach[k] * flying.heading_x[slot]
-      y[k] = @y[from] + reach[k] * flying.heading_y[slot]
-      z[k] = @z[from] + reach[k] * flying.heading_z[slot]
+      slot = row * n + k % n
+      reach[k] = geometry.reach(@past_nearest[row][k], @length[row][k], flying.free_path[slot])
+      to = moved(@point(half_before(tick), row, k), flying.heading(slot), reach[k])
+      (x[k], y[k], z[k]) = (to.x, to.y, to.z)
       margin[k] = F32.from_bits(@collision[slot])
     }
 
-    for k in 0..lane_count { @length[row * lane_count + k] = reach[k] }
-    safe = @move_row(half_after<n>(tick) + row * lane_count, x, y, z, margin, scene.rim)
+    @length[row] = reach
+    safe = @move_row(half_after(tick), row, x, y, z, margin, scene.rim)
     @safe[row] = safe
     doubtful |= u64(safe < every_lane) << row
   }
 
   doubtful
+}
+
+// The code for what a flight has done to a walk, and the walk's new height.
+inline fn Walks.verdict<n>(
+  self,
+  flying: Flights,
+  scene: Scene,
+  tick: Tick,
+  row: Size,
+  lane: Lane16,
+) -> (u32, F32) {
+  require row < slot_count / n
+
+  (slot, reach) = (row * n + lane % n, @length[row][lane])
+  line = Line { past_nearest: @past_nearest[row][lane], miss_squared: @miss_squared[row][lane] }
+  to_outside = line.to_outside()
+  distance = if reach < to_outside { reach } else { to_outside }
+  z = @z[half_before(tick)][row][lane] + distance * flying.heading_z[slot]
+
+  // Each line overrides those above it. A lane with no walk fails all three tests.
+  var code = if reach < to_outside { @collision[slot] } else { no_fate }
+  code = if reach >= to_outside { ledger.through_wall(scene.band_at(z)) } else { code }
+  code = if z > scene.rim { ledger.out_the_top } else { code }
+  (code, if code == no_fate { z } else { nowhere })
 }
 
 // Records the walks in these rows that this tick's flights have ended, and empties their lanes.
@@ -278,21 +285,10 @@ pub inline fn Walks.settle<n>(
     row = pop_row<n>(edit left)
     var codes = [no_fate; lane_count], heights = zeros
     for k in 0..lane_count {
-      (at, slot) = (row * lane_count + k, row * n + k % n)
-      reach = @length[at]
-      to_outside = at_least_zero(1.0 - @miss_squared[at]).sqrt() - @past_nearest[at]
-      distance = if reach < to_outside { reach } else { to_outside }
-      z = @z[half_before<n>(tick) + at] + distance * flying.heading_z[slot]
-
-      // Each line overrides those above it. A lane with no walk fails all three tests.
-      var code = if reach < to_outside { @collision[slot] } else { no_fate }
-      code = if reach >= to_outside { ledger.through_wall(scene.band_at(z)) } else { code }
-      code = if z > scene.rim { ledger.out_the_top } else { code }
-      codes[k] = code
-      heights[k] = if code == no_fate { z } else { nowhere }
+      (codes[k], heights[k]) = @verdict(flying, scene, tick, row, k)
     }
 
-    for k in 0..lane_count { @z[half_after<n>(tick) + row * lane_count + k] = heights[k] }
+    @z[half_after(tick)][row] = heights
     @alive[row] = masks.bitmask_x16(k => not heights[k].is_nan())
     book.record(codes)
   }
