@@ -15,60 +15,117 @@ import ./walks { Tick, Walks, pop_row }
 const group_size = 8
 type Tallies = [Tally; group_size]
 
-// Each vector has `n` photons in it.
-simd fn follow_in_lanes<n>(group: [Scene], batch: Batch) -> Tallies {
+// One core's work on a batch. Each vector has `n` photons in it.
+type Swarm<n> {
+  walking: Walks<n>,
+  flying: Flights,
+  fresh: Flights,  // The photons that are next to be launched.
+  book: Ledger,
+}
+
+// Launches a photon in each of the row's vacant slots, while there are any left.
+inline fn Swarm.refill<n>(
+  edit self,
+  row: Size,
+  edit launched: Count,
+  lantern: Scene,
+  batch: Batch,
+  tick: Tick,
+) {
+  require row < slot_count / n
+
+  var vacancies = u64(@walking.vacancies(row)), filled: u32 = 0
+  while vacancies != 0 and launched < batch.count {
+    place = masks.first_set_bit(vacancies)
+    vacancies = masks.clear_first_set_bit(vacancies)
+    if launched % slot_count == 0 {
+      count = min(batch.count - launched, slot_count)
+      @fresh.start(batch.seed, batch.first + launched, count, lantern.mean_free_path)
+    }
+
+    @flying.adopt(row * n + place, @fresh, launched % slot_count)
+    @walking.limit_steps(row * n + place, tick, batch.max_steps)
+    filled |= u32(1) << place
+    launched += 1
+  }
+
+  @walking.launch(row, filled, tick, edit @book)
+}
+
+// Takes one step of every walk, and returns the rows in which some may have ended.
+inline fn Swarm.step<n>(
+  edit self,
+  vectors: Vectors,
+  exposed_rows: u64,
+  lantern: Scene,
+  tick: Tick,
+) -> u64 {
+  // The next flights are drawn between the passes, while the processor waits for their results.
+  // Each part is drawn just after the last pass that reads this flight's.
+  @walking.plan(@flying, vectors, lantern, tick)
+  crossing_rows = @walking.drift(vectors, lantern, tick) | exposed_rows
+  @book.count_step()
+  @flying.draw_bits(vectors)
+  ending_rows = @walking.cross_hollow(@flying, crossing_rows, lantern, tick)
+  @flying.draw_lengths(vectors, lantern.mean_free_path)
+  @walking.settle(@flying, ending_rows, lantern, tick, edit @book)
+  @flying.draw_headings(vectors)
+  ending_rows
+}
+
+// Returns none if rounding carries a photon well outside the globe. That would take it hundreds of
+// steps out there, each with an even chance of escape.
+simd fn follow_in_lanes<n>(group: [Scene], batch: Batch) -> Tallies? {
   require 1 <= group.size <= lane_count / n
 
   lantern = group[0]
-  var walking = Walks<n>(), flying = Flights(), fresh = Flights(), book = Ledger()
-  for lane in 0..group.size * n { walking.set_wall(lane, group[lane / n]) }
+  var swarm = Swarm<n> { walking: Walks<n>(), flying: Flights(), fresh: Flights(), book: Ledger() }
+  for lane in 0..group.size * n { swarm.walking.set_wall(lane, group[lane / n]) }
 
   vectors: Vectors = min(batch.count, slot_count).ceil_div(lane_count)
   var launched: Count = 0, tick: Tick = 0
   var vacant_rows = masks.bitmask_x64(row => row * n < vectors * lane_count)
+
+  // A flight from near a surface, or from the flame, can't be left to `drift`.
+  var exposed_rows: u64 = 0
   loop {
-    // A flight from near a surface, or from the flame, can't be left to `drift`.
-    var exposed_rows = walking.rows_at_surface()
     while vacant_rows != 0 {
       row = pop_row<n>(edit vacant_rows)
-      var vacancies = u64(walking.vacancies(row)), filled: u32 = 0
-      while vacancies != 0 and launched < batch.count {
-        place = masks.first_set_bit(vacancies)
-        vacancies = masks.clear_first_set_bit(vacancies)
-        if launched % slot_count == 0 {
-          count = min(batch.count - launched, slot_count)
-          fresh.start(batch.seed, batch.first + launched, count, lantern.mean_free_path)
-        }
-
-        flying.adopt(row * n + place, fresh, launched % slot_count)
-        walking.limit_steps(row * n + place, tick, batch.max_steps)
-        filled |= u32(1) << place
-        launched += 1
-      }
-
-      walking.launch(row, filled, tick, edit book)
+      swarm.refill(row, edit launched, lantern, batch, tick)
       exposed_rows |= u64(1) << row
     }
 
-    if not book.has_walks() { break }
+    if not swarm.book.has_walks() { break }
     tick = tick +% 1
 
-    // The next flights are drawn between the passes, while the processor waits for their results.
-    // Each part is drawn just after the last pass that reads this flight's.
-    walking.plan(flying, vectors, lantern, tick)
-    crossing_rows = walking.drift(vectors, lantern, tick) | exposed_rows
-    book.count_step()
-    flying.draw_bits(vectors)
-    ending_rows = walking.cross_hollow(flying, crossing_rows, lantern, tick)
-    flying.draw_lengths(vectors, lantern.mean_free_path)
-    walking.settle(flying, ending_rows, lantern, tick, edit book)
-    flying.draw_headings(vectors)
-    vacant_rows = ending_rows & masks.bitmask_x64(row => walking.vacancies(row) != 0)
+    ending_rows = swarm.step(vectors, exposed_rows, lantern, tick)
+    vacant_rows = ending_rows & masks.bitmask_x64(row => swarm.walking.vacancies(row) != 0)
+    exposed_rows = swarm.walking.rows_at_surface()
+    if swarm.walking.has_stray(exposed_rows, tick) { return none }
   }
 
-  book.turn_page()
+  swarm.book.turn_page()
   var counts = [Tally {}; group_size]
-  for lane in 0..group.size * n { counts[lane / n].add(book.tally(lane)) }
+  for lane in 0..group.size * n { counts[lane / n].add(swarm.book.tally(lane)) }
+  counts
+}
+
+fn follow_in_widest_lanes(group: [Scene], batch: Batch) -> Tallies? {
+  require 1 <= group.size <= group_size
+
+  match group.size {
+    1 => follow_in_lanes<16>(group, batch)
+    2 => follow_in_lanes<8>(group, batch)
+    3..=4 => follow_in_lanes<4>(group, batch)
+    else => follow_in_lanes<2>(group, batch)
+  }
+}
+
+fn follow_one_by_one(group: [Scene], batch: Batch) -> Tallies {
+  require group.size <= group_size
+
+  var counts = [Tally {}; group_size]
+  for wall, scene in group { counts[wall] = plain.follow(scene, batch) }
   counts
 }
 
@@ -79,12 +136,7 @@ fn follow_group(group: [Scene], batch: Batch, part_size: PartSize) -> Tallies {
   require 1 <= group.size <= group_size
 
   if batch.count <= part_size {
-    return match group.size {
-      1 => follow_in_lanes<16>(group, batch)
-      2 => follow_in_lanes<8>(group, batch)
-      3..=4 => follow_in_lanes<4>(group, batch)
-      else => follow_in_lanes<2>(group, batch)
-    }
+    return follow_in_widest_lanes(group, batch) else follow_one_by_one(group, batch)
   }
 
   half = batch.count / 2

@@ -69,6 +69,14 @@ test "lanes give the plain counts where rounding decides which side of a surface
   _ = check(lanterns, Batch { seed: 11, count: 3000, max_steps: 1000 })
 }
 
+// The plain walk would give the same counts, so no other test would notice the time that it took.
+test "the lanes don't leave an ordinary or a very thin wall to the plain walk" {
+  (material, wall) = each((wax, 3.0), (Material { scattering: 2000.0, absorption: 0.0 }, 0.0005))
+  lanterns = sweep(globe, material, List.filled(each(1, 2, 4, 8), wall))
+  batch = Batch { seed: 12, count: 500, max_steps: 1000 }
+  expect follow_in_widest_lanes(lanterns, batch) == follow_one_by_one(lanterns, batch)
+}
+
 test "the last photons can be given the highest step limit" {
   batch = Batch { seed: 4, first: Int.max_value() - 20, count: 20, max_steps: u32.max_value() }
   _ = check(sweep(globe, wax, [1.0]), batch)

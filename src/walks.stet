@@ -299,6 +299,18 @@ pub inline fn Walks.rows_at_surface<n>(self) -> u64 {
   masks.bitmask_x64(row => @alive[row] & ~@safe[row] != 0)
 }
 
+pub inline fn Walks.has_stray<n>(self, rows: u64, tick: Tick) -> Bool {
+  var left = rows
+  while left != 0 {
+    row = pop_row<n>(edit left)
+    if masks.bitmask_x16(k => geometry.is_stray(@point(half_after(tick), row, k))) != 0 {
+      return true
+    }
+  }
+
+  false
+}
+
 // This has a bit for each of a row's photons that has finished in every wall.
 pub inline fn Walks.vacancies<n>(self, row: masks.Lane64) -> u16 {
   var alive = @alive[row]
