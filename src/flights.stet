@@ -3,7 +3,8 @@
 // Drawing takes three passes, because one long chain of arithmetic would leave the processor
 // waiting on it. `draw_bits` comes first, and the other two may follow in either order.
 import ./chance { Count, Direction, Sequence }
-import ./geometry { shortened }
+import ./geometry { longest_path, shortened }
+import ./model { Bits, Flight, next_bits }
 
 // A vector holds this many 32-bit numbers.
 pub const lane_count = 16
@@ -33,6 +34,38 @@ pub type Flights {
   pub readonly free_path: [F32; slot_count] = [0.0; slot_count],
 }
 
+pub spec fn Flights.flight(self, slot: Slot) -> Flight {
+  Flight {
+    heading: @heading(slot),
+    free_path: @free_path[slot],
+    absorption_bits: @absorption_bits[slot],
+    later: @sequence(slot),
+  }
+}
+
+pub spec fn Flights.bits(self, slot: Slot) -> Bits {
+  Bits {
+    heading: @heading_bits[slot],
+    length: @length_bits[slot],
+    absorption: @absorption_bits[slot],
+    later: @sequence(slot),
+  }
+}
+
+pub spec fn is_sound(flight: Flight) -> Bool {
+  flight.heading.is_unit() and 0.0 <= flight.free_path <= longest_path
+}
+
+// The flight that a slot gets from a sequence.
+pub spec fn short_draw(sequence: Sequence, mean_free_path: F32) -> Flight {
+  opaque
+
+  claim if mean_free_path > 0.0 { is_sound(result) }
+
+  flight = model.draw(sequence, mean_free_path)
+  Flight { ..flight, free_path: shortened(flight.free_path) }
+}
+
 pub inline fn Flights.new() -> Flights { Flights {} }
 
 // Puts the photons numbered `first..first + count` in the first slots, with their first flights.
@@ -44,6 +77,9 @@ pub inline fn Flights.start(
   mean_free_path: F32,
 ) {
   require count <= Int.max_value() - first
+  claim every slot in 0..count {
+    identical(@flight(slot), short_draw(Sequence.of_photon(seed, first + slot), mean_free_path))
+  }
 
   for slot in 0..count { @set_sequence(slot, Sequence.of_photon(seed, first + slot)) }
 
@@ -65,9 +101,26 @@ inline fn Flights.set_sequence(edit self, slot: Slot, sequence: Sequence) {
   (@a[slot], @b[slot], @c[slot], @d[slot]) = (sequence.a, sequence.b, sequence.c, sequence.d)
 }
 
+// The first slots have moved on by one flight's numbers.
+pub spec fn Flights.has_drawn(self, before: Flights, slots: Int) -> Bool {
+  every slot in 0..slot_count {
+    if slot < slots {
+      @bits(slot) == next_bits(before.sequence(slot))
+    } else {
+      @sequence(slot) == before.sequence(slot)
+    }
+  }
+}
+
 pub inline fn Flights.draw_bits(edit self, vectors: Vectors) {
+  claim @has_drawn(old self, vectors * lane_count)
+
   for vector in 0..vectors {
+    invariant @has_drawn(old self, vector * lane_count)
+
     for k in 0..lane_count {
+      invariant @has_drawn(old self, vector * lane_count + k)
+
       slot = vector * lane_count + k
       var sequence = @sequence(slot)
       @heading_bits[slot] = sequence.next()
@@ -79,6 +132,10 @@ pub inline fn Flights.draw_bits(edit self, vectors: Vectors) {
 }
 
 pub inline fn Flights.draw_lengths(edit self, vectors: Vectors, mean_free_path: F32) {
+  claim every slot in 0..vectors * lane_count {
+    identical(@free_path[slot], shortened(chance.free_paths(@bits(slot).length) * mean_free_path))
+  }
+
   for vector in 0..vectors {
     for k in 0..lane_count {
       slot = vector * lane_count + k
@@ -88,6 +145,10 @@ pub inline fn Flights.draw_lengths(edit self, vectors: Vectors, mean_free_path: 
 }
 
 pub inline fn Flights.draw_headings(edit self, vectors: Vectors) {
+  claim every slot in 0..vectors * lane_count {
+    identical(@heading(slot), chance.direction(@bits(slot).heading))
+  }
+
   for vector in 0..vectors {
     for k in 0..lane_count {
       slot = vector * lane_count + k
@@ -99,6 +160,13 @@ pub inline fn Flights.draw_headings(edit self, vectors: Vectors) {
 
 // Gives a slot to one of `other`'s photons, with the flight that it has drawn.
 pub inline fn Flights.adopt(edit self, slot: Slot, other: Flights, from: Slot) {
+  claim every each in 0..slot_count {
+    identical(
+      @flight(each),
+      if each == slot { other.flight(from) } else { (old self).flight(each) },
+    )
+  }
+
   @set_sequence(slot, other.sequence(from))
   @heading_x[slot] = other.heading_x[from]
   @heading_y[slot] = other.heading_y[from]

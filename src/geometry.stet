@@ -11,7 +11,7 @@ import ./scene { Point }
 const slack: F32 = 1.5e-5
 
 // No flight in the lantern is this long, so a longer free path can be cut to it.
-const longest_path: F32 = 3.0
+pub const longest_path: F32 = 3.0
 
 pub inline fn shortened(free_path: F32) -> F32 {
   if free_path < longest_path { free_path } else { longest_path }

@@ -10,16 +10,25 @@ import ./tally {
 // A photon's next flight, and the sequence that its later ones come from.
 pub data Flight { heading: Direction, free_path: F32, absorption_bits: u32, later: Sequence }
 
-pub spec fn draw(sequence: Sequence, mean_free_path: F32) -> Flight {
+// The three numbers that a flight is made from.
+pub data Bits { heading: u32, length: u32, absorption: u32, later: Sequence }
+
+pub spec fn next_bits(sequence: Sequence) -> Bits {
+  opaque
   var later = sequence
-  heading_bits = later.next()
-  length_bits = later.next()
-  absorption_bits = later.next()
+  heading = later.next()
+  length = later.next()
+  absorption = later.next()
+  Bits { heading, length, absorption, later }
+}
+
+pub spec fn draw(sequence: Sequence, mean_free_path: F32) -> Flight {
+  bits = next_bits(sequence)
   Flight {
-    heading: chance.direction(heading_bits),
-    free_path: chance.free_paths(length_bits) * mean_free_path,
-    absorption_bits,
-    later,
+    heading: chance.direction(bits.heading),
+    free_path: chance.free_paths(bits.length) * mean_free_path,
+    absorption_bits: bits.absorption,
+    later: bits.later,
   }
 }
 
