@@ -7,11 +7,15 @@
 // finds the fates in those that may have left the lantern or been stopped.
 //
 // The arithmetic for one lane is in geometry.stet, with the proof that the sieve is safe.
+part proofs/sieve
+
 import masks { Lane16 }
-import ./chance
+import ./chance { Direction }
 import ./flights { Flights, Slot, Vectors, lane_count, slot_count }
 import ./geometry { Line, line_of, moved }
 import ./ledger { Ledger, no_fate }
+import ./model { Flight }
+import ./plain
 import ./scene { Point, Scene }
 import ./tally { StepLimit }
 
@@ -45,7 +49,7 @@ pub type Walks<n> {
   move_y: [u32; slot_count] = [0; slot_count],
   move_z: [u32; slot_count] = [0; slot_count],
   margin: [u32; slot_count] = [0; slot_count],
-  collision: [u32; slot_count] = [0; slot_count],  // The fate of a photon that doesn't get out.
+  collision: [u32; slot_count] = [0; slot_count],
   last_tick: [Tick; slot_count] = [0; slot_count],
 
   // Each lane's wall.
@@ -121,6 +125,16 @@ inline fn capped_bits(value: F32) -> u32 {
   (if value < 4.0 { value } else { 4.0 }).bits()
 }
 
+// The fate of a photon that doesn't get out.
+inline fn collision_code(scene: Scene, absorption_bits: u32, is_last: Bool) -> u32 {
+  otherwise = if is_last { too_wide + ledger.cut_off } else { no_fate }
+  if chance.happens(scene.absorption_odds, absorption_bits) {
+    too_wide + ledger.absorbed
+  } else {
+    otherwise
+  }
+}
+
 // Works out the parts of this tick's flights that are the same in every wall.
 pub inline fn Walks.plan<n>(
   edit self,
@@ -132,9 +146,7 @@ pub inline fn Walks.plan<n>(
   for vector in 0..vectors {
     for k in 0..lane_count {
       slot = vector * lane_count + k
-      is_absorbed = chance.happens(scene.absorption_odds, flying.absorption_bits[slot])
-      otherwise = if @last_tick[slot] == tick { too_wide + ledger.cut_off } else { no_fate }
-      collision = if is_absorbed { too_wide + ledger.absorbed } else { otherwise }
+      collision = collision_code(scene, flying.absorption_bits[slot], @last_tick[slot] == tick)
 
       path = flying.free_path[slot]
       @margin[slot] = capped_bits(geometry.margin(path, @widest[k], F32.from_bits(collision)))
@@ -248,24 +260,20 @@ pub inline fn Walks.cross_hollow<n>(
 }
 
 // The code for what a flight has done to a walk, and the walk's new height.
-inline fn Walks.verdict<n>(
-  self,
-  flying: Flights,
+inline fn verdict(
+  line: Line,
+  reach: F32,
+  height: F32,
+  up: F32,
+  collision: u32,
   scene: Scene,
-  tick: Tick,
-  row: Size,
-  lane: Lane16,
 ) -> (u32, F32) {
-  require row < slot_count / n
-
-  (slot, reach) = (row * n + lane % n, @length[row][lane])
-  line = Line { past_nearest: @past_nearest[row][lane], miss_squared: @miss_squared[row][lane] }
   to_outside = line.to_outside()
   distance = if reach < to_outside { reach } else { to_outside }
-  z = @z[half_before(tick)][row][lane] + distance * flying.heading_z[slot]
+  z = height + distance * up
 
   // Each line overrides those above it. A lane with no walk fails all three tests.
-  var code = if reach < to_outside { @collision[slot] } else { no_fate }
+  var code = if reach < to_outside { collision } else { no_fate }
   code = if reach >= to_outside { ledger.through_wall(scene.band_at(z)) } else { code }
   code = if z > scene.rim { ledger.out_the_top } else { code }
   (code, if code == no_fate { z } else { nowhere })
@@ -285,7 +293,10 @@ pub inline fn Walks.settle<n>(
     row = pop_row<n>(edit left)
     var codes = [no_fate; lane_count], heights = zeros
     for k in 0..lane_count {
-      (codes[k], heights[k]) = @verdict(flying, scene, tick, row, k)
+      (slot, height) = (row * n + k % n, @z[half_before(tick)][row][k])
+      line = Line { past_nearest: @past_nearest[row][k], miss_squared: @miss_squared[row][k] }
+      (codes[k], heights[k]) =
+        verdict(line, @length[row][k], height, flying.heading_z[slot], @collision[slot], scene)
     }
 
     @z[half_after(tick)][row] = heights
