@@ -7,7 +7,7 @@
 // finds the fates in those that may have left the lantern or been stopped.
 //
 // The arithmetic for one lane is in geometry.stet, with the proof that the sieve is safe.
-part proofs/sieve
+part proofs/sieve, proofs/passes
 
 import masks { Lane16 }
 import ./chance { Direction }
@@ -143,8 +143,14 @@ pub inline fn Walks.plan<n>(
   scene: Scene,
   tick: Tick,
 ) {
+  claim @has_planned(flying, scene, tick, vectors * lane_count)
+
   for vector in 0..vectors {
+    invariant @has_planned(flying, scene, tick, vector * lane_count)
+
     for k in 0..lane_count {
+      invariant @has_planned(flying, scene, tick, vector * lane_count + k)
+
       slot = vector * lane_count + k
       collision = collision_code(scene, flying.absorption_bits[slot], @last_tick[slot] == tick)
 
@@ -172,6 +178,27 @@ inline fn Walks.move_row<n>(
   rim: F32,
 ) -> u16 {
   require row < slot_count / n
+  claim every side in 0..2 {
+    every each in 0..slot_count / n {
+      every k in 0..lane_count {
+        identical(
+          @point(side, each, k),
+          if side == half and each == row {
+            Point { x: x[k], y: y[k], z: z[k] }
+          } else {
+            (old self).point(side, each, k)
+          },
+        )
+      }
+    }
+  }
+
+  claim every k in 0..lane_count {
+    has_bit(result, k)
+      == (not (z[k] > rim)
+        and not (geometry.room_needed(Point { x: x[k], y: y[k], z: z[k] }, @middle[k], margin[k])
+          >= @room[k]))
+  }
 
   var needed = zeros
   for k in 0..lane_count {
@@ -185,8 +212,13 @@ inline fn Walks.move_row<n>(
 // Moves each walk by its free path. That's its whole step if it began well inside its wall, unless
 // it's in one of the rows that this returns.
 pub inline fn Walks.drift<n>(edit self, vectors: Vectors, scene: Scene, tick: Tick) -> u64 {
+  spec rows = vectors * (lane_count / n)
+  claim @has_drifted(old self, scene, tick, 0, rows, result)
+
   var doubtful: u64 = 0
   for row in reverse 0..vectors * (lane_count / n) {
+    invariant @has_drifted(old self, scene, tick, row, rows, doubtful)
+
     var x = zeros, y = zeros, z = zeros, margin = zeros
     for k in 0..lane_count {
       (from, slot) = (@point(half_before(tick), row, k), row * n + k % n)
@@ -197,6 +229,19 @@ pub inline fn Walks.drift<n>(edit self, vectors: Vectors, scene: Scene, tick: Ti
     }
 
     safe = @move_row(half_after(tick), row, x, y, z, margin, scene.rim)
+    prove every k in 0..lane_count {
+      identical(
+        @lane(tick, row, k),
+        (old self).lane(tick, row, k).drifted(@plan_in(row * n + k % n)),
+      )
+    }
+
+    prove every k in 0..lane_count {
+      has_bit(safe, k) == is_safe(@lane(tick, row, k).to, @margin[row * n + k % n], @wall(k), scene)
+    }
+
+    proof full_mask(safe)
+    proof shift_in_bit(doubtful, u64(safe < every_lane))
     doubtful = (doubtful <<% 1) + u64(safe < every_lane)
   }
 
@@ -205,7 +250,12 @@ pub inline fn Walks.drift<n>(edit self, vectors: Vectors, scene: Scene, tick: Ti
 
 // A set of rows has a bit for each. This takes out the first.
 pub inline fn pop_row<n>(edit rows: u64) -> Int {
-  claim 0 <= result < slot_count / n
+  claim 0 <= result < slot_count / n and has_bit(old rows, result)
+  claim every row in 0..64 {
+    has_bit(rows, row) == (has_bit(old rows, row) and row != result)
+  }
+
+  claim rows < old rows
 
   row = masks.first_set_bit(rows)
   if row >= slot_count / n { panic("there's no such row") }
@@ -216,10 +266,28 @@ pub inline fn pop_row<n>(edit rows: u64) -> Int {
 // Finds how each line of flight passes the hollow. This is a separate pass because one long chain
 // of arithmetic would leave the processor waiting on it.
 inline fn Walks.measure<n>(edit self, flying: Flights, rows: u64, tick: Tick) {
+  claim @has_measured(old self, flying, tick, rows, 0)
+
   var left = rows
   while left != 0 {
+    invariant is_subset(left, rows) and @has_measured(old self, flying, tick, rows, left)
+
     row = pop_row<n>(edit left)
+    spec before = self
     for k in 0..lane_count {
+      invariant every each in 0..slot_count / n {
+        every j in 0..lane_count {
+          identical(
+            @lane(tick, each, j),
+            if each == row and j < k {
+              before.measured(flying, tick, each, j)
+            } else {
+              before.lane(tick, each, j)
+            },
+          )
+        }
+      }
+
       line = line_of(@point(half_before(tick), row, k), flying.heading(row * n + k % n))
       (@past_nearest[row][k], @miss_squared[row][k]) = (line.past_nearest, line.miss_squared)
       @length[row][k] = geometry.half_chord(line.miss_squared, @hollow_squared[k])
@@ -236,10 +304,16 @@ pub inline fn Walks.cross_hollow<n>(
   scene: Scene,
   tick: Tick,
 ) -> u64 {
+  claim @has_crossed(old self, flying, scene, tick, rows, 0, result)
+
+  spec before = self
   @measure(flying, rows, tick)
 
   var left = rows, doubtful: u64 = 0
   while left != 0 {
+    invariant is_subset(left, rows)
+      and @has_crossed(before, flying, scene, tick, rows, left, doubtful)
+
     row = pop_row<n>(edit left)
     var x = zeros, y = zeros, z = zeros, margin = zeros, reach = zeros
     for k in 0..lane_count {
@@ -253,6 +327,8 @@ pub inline fn Walks.cross_hollow<n>(
     @length[row] = reach
     safe = @move_row(half_after(tick), row, x, y, z, margin, scene.rim)
     @safe[row] = safe
+    proof full_mask(safe)
+    proof add_bit(doubtful, u64(safe < every_lane), row)
     doubtful |= u64(safe < every_lane) << row
   }
 
@@ -288,8 +364,16 @@ pub inline fn Walks.settle<n>(
   tick: Tick,
   edit book: Ledger,
 ) {
+  proved require book.is_in_order()
+  claim @has_settled(old self, flying, scene, tick, rows, 0)
+  claim (old self).has_booked(book, old book, flying, scene, tick, rows, 0)
+
   var left = rows
   while left != 0 {
+    invariant is_subset(left, rows) and @has_settled(old self, flying, scene, tick, rows, left)
+    invariant (old self).has_booked(book, old book, flying, scene, tick, rows, left)
+
+    spec was_left = left
     row = pop_row<n>(edit left)
     var codes = [no_fate; lane_count], heights = zeros
     for k in 0..lane_count {
@@ -301,7 +385,9 @@ pub inline fn Walks.settle<n>(
 
     @z[half_after(tick)][row] = heights
     @alive[row] = masks.bitmask_x16(k => not heights[k].is_nan())
+    prove every k in 0..lane_count { codes[k] == (old self).code(flying, scene, tick, row, k) }
     book.record(codes)
+    proof row_is_booked(old self, flying, scene, tick, was_left, left, row)
   }
 }
 
