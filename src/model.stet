@@ -86,3 +86,31 @@ pub spec fn is_tally(counts: Tally, scene: Scene, batch: Batch) -> Bool {
     counts.column(column) == total(scene, batch, batch.count, column)
   }
 }
+
+// Like scenes may have zeros of opposite signs, which make no difference.
+pub proof fn like_scenes_end_alike(
+  scene: Scene,
+  other: Scene,
+  from: Point,
+  flight: Flight,
+  steps_left: Int,
+) {
+  require scene.is_like(other)
+  decreases steps_left
+  claim ending(other.with_hollow(scene.hollow_squared), from, flight, steps_left)
+    == ending(scene, from, flight, steps_left)
+
+  prove identical(scene.rim + 1.0, other.rim + 1.0)
+  prove identical(scene.mean_free_path, other.mean_free_path)
+
+  if steps_left > 1 {
+    landing = plain.fly(from, flight.heading, flight.free_path, scene.hollow_squared)
+    like_scenes_end_alike(
+      scene,
+      other,
+      landing.at,
+      draw(flight.later, scene.mean_free_path),
+      steps_left - 1,
+    )
+  }
+}

@@ -1,15 +1,18 @@
 // The fast walk. Photons step together in vector lanes, and a fresh one takes over as soon as one
 // has finished. A photon draws the same flights whatever the thickness, so it draws them once and
 // goes through up to eight walls at a time.
+part proofs/swarm
+
 import masks
 import parallel
-import ./chance { Count }
+import ./chance { Count, Sequence }
 import ./flights { Flights, Vectors, lane_count, slot_count }
 import ./ledger { Ledger }
+import ./model
 import ./plain
 import ./scene { Scene }
-import ./tally { Batch, Tally, counted }
-import ./walks { Tick, Walks, pop_row }
+import ./tally { Batch, Tally, column_count, counted }
+import ./walks { Rows, Tick, Walks, pop_row }
 
 // A group's scenes differ only in their walls.
 const group_size = 8
@@ -28,49 +31,76 @@ inline fn Swarm.refill<n>(
   edit self,
   row: Size,
   edit launched: Count,
-  lantern: Scene,
+  group: [Scene],
+  vectors: Vectors,
   batch: Batch,
   tick: Tick,
 ) {
-  require row < slot_count / n
+  spec rows = vectors * (lane_count / n)
+  require row < slot_count / n, group.size > 0
+  proved require is_group(group) and @is_in_order(group, batch, launched, rows, tick)
+  proved require row < rows and @walking.lists(row, tick)
+  claim @is_in_order(group, batch, launched, rows, tick) and launched >= old launched
+  claim launched == batch.count or @walking.is_busy(tick, row)
+  claim @walking.has_other_rows_of((old self).walking, row, tick)
 
   var vacancies = u64(@walking.vacancies(row)), filled: u32 = 0
+  spec var newcomers = range_list(0, n).map(_ => nobody)
   while vacancies != 0 and launched < batch.count {
+    invariant every place in 0..64 {
+      has_bit((old self).walking.vacancies(row), place)
+          == (has_bit(vacancies, place) or has_bit(filled, place))
+        and not (has_bit(vacancies, place) and has_bit(filled, place))
+    }
+
+    invariant are_next(newcomers, group, batch, old launched, launched)
+    invariant is_waiting(@fresh, group[0], batch, launched)
+    invariant @has_seated(newcomers, filled, row, group[0], batch, tick)
+    invariant @walking.has_admitted(
+      @flying,
+      (old self).walking,
+      (old self).flying,
+      row,
+      filled,
+      tick,
+    )
+
     place = masks.first_set_bit(vacancies)
     vacancies = masks.clear_first_set_bit(vacancies)
     if launched % slot_count == 0 {
       count = min(batch.count - launched, slot_count)
-      @fresh.start(batch.seed, batch.first + launched, count, lantern.mean_free_path)
+      @fresh.start(batch.seed, batch.first + launched, count, group[0].mean_free_path)
     }
 
     @flying.adopt(row * n + place, @fresh, launched % slot_count)
     @walking.limit_steps(row * n + place, tick, batch.max_steps)
+    prove identical(@flying.flight(row * n + place), first_flight(group[0], batch, launched))
+    proof one_more_newcomer(newcomers, group, batch, old launched, launched, place)
+    spec newcomers = newcomers.with_item_at(place, launched)
+    prove every each in 0..64 {
+      has_bit(filled | (u32(1) << place), each) == (has_bit(filled, each) or each == place)
+    }
+
     filled |= u32(1) << place
     launched += 1
   }
 
   @walking.launch(row, filled, tick, edit @book)
-}
-
-// Takes one step of every walk, and returns the rows in which some may have ended.
-inline fn Swarm.step<n>(
-  edit self,
-  vectors: Vectors,
-  exposed_rows: u64,
-  lantern: Scene,
-  tick: Tick,
-) -> u64 {
-  // The next flights are drawn between the passes, while the processor waits for their results.
-  // Each part is drawn just after the last pass that reads this flight's.
-  @walking.plan(@flying, vectors, lantern, tick)
-  crossing_rows = @walking.drift(vectors, lantern, tick) | exposed_rows
-  @book.count_step()
-  @flying.draw_bits(vectors)
-  ending_rows = @walking.cross_hollow(@flying, crossing_rows, lantern, tick)
-  @flying.draw_lengths(vectors, lantern.mean_free_path)
-  @walking.settle(@flying, ending_rows, lantern, tick, edit @book)
-  @flying.draw_headings(vectors)
-  ending_rows
+  proof refill_keeps_order(
+    self,
+    old self,
+    newcomers,
+    filled,
+    group,
+    batch,
+    old launched,
+    launched,
+    rows,
+    row,
+    tick,
+  )
+  prove launched == batch.count or has_bit(filled, 0) or (old self).walking.is_busy(tick, row)
+  prove if has_bit(filled, 0) { @walking.is_walking(tick, row, 0) }
 }
 
 // Returns none if rounding carries a photon well outside the globe. That would take it hundreds of
@@ -91,17 +121,20 @@ simd fn follow_in_lanes<n>(group: [Scene], batch: Batch) -> Tallies? {
   loop {
     while vacant_rows != 0 {
       row = pop_row<n>(edit vacant_rows)
-      swarm.refill(row, edit launched, lantern, batch, tick)
+      swarm.refill(row, edit launched, group, vectors, batch, tick)
       exposed_rows |= u64(1) << row
     }
 
     if not swarm.book.has_walks() { break }
-    tick = tick +% 1
-
-    ending_rows = swarm.step(vectors, exposed_rows, lantern, tick)
-    vacant_rows = ending_rows & masks.bitmask_x64(row => swarm.walking.vacancies(row) != 0)
-    exposed_rows = swarm.walking.rows_at_surface()
-    if swarm.walking.has_stray(exposed_rows, tick) { return none }
+    Rows { vacant, exposed } = try swarm.walking.step(
+      edit swarm.flying,
+      edit swarm.book,
+      edit tick,
+      vectors,
+      exposed_rows,
+      lantern,
+    )
+    (vacant_rows, exposed_rows) = (vacant, exposed)
   }
 
   swarm.book.turn_page()

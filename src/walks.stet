@@ -7,7 +7,7 @@
 // finds the fates in those that may have left the lantern or been stopped.
 //
 // The arithmetic for one lane is in geometry.stet, with the proof that the sieve is safe.
-part proofs/sieve, proofs/passes
+part proofs/sieve, proofs/passes, proofs/step, proofs/launch
 
 import masks { Lane16 }
 import ./chance { Direction }
@@ -17,7 +17,7 @@ import ./ledger { Ledger, no_fate }
 import ./model { Flight }
 import ./plain
 import ./scene { Point, Scene }
-import ./tally { StepLimit }
+import ./tally { Ending, StepLimit, column_count }
 
 type Floats = [F32; lane_count]
 const zeros: Floats = [0.0; lane_count]
@@ -50,22 +50,25 @@ pub type Walks<n> {
   move_z: [u32; slot_count] = [0; slot_count],
   margin: [u32; slot_count] = [0; slot_count],
   collision: [u32; slot_count] = [0; slot_count],
-  last_tick: [Tick; slot_count] = [0; slot_count],
+  pub readonly last_tick: [Tick; slot_count] = [0; slot_count],
 
   // Each lane's wall.
-  hollow_squared: Floats = zeros,
+  pub readonly hollow_squared: Floats = zeros,
   middle: Floats = zeros,
   room: Floats = zeros,
-  flame: Floats = [nowhere; lane_count],
+  pub readonly flame: Floats = [nowhere; lane_count],
 
   // These are sets of each row's lanes, as `cross_hollow` and `settle` last left them.
   safe: [u16; 64] = [0; 64],
-  alive: [u16; 64] = [0; 64],
+  pub readonly alive: [u16; 64] = [0; 64],
 
   widest: Floats = zeros,  // Every lane has the largest `1 - hollow_squared`.
 }
 
 pub inline fn Walks.new<n>() -> Walks<n> {
+  claim result.is_set_up() and result.is_empty()
+  claim every k in 0..lane_count { result.flame[k].is_nan() }
+
   Walks<n> {
     x: [[zeros; slot_count / n]; 2],
     y: [[zeros; slot_count / n]; 2],
@@ -77,6 +80,14 @@ pub inline fn Walks.new<n>() -> Walks<n> {
 }
 
 pub inline fn Walks.set_wall<n>(edit self, lane: Lane16, scene: Scene) {
+  proved require @is_set_up()
+  claim @is_set_up() and @has_wall(lane, scene)
+  claim every k in 0..lane_count {
+    k == lane
+      or (identical(@hollow_squared[k], old @hollow_squared[k])
+        and identical(@flame[k], old @flame[k]))
+  }
+
   width = geometry.width(scene.hollow_squared)
   @hollow_squared[lane] = scene.hollow_squared
   @middle[lane] = geometry.middle(scene.hollow_squared)
@@ -105,10 +116,15 @@ pub inline fn Walks.limit_steps<n>(edit self, slot: Slot, tick: Tick, max_steps:
 // Starts a walk through every wall, for each of the row's photons that has a bit in `photons`.
 pub inline fn Walks.launch<n>(edit self, row: Size, photons: u32, tick: Tick, edit book: Ledger) {
   require row < slot_count / n
+  claim @has_placed(old self, row, photons, tick, lane_count)
+  claim @has_begun(book, old book, photons)
 
   half = half_after(tick)
   var flames = zeros
   for k in 0..lane_count {
+    invariant @has_placed(old self, row, photons, tick, k)
+    invariant every j in 0..k { flames[j].is_nan() == not @is_new(photons, j) }
+
     is_new = photons & (u32(1) << (k % n)) != 0
     @x[half][row][k] = if is_new { 0.0 } else { @x[half][row][k] }
     @y[half][row][k] = if is_new { 0.0 } else { @y[half][row][k] }
@@ -136,13 +152,7 @@ inline fn collision_code(scene: Scene, absorption_bits: u32, is_last: Bool) -> u
 }
 
 // Works out the parts of this tick's flights that are the same in every wall.
-pub inline fn Walks.plan<n>(
-  edit self,
-  flying: Flights,
-  vectors: Vectors,
-  scene: Scene,
-  tick: Tick,
-) {
+inline fn Walks.plan<n>(edit self, flying: Flights, vectors: Vectors, scene: Scene, tick: Tick) {
   claim @has_planned(flying, scene, tick, vectors * lane_count)
 
   for vector in 0..vectors {
@@ -211,7 +221,7 @@ inline fn Walks.move_row<n>(
 
 // Moves each walk by its free path. That's its whole step if it began well inside its wall, unless
 // it's in one of the rows that this returns.
-pub inline fn Walks.drift<n>(edit self, vectors: Vectors, scene: Scene, tick: Tick) -> u64 {
+inline fn Walks.drift<n>(edit self, vectors: Vectors, scene: Scene, tick: Tick) -> u64 {
   spec rows = vectors * (lane_count / n)
   claim @has_drifted(old self, scene, tick, 0, rows, result)
 
@@ -297,7 +307,7 @@ inline fn Walks.measure<n>(edit self, flying: Flights, rows: u64, tick: Tick) {
 
 // Makes these rows' flights again, adding any stretch across the hollow. That's a walk's whole step
 // unless it's in one of the rows that this returns.
-pub inline fn Walks.cross_hollow<n>(
+inline fn Walks.cross_hollow<n>(
   edit self,
   flying: Flights,
   rows: u64,
@@ -356,7 +366,7 @@ inline fn verdict(
 }
 
 // Records the walks in these rows that this tick's flights have ended, and empties their lanes.
-pub inline fn Walks.settle<n>(
+inline fn Walks.settle<n>(
   edit self,
   flying: Flights,
   rows: u64,
@@ -392,13 +402,24 @@ pub inline fn Walks.settle<n>(
 }
 
 // The rows with a walk that has stopped too near a surface to drift from there.
-pub inline fn Walks.rows_at_surface<n>(self) -> u64 {
+inline fn Walks.rows_at_surface<n>(self) -> u64 {
+  claim every row in 0..64 {
+    has_bit(result, row)
+      == any k in 0..lane_count { has_bit(@alive[row], k) and not has_bit(@safe[row], k) }
+  } by {
+    any_without(@alive[row], @safe[row])
+  }
+
   masks.bitmask_x64(row => @alive[row] & ~@safe[row] != 0)
 }
 
-pub inline fn Walks.has_stray<n>(self, rows: u64, tick: Tick) -> Bool {
+inline fn Walks.has_stray<n>(self, rows: u64, tick: Tick) -> Bool {
+  claim if not result { @has_checked(tick, rows, 0) }
+
   var left = rows
   while left != 0 {
+    invariant is_subset(left, rows) and @has_checked(tick, rows, left)
+
     row = pop_row<n>(edit left)
     if masks.bitmask_x16(k => geometry.is_stray(@point(half_after(tick), row, k))) != 0 {
       return true
@@ -410,9 +431,180 @@ pub inline fn Walks.has_stray<n>(self, rows: u64, tick: Tick) -> Bool {
 
 // This has a bit for each of a row's photons that has finished in every wall.
 pub inline fn Walks.vacancies<n>(self, row: masks.Lane64) -> u16 {
+  claim every place in 0..64 {
+    has_bit(result, place)
+      == (place < n and every k in 0..lane_count {
+        if k % n == place { not has_bit(@alive[row], k) }
+      })
+  }
+
   var alive = @alive[row]
   if n <= 8 { alive |= alive >> 8 }
   if n <= 4 { alive |= alive >> 4 }
   if n <= 2 { alive |= alive >> 2 }
   ~alive & u16((1 << n) - 1)
+}
+
+// The rows that need more than a `drift` in the next tick. `vacant` ones have room for a photon,
+// and `exposed` ones have a walk that starts near a surface or at the flame.
+pub data Rows { vacant: u64, exposed: u64 }
+
+// Takes one step of every walk. Returns none if that leaves a stray.
+pub inline fn Walks.step<n>(
+  edit self,
+  edit flying: Flights,
+  edit book: Ledger,
+  edit tick: Tick,
+  vectors: Vectors,
+  exposed_rows: u64,
+  scene: Scene,
+) -> Rows? {
+  spec rows = vectors * (lane_count / n)
+  proved require @is_sound(flying, rows, tick) and @is_booked(flying, book, scene, rows, tick)
+  proved require @is_exposed(rows, tick, exposed_rows)
+  claim if result is not none {
+    @is_sound(flying, rows, tick) and @is_booked(flying, book, scene, rows, tick)
+  }
+
+  claim if result is some(next) {
+    @is_exposed(rows, tick, next.exposed) and @is_listed(rows, tick, next.vacant)
+  }
+
+  claim if result is some(next) and rows > 0 and (old self).is_busy(old tick, 0) {
+    @is_busy(tick, 0) or has_bit(next.vacant, 0)
+  }
+
+  claim if result is not none {
+    every k in 0..lane_count {
+      every column in 0..column_count {
+        @account(flying, book, scene, rows, tick, k, column)
+          == (old self).account(old flying, old book, scene, rows, old tick, k, column)
+      }
+    }
+  }
+
+  spec (start, flown) = (self, flying)
+  tick = tick +% 1
+  prove half_before(tick) == half_after(old tick)
+
+  // The next flights are drawn between the passes, while the processor waits for their results.
+  // Each part is drawn just after the last pass that reads this flight's.
+  @plan(flying, vectors, scene, tick)
+  crossing_rows = @drift(vectors, scene, tick) | exposed_rows
+  prove every row in 0..64 {
+    if has_bit(crossing_rows, row) { row < rows }
+  }
+
+  book.count_step()
+  flying.draw_bits(vectors)
+  ending_rows = @cross_hollow(flying, crossing_rows, scene, tick)
+  flying.draw_lengths(vectors, scene.mean_free_path)
+  spec codes = range_list(0, lane_count).map(k => @codes(flying, scene, tick, k))
+  prove every row in 0..rows {
+    every k in 0..lane_count {
+      start.has_sifted(
+        @lane(tick, row, k),
+        codes[k][row],
+        flown,
+        scene,
+        tick,
+        row,
+        k,
+        has_bit(crossing_rows, row),
+        has_bit(ending_rows, row),
+      )
+    }
+  }
+
+  @settle(flying, ending_rows, scene, tick, edit book)
+  flying.draw_headings(vectors)
+  prove every slot in 0..vectors * lane_count {
+    identical(
+      flying.flight(slot),
+      flights.short_draw(flown.flight(slot).later, scene.mean_free_path),
+    )
+  }
+
+  prove every row in 0..rows {
+    every k in 0..lane_count {
+      start.has_stepped(
+        @lane(tick, row, k),
+        code_in(codes[k], ending_rows, row),
+        flown,
+        scene,
+        tick,
+        row,
+        k,
+        has_bit(ending_rows, row),
+      )
+    }
+  } by {
+    sieve_takes_step(
+      start.turn(flown, scene, tick, row, k),
+      start.lane(tick, row, k),
+      has_bit(crossing_rows, row),
+      has_bit(ending_rows, row),
+    )
+  }
+
+  exposed = @rows_at_surface()
+  if @has_stray(exposed, tick) { return none }
+  prove @is_exposed(rows, tick, exposed)
+  prove @is_listed(rows, tick, ending_rows)
+  prove every row in 0..rows {
+    every k in 0..lane_count {
+      if @is_walking(tick, row, k) { geometry.is_near(@point(half_after(tick), row, k)) }
+    }
+  } by {
+    stop_is_near(
+      start.turn(flown, scene, tick, row, k),
+      start.lane(tick, row, k).from,
+      @lane(tick, row, k).to,
+      code_in(codes[k], ending_rows, row),
+    )
+  }
+
+  prove every row in 0..rows {
+    every k in 0..lane_count {
+      is_tick(
+        start.outlook(flown, scene, rows, old tick, row, k),
+        @outlook(flying, scene, rows, tick, row, k),
+        code_in(codes[k], ending_rows, row),
+      )
+        and (not @is_walking(tick, row, k)
+          or (start.is_walking(old tick, row, k) and @last_tick[row * n + k % n] != tick))
+    }
+  } by {
+    step_is_tick(
+      start.turn(flown, scene, tick, row, k),
+      start.lane(tick, row, k).from,
+      @lane(tick, row, k).to,
+      code_in(codes[k], ending_rows, row),
+      old tick,
+      @last_tick[row * n + k % n],
+    )
+  }
+
+  prove @is_sound(flying, rows, tick)
+  prove every k in 0..lane_count {
+    pays(
+      start.outlooks(flown, scene, rows, old tick, k),
+      @outlooks(flying, scene, rows, tick, k),
+      codes[k],
+      ending_rows,
+    )
+  } by {
+    ticks_pay(
+      start.outlooks(flown, scene, rows, old tick, k),
+      @outlooks(flying, scene, rows, tick, k),
+      codes[k],
+      ending_rows,
+    )
+  }
+
+  prove if rows > 0 and start.is_busy(old tick, 0) and not @is_busy(tick, 0) {
+    has_bit(ending_rows, 0) and has_bit(@vacancies(0), 0)
+  }
+
+  Rows { vacant: ending_rows & masks.bitmask_x64(row => @vacancies(row) != 0), exposed }
 }

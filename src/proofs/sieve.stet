@@ -245,7 +245,7 @@ spec fn Turn.may_skip(self, lane: Lane, crosses: Bool, settles: Bool) -> Bool {
     and (not has_walk(lane.from) or geometry.is_clear(lane.from, @wall.hollow_squared))
 }
 
-pub proof fn sieve_takes_step(turn: Turn, lane: Lane, crosses: Bool, settles: Bool) {
+proof fn sieve_takes_step(turn: Turn, lane: Lane, crosses: Bool, settles: Bool) {
   spec after = turn.sieved(lane, crosses, settles)
 
   require not has_walk(lane.from) or turn.can_start(lane.from),

@@ -1,0 +1,234 @@
+// The swarm's invariant: for each wall, its lanes' accounts add up to the model's tally of the
+// photons that have been launched.
+part of swarm
+
+spec fn is_group(group: [Scene]) -> Bool {
+  every scene in group { scene.is_like(group[0]) }
+}
+
+spec fn are_tallies(counts: Tallies, group: [Scene], batch: Batch) -> Bool {
+  group.size <= group_size
+    and every wall, scene in group { model.is_tally(counts[wall], scene, batch) }
+}
+
+spec fn Swarm.has_walls<n>(self, group: [Scene]) -> Bool {
+  every k in 0..lane_count {
+    if k < group.size * n { @walking.has_wall(k, group[k / n]) } else { @walking.flame[k].is_nan() }
+  }
+}
+
+spec fn first_flight(lantern: Scene, batch: Batch, photon: Int) -> model.Flight {
+  require 0 <= photon < batch.count
+
+  flights.short_draw(Sequence.of_photon(batch.seed, batch.first + photon), lantern.mean_free_path)
+}
+
+// The photons that wait in `fresh` have their first flights.
+spec fn is_waiting(fresh: Flights, lantern: Scene, batch: Batch, launched: Int) -> Bool {
+  launched % slot_count == 0 or every slot in 0..slot_count {
+    if 0 <= launched - launched % slot_count + slot < batch.count {
+      identical(
+        fresh.flight(slot),
+        first_flight(lantern, batch, launched - launched % slot_count + slot),
+      )
+    }
+  }
+}
+
+// One column of the accounts of one wall's lanes.
+spec fn Swarm.accounts<n>(
+  self,
+  lantern: Scene,
+  rows: Int,
+  tick: Tick,
+  wall: Int,
+  column: Int,
+) -> [Int] {
+  opaque
+
+  require 0 <= wall < lane_count / n, 0 <= column < column_count
+  claim result.size == n
+  claim every place in 0..n {
+    result[place] == @walking.account(@flying, @book, lantern, rows, tick, wall * n + place, column)
+  }
+
+  range_list(0, n)
+    .map(place => @walking.account(@flying, @book, lantern, rows, tick, wall * n + place, column))
+}
+
+spec fn Swarm.is_balanced<n>(
+  self,
+  group: [Scene],
+  batch: Batch,
+  launched: Int,
+  rows: Int,
+  tick: Tick,
+) -> Bool {
+  1 <= group.size <= lane_count / n
+    and 0 <= launched <= batch.count
+    and every wall, scene in group {
+      every column in 0..column_count {
+        @accounts(group[0], rows, tick, wall, column).sum()
+          == model.total(scene, batch, launched, column)
+      }
+    }
+}
+
+spec fn Swarm.is_in_order<n>(
+  self,
+  group: [Scene],
+  batch: Batch,
+  launched: Int,
+  rows: Int,
+  tick: Tick,
+) -> Bool {
+  @is_balanced(group, batch, launched, rows, tick)
+    and @has_walls(group)
+    and @walking.is_sound(@flying, rows, tick)
+    and @walking.is_booked(@flying, @book, group[0], rows, tick)
+    and is_waiting(@fresh, group[0], batch, launched)
+}
+
+// A row's newcomers are listed by their places, with this for a place that has none.
+const nobody = -1
+
+spec fn worth(scene: Scene, batch: Batch, photon: Int, column: Int) -> Int {
+  opaque
+  if not (0 <= photon < batch.count) { return 0 }
+  model.ending_of_photon(scene, batch.seed, batch.first + photon, batch.max_steps).worth(column)
+}
+
+// The newcomers are the photons numbered `first..end`, as far as any tally can tell.
+spec fn are_next(newcomers: [Int], group: [Scene], batch: Batch, first: Int, end: Int) -> Bool {
+  0 <= first <= end <= batch.count and every scene in group {
+    every column in 0..column_count {
+      model.total(scene, batch, first, column)
+          + newcomers.sum(photon => worth(scene, batch, photon, column))
+        == model.total(scene, batch, end, column)
+    }
+  }
+}
+
+proof fn one_more_newcomer(
+  newcomers: [Int],
+  group: [Scene],
+  batch: Batch,
+  first: Int,
+  end: Int,
+  place: Int,
+) {
+  require are_next(newcomers, group, batch, first, end), end < batch.count
+  require 0 <= place < newcomers.size, newcomers[place] == nobody
+  claim are_next(newcomers.with_item_at(place, end), group, batch, first, end + 1)
+}
+
+// Each newcomer has its slot.
+spec fn Swarm.has_seated<n>(
+  self,
+  newcomers: [Int],
+  filled: u32,
+  row: Size,
+  lantern: Scene,
+  batch: Batch,
+  tick: Tick,
+) -> Bool {
+  require row < slot_count / n
+
+  newcomers.size == n and every place in 0..n {
+    if has_bit(filled, place) {
+      0 <= newcomers[place] < batch.count
+        and identical(
+          @flying.flight(row * n + place),
+          first_flight(lantern, batch, newcomers[place]),
+        )
+        and @walking.last_tick[row * n + place] == tick +% batch.max_steps
+    } else {
+      newcomers[place] == nobody
+    }
+  }
+}
+
+proof fn sums_add(
+  before: [Int],
+  after: [Int],
+  newcomers: [Int],
+  scene: Scene,
+  batch: Batch,
+  column: Int,
+) {
+  require before.size == after.size == newcomers.size
+  require every place, photon in newcomers {
+    after[place] == before[place] + worth(scene, batch, photon, column)
+  }
+
+  claim after.sum() == before.sum() + newcomers.sum(photon => worth(scene, batch, photon, column))
+}
+
+proof fn refill_keeps_order<n>(
+  swarm: Swarm<n>,
+  before: Swarm<n>,
+  newcomers: [Int],
+  filled: u32,
+  group: [Scene],
+  batch: Batch,
+  first: Int,
+  end: Int,
+  rows: Int,
+  row: Size,
+  tick: Tick,
+) {
+  require before.is_in_order(group, batch, first, rows, tick), is_group(group), row < rows
+  require are_next(newcomers, group, batch, first, end),
+    is_waiting(swarm.fresh, group[0], batch, end)
+  require swarm.has_seated(newcomers, filled, row, group[0], batch, tick)
+  require swarm.walking.has_walls_of(before.walking)
+  require swarm.walking.has_admitted(swarm.flying, before.walking, before.flying, row, filled, tick)
+  require swarm.walking.has_placed(before.walking, row, filled, tick, lane_count)
+  require swarm.walking.has_begun(swarm.book, before.book, filled)
+  claim swarm.is_in_order(group, batch, end, rows, tick)
+
+  lantern = group[0]
+  walks.launch_adds_outlooks(
+    swarm.walking, swarm.flying, swarm.book, before.walking, before.flying, before.book, lantern,
+    rows, row, filled, tick,
+  )
+  prove swarm.has_walls(group)
+  prove every k in 0..group.size * n {
+    every column in 0..column_count {
+      swarm.walking.new_outlook(swarm.flying, lantern, row, filled, tick, k).worth(column)
+        == worth(group[k / n], batch, newcomers[k % n], column)
+    }
+  } by {
+    if has_bit(filled, k % n) {
+      walks.new_outlook_is_ending(
+        swarm.walking,
+        swarm.flying,
+        lantern,
+        group[k / n],
+        row,
+        filled,
+        tick,
+        k,
+        batch.seed,
+        batch.first + newcomers[k % n],
+        batch.max_steps,
+      )
+    }
+  }
+
+  prove every wall in 0..group.size {
+    every column in 0..column_count {
+      swarm.accounts(lantern, rows, tick, wall, column).sum()
+        == model.total(group[wall], batch, end, column)
+    }
+  } by {
+    sums_add(
+      before.accounts(lantern, rows, tick, wall, column),
+      swarm.accounts(lantern, rows, tick, wall, column),
+      newcomers,
+      group[wall],
+      batch,
+      column,
+    )
+  }
+}
