@@ -1,10 +1,11 @@
 import cli
 import io
+import ./model
 import ./swarm
 import ./plain
 import ./report
 import ./scene { Globe, Material, Scene, is_allowed }
-import ./tally { Batch, StepLimit }
+import ./tally { Batch, StepLimit, counted }
 
 // These materials are made up. Their rates are per millimeter.
 table Preset | scattering: F64 | absorption: F64 {
@@ -56,41 +57,54 @@ fn Options.chosen_material(self) -> Material {
   }
 }
 
-fn main() -> u8 {
-  options = cli.read<Options>("lantern") catch e { return cli.report(e) }
-  predict(options, if options.walls.is_empty() { default_walls } else { options.walls })
+type Refusal { wall: F64, problem: scene.Problem }
+
+fn Options.batch(self) -> Batch {
+  Batch { seed: @seed, count: @photons, max_steps: @max_steps }
 }
 
-// Prints the table for these walls, and returns the exit code.
-fn predict(options: Options, walls: [F64]) -> u8 {
-  spec are_allowed = every wall in walls {
-    is_allowed(options.globe(), options.chosen_material(), wall)
-  }
-
-  claim if are_allowed { result == 0 and Console.print called }
-  claim if not are_allowed {
-    result == 2 and io.print_error called and Console.print never called
+// Returns the table's row for each wall, unless any of them is refused.
+fn predict(options: Options, walls: [F64]) -> List<report.Row> fails Refusal {
+  spec globe = options.globe()
+  spec material = options.chosen_material()
+  claim succeeds == every wall in walls { is_allowed(globe, material, wall) }
+  claim if fails Refusal { wall, .. } { not is_allowed(globe, material, wall) }
+  claim if succeeds {
+    result.size == walls.size and every at, row in result {
+      identical(row.wall, walls[at])
+        and model.is_tally(row.counts, Scene(globe, material, walls[at]), options.batch())
+        and counted(row.counts) == options.photons
+        and (material.absorption != 0.0 or row.counts.absorbed == 0)
+    }
   }
 
   // Check every thickness first, so that a mistake in the last doesn't wait for the others.
   var scenes = List<Scene>()
   for wall in walls {
     lantern = Scene(options.globe(), options.chosen_material(), wall) catch problem {
-      io.print_error("lantern: can't try a wall of {wall} mm: {problem.message}")
-      return 2
+      fail Refusal { wall, problem }
     }
 
     scenes.push(lantern)
   }
 
-  batch = Batch { seed: options.seed, count: options.photons, max_steps: options.max_steps }
   counts = if options.plain {
-    plain.follow_each(scenes, batch)
+    plain.follow_each(scenes, options.batch())
   } else {
-    swarm.follow_each(scenes, batch)
+    swarm.follow_each(scenes, options.batch())
   }
 
-  rows = List.filled_by(walls.size, at => report.Row { wall: walls[at], counts: counts[at] })
+  List.filled_by(walls.size, at => report.Row { wall: walls[at], counts: counts[at] })
+}
+
+fn main() -> u8 {
+  options = cli.read<Options>("lantern") catch e { return cli.report(e) }
+  walls = if options.walls.is_empty() { default_walls } else { options.walls }
+  rows = predict(options, walls) catch e {
+    io.print_error("lantern: can't try a wall of {e.wall} mm: {e.problem.message}")
+    return 2
+  }
+
   Console.print(report.text(rows).trim_end())
   0
 }

@@ -2,7 +2,7 @@
 // neither proof has to follow the other's loops. None of this is compiled.
 import ./chance { Count, Direction, Sequence }
 import ./plain
-import ./scene { Point, Scene }
+import ./scene { Point, Scene, band_count }
 import ./tally {
   Batch, Ending, StepLimit, Tally, absorbed_column, column_count, cut_off_column, top_column,
 }
@@ -113,4 +113,72 @@ pub proof fn like_scenes_end_alike(
       steps_left - 1,
     )
   }
+}
+
+// A batch can be followed in two parts.
+pub proof fn parts_add_up(
+  scene: Scene,
+  batch: Batch,
+  early: Batch,
+  late: Batch,
+  count: Int,
+  column: Int,
+) {
+  require early == Batch { ..batch, count: min(early.count, batch.count) },
+    0 <= count <= batch.count
+  require late.seed == batch.seed, late.max_steps == batch.max_steps
+  require late.first == batch.first + early.count, early.count + late.count == batch.count
+  claim total(scene, batch, count, column)
+    == total(scene, early, min(count, early.count), column)
+      + total(scene, late, count - early.count, column)
+
+  if count > 0 { parts_add_up(scene, batch, early, late, count - 1, column) }
+}
+
+proof fn totals_add_up(scene: Scene, batch: Batch, count: Int) {
+  require 0 <= count <= batch.count
+  claim total(scene, batch, count, 1)
+      + total(scene, batch, count, 2)
+      + total(scene, batch, count, 3)
+      + total(scene, batch, count, 4)
+      + total(scene, batch, count, 5)
+      + total(scene, batch, count, 6)
+      + total(scene, batch, count, 7)
+      + total(scene, batch, count, 8)
+      + total(scene, batch, count, 9)
+      + total(scene, batch, count, 10)
+      + total(scene, batch, count, 11)
+    == count
+  claim if scene.absorption_odds == 0 { total(scene, batch, count, absorbed_column) == 0 }
+
+  if count > 0 { totals_add_up(scene, batch, count - 1) }
+}
+
+pub proof fn every_photon_is_counted(counts: Tally, scene: Scene, batch: Batch) {
+  require is_tally(counts, scene, batch)
+  claim tally.counted(counts) == batch.count
+  claim if scene.absorption_odds == 0 { counts.absorbed == 0 }
+
+  totals_add_up(scene, batch, batch.count)
+}
+
+// The model allows only one answer.
+pub proof fn tallies_are_unique(first: [Tally], second: [Tally], scenes: [Scene], batch: Batch) {
+  require first.size == second.size == scenes.size
+  require every at, scene in scenes {
+    is_tally(first[at], scene, batch) and is_tally(second[at], scene, batch)
+  }
+
+  claim first == second
+
+  prove every at in 0..scenes.size { first[at] == second[at] } by {
+    columns_make_tally(first[at], second[at])
+  }
+}
+
+proof fn columns_make_tally(first: Tally, second: Tally) {
+  require every column in 0..column_count { first.column(column) == second.column(column) }
+  claim first == second
+
+  prove every band in 0..band_count { first.column(band + 1) == second.column(band + 1) }
 }

@@ -122,9 +122,7 @@ fn Globe.in_radii(self, length: F64) -> F64 { length / @diameter * 2.0 }
 // This is equal for lanterns that differ only in their walls.
 pub fn Scene.apart_from_wall(self) -> Scene { Scene { ..self, hollow_squared: 0.0 } }
 
-pub spec fn Scene.is_like(self, other: Scene) -> Bool {
-  @apart_from_wall() == other.apart_from_wall()
-}
+pub fn Scene.is_like(self, other: Scene) -> Bool { @apart_from_wall() == other.apart_from_wall() }
 
 pub spec fn Scene.with_hollow(self, hollow_squared: F32) -> Scene {
   if 0.0 <= hollow_squared < 1.0 { Scene { ..self, hollow_squared } } else { self }

@@ -14,9 +14,11 @@ import ./scene { Scene }
 import ./tally { Batch, Tally, column_count, counted }
 import ./walks { Rows, Tick, Walks, pop_row }
 
-// A group's scenes differ only in their walls.
 const group_size = 8
 type Tallies = [Tally; group_size]
+
+// A group's scenes differ only in their walls.
+fn is_group(group: [Scene]) -> Bool { group.all(scene => scene.is_like(group[0])) }
 
 // One core's work on a batch. Each vector has `n` photons in it.
 type Swarm<n> {
@@ -107,10 +109,18 @@ inline fn Swarm.refill<n>(
 // steps out there, each with an even chance of escape.
 simd fn follow_in_lanes<n>(group: [Scene], batch: Batch) -> Tallies? {
   require 1 <= group.size <= lane_count / n
+  proved require is_group(group)
+  claim if result is some(counts) { are_tallies(counts, group, batch) }
 
   lantern = group[0]
   var swarm = Swarm<n> { walking: Walks<n>(), flying: Flights(), fresh: Flights(), book: Ledger() }
-  for lane in 0..group.size * n { swarm.walking.set_wall(lane, group[lane / n]) }
+  for lane in 0..group.size * n {
+    invariant swarm.walking.is_set_up()
+      and swarm.walking.is_empty()
+      and swarm.has_walls(group, lane)
+
+    swarm.walking.set_wall(lane, group[lane / n])
+  }
 
   vectors: Vectors = min(batch.count, slot_count).ceil_div(lane_count)
   var launched: Count = 0, tick: Tick = 0
@@ -118,14 +128,24 @@ simd fn follow_in_lanes<n>(group: [Scene], batch: Batch) -> Tallies? {
 
   // A flight from near a surface, or from the flame, can't be left to `drift`.
   var exposed_rows: u64 = 0
+  spec rows = vectors * (lane_count / n)
+  proof empty_swarm_is_in_order(swarm, group, batch, rows)
   loop {
+    invariant swarm.is_in_order(group, batch, launched, rows, tick)
+    invariant swarm.is_marked(batch, launched, rows, tick, vacant_rows, exposed_rows)
+
     while vacant_rows != 0 {
+      invariant swarm.is_in_order(group, batch, launched, rows, tick)
+      invariant swarm.is_marked(batch, launched, rows, tick, vacant_rows, exposed_rows)
+
       row = pop_row<n>(edit vacant_rows)
       swarm.refill(row, edit launched, group, vectors, batch, tick)
+      proof walks.add_bit(exposed_rows, 1, row)
       exposed_rows |= u64(1) << row
     }
 
     if not swarm.book.has_walks() { break }
+    spec (before, last_tick) = (swarm, tick)
     Rows { vacant, exposed } = try swarm.walking.step(
       edit swarm.flying,
       edit swarm.book,
@@ -135,16 +155,31 @@ simd fn follow_in_lanes<n>(group: [Scene], batch: Batch) -> Tallies? {
       lantern,
     )
     (vacant_rows, exposed_rows) = (vacant, exposed)
+    proof tick_keeps_balance(swarm, before, group, batch, launched, rows, tick, last_tick)
   }
 
+  proof idle_swarm_has_booked_all(swarm, group, batch, launched, rows, tick, exposed_rows)
+  spec done = swarm.book
   swarm.book.turn_page()
   var counts = [Tally {}; group_size]
-  for lane in 0..group.size * n { counts[lane / n].add(swarm.book.tally(lane)) }
+  for lane in 0..group.size * n {
+    invariant every wall in 0..group.size {
+      every column in 0..column_count {
+        counts[wall].column(column)
+          == booked_in(done, wall * n, (lane - wall * n).clamp(0, n), column)
+      }
+    }
+
+    counts[lane / n].add(swarm.book.tally(lane))
+  }
+
   counts
 }
 
 fn follow_in_widest_lanes(group: [Scene], batch: Batch) -> Tallies? {
   require 1 <= group.size <= group_size
+  proved require is_group(group)
+  claim if result is some(counts) { are_tallies(counts, group, batch) }
 
   match group.size {
     1 => follow_in_lanes<16>(group, batch)
@@ -156,6 +191,7 @@ fn follow_in_widest_lanes(group: [Scene], batch: Batch) -> Tallies? {
 
 fn follow_one_by_one(group: [Scene], batch: Batch) -> Tallies {
   require group.size <= group_size
+  claim are_tallies(result, group, batch)
 
   var counts = [Tally {}; group_size]
   for wall, scene in group { counts[wall] = plain.follow(scene, batch) }
@@ -166,7 +202,8 @@ type PartSize = Int where it >= 1
 
 // Halves the batch until its parts are small enough, and shares those among the cores.
 fn follow_group(group: [Scene], batch: Batch, part_size: PartSize) -> Tallies {
-  require 1 <= group.size <= group_size
+  require 1 <= group.size <= group_size and is_group(group)
+  claim are_tallies(result, group, batch)
 
   if batch.count <= part_size {
     return follow_in_widest_lanes(group, batch) else follow_one_by_one(group, batch)
@@ -181,29 +218,89 @@ fn follow_group(group: [Scene], batch: Batch, part_size: PartSize) -> Tallies {
   )
 
   var counts = early_counts
-  for wall in 0..group_size { counts[wall].add(late_counts[wall]) }
+  for wall in 0..group_size {
+    invariant every each in 0..group_size {
+      every column in 0..column_count {
+        counts[each].column(column)
+          == early_counts[each].column(column)
+            + if each < wall { late_counts[each].column(column) } else { 0 }
+      }
+    }
+
+    counts[wall].add(late_counts[wall])
+  }
+
+  prove every scene in group {
+    every column in 0..column_count {
+      model.total(scene, batch, batch.count, column)
+        == model.total(scene, early, half, column) + model.total(scene, late, late.count, column)
+    }
+  } by {
+    model.parts_add_up(scene, batch, early, late, batch.count, column)
+  }
+
   counts
+}
+
+fn groups_of(scenes: [Scene]) -> List<[Scene]> {
+  claim identical(result.flat_map(group => group), scenes)
+  claim every group in result { 1 <= group.size <= group_size and is_group(group) }
+
+  var groups = List<[Scene]>()
+  runs = scenes.chunks_by(scene => scene.apart_from_wall())
+  for at, alike in runs {
+    invariant identical(groups.flat_map(group => group), runs[..at].flat_map(run => run))
+    invariant every group in groups { 1 <= group.size <= group_size and is_group(group) }
+
+    prove is_group(alike)
+    for group in alike.chunks(group_size) {
+      invariant identical(
+        groups.flat_map(each => each) + _rest.remaining().flat_map(each => each),
+        runs[..at].flat_map(run => run) + alike,
+      )
+      invariant every each in groups { 1 <= each.size <= group_size and is_group(each) }
+
+      groups.push(group)
+    }
+  }
+
+  groups
 }
 
 // Returns the counts for each scene.
 pub fn follow_each(scenes: [Scene], batch: Batch) -> List<Tally> {
-  tested claim same as plain.follow_each
-  tested claim every counts in result { counted(counts) == batch.count }
-  tested claim every at, counts in result {
-    if scenes[at].absorption_odds == 0 { counts.absorbed == 0 }
+  claim result == plain.follow_each(scenes, batch) by {
+    model.tallies_are_unique(result, plain.follow_each(scenes, batch), scenes, batch)
   }
 
-  var groups = List<[Scene]>()
-  for alike in scenes.chunks_by(scene => scene.apart_from_wall()) {
-    for group in alike.chunks(group_size) { groups.push(group) }
+  claim result.size == scenes.size
+  claim every at, counts in result { model.is_tally(counts, scenes[at], batch) }
+  claim every at, counts in result { counted(counts) == batch.count } by {
+    model.every_photon_is_counted(counts, scenes[at], batch)
   }
+
+  claim every at, counts in result {
+    if scenes[at].absorption_odds == 0 { counts.absorbed == 0 }
+  } by {
+    model.every_photon_is_counted(counts, scenes[at], batch)
+  }
+
+  groups = groups_of(scenes)
 
   // Lanes stand idle while a part's last photons finish, and cores do while the last parts finish.
   // This size keeps the sum of the two small.
   part_size = max(25 * batch.count.isqrt(), 1)
-  tallies = parallel.map(groups, group => follow_group(group, batch, part_size))
+  tallies = parallel.filled_by(groups.size, at => follow_group(groups[at], batch, part_size))
 
   var counts = List<Tally>()
-  for at, group in groups { counts.extend(tallies[at][..group.size]) }
+  for at, group in groups {
+    spec done = groups[..at].flat_map(each => each)
+
+    invariant counts.size == done.size
+    invariant every wall, each in counts { model.is_tally(each, done[wall], batch) }
+
+    counts.extend(tallies[at][..group.size])
+  }
+
   counts
 }

@@ -7,8 +7,15 @@ fn sweep(shape: Globe, material: Material, walls: [F64]) -> List<Scene> {
   walls.map(wall => Scene(shape, material, wall))
 }
 
+// The proof is about calls that return. This also tries generated scenes, for a panic or a hang.
+fn follow_like_plain(scenes: [Scene], batch: Batch) -> List<Tally> {
+  tested claim same as plain.follow_each
+
+  follow_each(scenes, batch)
+}
+
 fn check(lanterns: [Scene], batch: Batch) -> List<Tally> {
-  tallies = follow_each(lanterns, batch)
+  tallies = follow_like_plain(lanterns, batch)
   expect tallies == plain.follow_each(lanterns, batch)
   expect tallies.all(counts => counts.photons() == batch.count)
   tallies

@@ -2,18 +2,18 @@
 // photons that have been launched.
 part of swarm
 
-spec fn is_group(group: [Scene]) -> Bool {
-  every scene in group { scene.is_like(group[0]) }
-}
-
 spec fn are_tallies(counts: Tallies, group: [Scene], batch: Batch) -> Bool {
   group.size <= group_size
     and every wall, scene in group { model.is_tally(counts[wall], scene, batch) }
 }
 
-spec fn Swarm.has_walls<n>(self, group: [Scene]) -> Bool {
+spec fn Swarm.has_walls<n>(self, group: [Scene], lanes: Int) -> Bool {
   every k in 0..lane_count {
-    if k < group.size * n { @walking.has_wall(k, group[k / n]) } else { @walking.flame[k].is_nan() }
+    if k < min(lanes, group.size * n) {
+      @walking.has_wall(k, group[k / n])
+    } else {
+      @walking.flame[k].is_nan()
+    }
   }
 }
 
@@ -83,7 +83,7 @@ spec fn Swarm.is_in_order<n>(
   tick: Tick,
 ) -> Bool {
   @is_balanced(group, batch, launched, rows, tick)
-    and @has_walls(group)
+    and @has_walls(group, lane_count)
     and @walking.is_sound(@flying, rows, tick)
     and @walking.is_booked(@flying, @book, group[0], rows, tick)
     and is_waiting(@fresh, group[0], batch, launched)
@@ -192,7 +192,7 @@ proof fn refill_keeps_order<n>(
     swarm.walking, swarm.flying, swarm.book, before.walking, before.flying, before.book, lantern,
     rows, row, filled, tick,
   )
-  prove swarm.has_walls(group)
+  prove swarm.has_walls(group, lane_count)
   prove every k in 0..group.size * n {
     every column in 0..column_count {
       swarm.walking.new_outlook(swarm.flying, lantern, row, filled, tick, k).worth(column)
@@ -230,5 +230,114 @@ proof fn refill_keeps_order<n>(
       batch,
       column,
     )
+  }
+}
+
+// The row sets are up to date, and the swarm can't run dry while photons are waiting.
+spec fn Swarm.is_marked<n>(
+  self,
+  batch: Batch,
+  launched: Int,
+  rows: Int,
+  tick: Tick,
+  vacant: u64,
+  exposed: u64,
+) -> Bool {
+  @walking.is_listed(rows, tick, vacant)
+    and @walking.is_exposed(rows, tick, exposed)
+    and (launched == batch.count
+      or (rows > 0 and (has_bit(vacant, 0) or @walking.is_busy(tick, 0))))
+}
+
+proof fn empty_swarm_is_in_order<n>(swarm: Swarm<n>, group: [Scene], batch: Batch, rows: Int) {
+  require 1 <= group.size <= lane_count / n, 0 <= rows <= slot_count / n
+  require swarm.walking.is_set_up(),
+    swarm.walking.is_empty(),
+    swarm.has_walls(group, lane_count),
+    swarm.book.is_in_order()
+  require every k in 0..lane_count {
+    swarm.book.walking[k] == 0
+      and every column in 0..column_count { swarm.book.booked(k, column) == 0 }
+  }
+
+  claim swarm.is_in_order(group, batch, 0, rows, 0)
+
+  walks.idle_lanes_owe_nothing(swarm.walking, swarm.flying, swarm.book, group[0], rows, 0)
+  prove every wall in 0..group.size {
+    every column in 0..column_count {
+      every account in swarm.accounts(group[0], rows, 0, wall, column) { account == 0 }
+    }
+  }
+}
+
+proof fn tick_keeps_balance<n>(
+  swarm: Swarm<n>,
+  before: Swarm<n>,
+  group: [Scene],
+  batch: Batch,
+  launched: Int,
+  rows: Int,
+  tick: Tick,
+  last_tick: Tick,
+) {
+  require before.is_balanced(group, batch, launched, rows, last_tick)
+  require every k in 0..lane_count {
+    every column in 0..column_count {
+      swarm.walking.account(swarm.flying, swarm.book, group[0], rows, tick, k, column)
+        == before.walking.account(before.flying, before.book, group[0], rows, last_tick, k, column)
+    }
+  }
+
+  claim swarm.is_balanced(group, batch, launched, rows, tick)
+
+  prove every wall in 0..group.size {
+    every column in 0..column_count {
+      swarm.accounts(group[0], rows, tick, wall, column)
+        == before.accounts(group[0], rows, last_tick, wall, column)
+    }
+  }
+}
+
+// What's booked in a column, in `count` neighboring lanes.
+spec fn booked_in(book: Ledger, first: Int, count: Int, column: Int) -> Int {
+  require 0 <= first, first + count <= lane_count, 0 <= column < column_count
+
+  if count <= 0 {
+    0
+  } else {
+    booked_in(book, first, count - 1, column) + book.booked(first + count - 1, column)
+  }
+}
+
+proof fn booked_is_sum(book: Ledger, first: Int, accounts: [Int], column: Int) {
+  require 0 <= first, first + accounts.size <= lane_count, 0 <= column < column_count
+  require every place, account in accounts { account == book.booked(first + place, column) }
+  claim booked_in(book, first, accounts.size, column) == accounts.sum()
+
+  if accounts.size > 0 {
+    booked_is_sum(book, first, accounts[..accounts.size - 1], column)
+  }
+}
+
+proof fn idle_swarm_has_booked_all<n>(
+  swarm: Swarm<n>,
+  group: [Scene],
+  batch: Batch,
+  launched: Int,
+  rows: Int,
+  tick: Tick,
+  exposed: u64,
+) {
+  require swarm.is_in_order(group, batch, launched, rows, tick),
+    swarm.is_marked(batch, launched, rows, tick, 0, exposed)
+  require every k in 0..lane_count { swarm.book.walking[k] == 0 }
+  claim every wall in 0..group.size {
+    every column in 0..column_count {
+      booked_in(swarm.book, wall * n, n, column)
+        == model.total(group[wall], batch, batch.count, column)
+    }
+  } by {
+    walks.idle_lanes_owe_nothing(swarm.walking, swarm.flying, swarm.book, group[0], rows, tick)
+    booked_is_sum(swarm.book, wall * n, swarm.accounts(group[0], rows, tick, wall, column), column)
   }
 }
