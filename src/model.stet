@@ -182,3 +182,11 @@ proof fn columns_make_tally(first: Tally, second: Tally) {
 
   prove every band in 0..band_count { first.column(band + 1) == second.column(band + 1) }
 }
+
+pub proof fn totals_only_grow(scene: Scene, batch: Batch, fewer: Int, more: Int, column: Int) {
+  require fewer <= more <= batch.count
+  decreases more - fewer
+  claim total(scene, batch, fewer, column) <= total(scene, batch, more, column)
+
+  if fewer < more { totals_only_grow(scene, batch, fewer, more - 1, column) }
+}

@@ -43,6 +43,7 @@ inline fn Swarm.refill<n>(
   proved require is_group(group) and @is_in_order(group, batch, launched, rows, tick)
   proved require row < rows and @walking.lists(row, tick)
   claim @is_in_order(group, batch, launched, rows, tick) and launched >= old launched
+  claim has_same_steps(@book, (old self).book)
   claim launched == batch.count or @walking.is_busy(tick, row)
   claim @walking.has_other_rows_of((old self).walking, row, tick)
 
@@ -111,6 +112,7 @@ simd fn follow_in_lanes<n>(group: [Scene], batch: Batch) -> Tallies? {
   require 1 <= group.size <= lane_count / n
   proved require is_group(group)
   claim if result is some(counts) { are_tallies(counts, group, batch) }
+  claim terminates
 
   lantern = group[0]
   var swarm = Swarm<n> { walking: Walks<n>(), flying: Flights(), fresh: Flights(), book: Ledger() }
@@ -130,11 +132,16 @@ simd fn follow_in_lanes<n>(group: [Scene], batch: Batch) -> Tallies? {
   var exposed_rows: u64 = 0
   spec rows = vectors * (lane_count / n)
   proof empty_swarm_is_in_order(swarm, group, batch, rows)
+  proof steps_are_bounded(swarm, group, batch, launched, rows, tick, group.size)
   loop {
     invariant swarm.is_in_order(group, batch, launched, rows, tick)
     invariant swarm.is_marked(batch, launched, rows, tick, vacant_rows, exposed_rows)
+    invariant steps_to_go<n>(swarm.book, group, batch, group.size) >= 0
+    decreases steps_to_go<n>(swarm.book, group, batch, group.size)
 
+    spec earlier = swarm.book
     while vacant_rows != 0 {
+      invariant has_same_steps(swarm.book, earlier)
       invariant swarm.is_in_order(group, batch, launched, rows, tick)
       invariant swarm.is_marked(batch, launched, rows, tick, vacant_rows, exposed_rows)
 
@@ -156,6 +163,8 @@ simd fn follow_in_lanes<n>(group: [Scene], batch: Batch) -> Tallies? {
     )
     (vacant_rows, exposed_rows) = (vacant, exposed)
     proof tick_keeps_balance(swarm, before, group, batch, launched, rows, tick, last_tick)
+    proof steps_are_bounded(swarm, group, batch, launched, rows, tick, group.size)
+    proof tick_takes_a_step(swarm.book, earlier, before, group, batch, launched, rows, last_tick)
   }
 
   proof idle_swarm_has_booked_all(swarm, group, batch, launched, rows, tick, exposed_rows)
@@ -204,6 +213,7 @@ type PartSize = Int where it >= 1
 fn follow_group(group: [Scene], batch: Batch, part_size: PartSize) -> Tallies {
   require 1 <= group.size <= group_size and is_group(group)
   claim are_tallies(result, group, batch)
+  decreases batch.count
 
   if batch.count <= part_size {
     return follow_in_widest_lanes(group, batch) else follow_one_by_one(group, batch)

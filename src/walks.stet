@@ -483,6 +483,10 @@ pub inline fn Walks.step<n>(
     }
   }
 
+  claim every k in 0..lane_count {
+    book.booked(k, 0) == (old book).booked(k, 0) + (old book).walking[k]
+  }
+
   spec (start, flown) = (self, flying)
   tick = tick +% 1
   prove half_before(tick) == half_after(old tick)

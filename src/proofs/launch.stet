@@ -282,3 +282,22 @@ pub proof fn idle_lanes_owe_nothing<n>(
     }
   }
 }
+
+pub proof fn lane_is_in_credit<n>(
+  walking: Walks<n>,
+  flying: Flights,
+  book: Ledger,
+  scene: Scene,
+  rows: Int,
+  tick: Tick,
+  k: Lane16,
+) {
+  require walking.is_sound(flying, rows, tick), walking.is_booked(flying, book, scene, rows, tick)
+  claim book.booked(k, 0) <= walking.account(flying, book, scene, rows, tick, k, 0)
+  claim if walking.flame[k].is_nan() { book.walking[k] == 0 }
+
+  prove every ending in walking.outlooks(flying, scene, rows, tick, k) { ending.steps >= 0 }
+  prove if walking.flame[k].is_nan() {
+    every ending in walking.outlooks(flying, scene, rows, tick, k) { ending.steps == 0 }
+  }
+}

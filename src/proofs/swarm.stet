@@ -341,3 +341,115 @@ proof fn idle_swarm_has_booked_all<n>(
     booked_is_sum(swarm.book, wall * n, swarm.accounts(group[0], rows, tick, wall, column), column)
   }
 }
+
+// The rest is why the swarm finishes. Every tick books a step, and the model has only so many.
+
+spec fn has_same_steps(book: Ledger, other: Ledger) -> Bool {
+  every k in 0..lane_count { book.booked(k, 0) == other.booked(k, 0) }
+}
+
+// The steps that have yet to be booked, in the first `walls`.
+spec fn steps_to_go<n>(book: Ledger, group: [Scene], batch: Batch, walls: Int) -> Int {
+  require walls <= group.size <= lane_count / n
+
+  if walls <= 0 { return 0 }
+  steps_to_go<n>(book, group, batch, walls - 1)
+    + model.total(group[walls - 1], batch, batch.count, 0)
+    - booked_in(book, (walls - 1) * n, n, 0)
+}
+
+proof fn booked_is_at_most(book: Ledger, first: Int, accounts: [Int]) {
+  require 0 <= first, first + accounts.size <= lane_count
+  require every place, account in accounts { book.booked(first + place, 0) <= account }
+  claim booked_in(book, first, accounts.size, 0) <= accounts.sum()
+
+  if accounts.size > 0 {
+    booked_is_at_most(book, first, accounts[..accounts.size - 1])
+  }
+}
+
+proof fn steps_are_bounded<n>(
+  swarm: Swarm<n>,
+  group: [Scene],
+  batch: Batch,
+  launched: Int,
+  rows: Int,
+  tick: Tick,
+  walls: Int,
+) {
+  require swarm.is_in_order(group, batch, launched, rows, tick), walls <= group.size
+  claim steps_to_go<n>(swarm.book, group, batch, walls) >= 0
+
+  if walls > 0 {
+    steps_are_bounded(swarm, group, batch, launched, rows, tick, walls - 1)
+    prove every k in 0..lane_count {
+      swarm.book.booked(k, 0)
+        <= swarm.walking.account(swarm.flying, swarm.book, group[0], rows, tick, k, 0)
+    } by {
+      walks.lane_is_in_credit(swarm.walking, swarm.flying, swarm.book, group[0], rows, tick, k)
+    }
+
+    booked_is_at_most(
+      swarm.book,
+      (walls - 1) * n,
+      swarm.accounts(group[0], rows, tick, walls - 1, 0),
+    )
+    model.totals_only_grow(group[walls - 1], batch, launched, batch.count, 0)
+  }
+}
+
+spec fn has_more_steps(book: Ledger, earlier: Ledger, lane: Int) -> Bool {
+  0 <= lane < lane_count
+    and book.booked(lane, 0) > earlier.booked(lane, 0)
+    and every k in 0..lane_count { book.booked(k, 0) >= earlier.booked(k, 0) }
+}
+
+proof fn booked_grows(book: Ledger, earlier: Ledger, lane: Int, first: Int, count: Int) {
+  require has_more_steps(book, earlier, lane), 0 <= first, first + count <= lane_count
+  claim booked_in(book, first, count, 0)
+    >= booked_in(earlier, first, count, 0) + if first <= lane < first + count { 1 } else { 0 }
+
+  if count > 0 { booked_grows(book, earlier, lane, first, count - 1) }
+}
+
+proof fn fewer_steps_to_go<n>(
+  book: Ledger,
+  earlier: Ledger,
+  lane: Int,
+  group: [Scene],
+  batch: Batch,
+  walls: Int,
+) {
+  require has_more_steps(book, earlier, lane), walls <= group.size <= lane_count / n
+  claim steps_to_go<n>(book, group, batch, walls) + (if lane < walls * n { 1 } else { 0 })
+    <= steps_to_go<n>(earlier, group, batch, walls)
+
+  if walls > 0 {
+    fewer_steps_to_go<n>(book, earlier, lane, group, batch, walls - 1)
+    booked_grows(book, earlier, lane, (walls - 1) * n, n)
+  }
+}
+
+proof fn tick_takes_a_step<n>(
+  book: Ledger,
+  earlier: Ledger,
+  before: Swarm<n>,
+  group: [Scene],
+  batch: Batch,
+  launched: Int,
+  rows: Int,
+  tick: Tick,
+) {
+  require before.is_in_order(group, batch, launched, rows, tick)
+  require any k in 0..lane_count { before.book.walking[k] != 0 }
+  require every k in 0..lane_count {
+    book.booked(k, 0) == earlier.booked(k, 0) + before.book.walking[k]
+  }
+
+  claim steps_to_go<n>(book, group, batch, group.size)
+    < steps_to_go<n>(earlier, group, batch, group.size)
+
+  lane = before.book.walking.find_where(count => count != 0) else 0
+  walks.lane_is_in_credit(before.walking, before.flying, before.book, group[0], rows, tick, lane)
+  fewer_steps_to_go<n>(book, earlier, lane, group, batch, group.size)
+}
