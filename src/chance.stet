@@ -104,18 +104,13 @@ pub inline fn free_paths(bits: u32) -> F32 {
   exponent = (odd.bits() -% (bits_of_root_half + (24 << 23))) & 0xff80_0000
   f = F32.from_bits(odd.bits() -% exponent).mul_add(1.0 / F32(1 << 24), -1.0)
   prove 1.0 <= odd <= 16777215.0
-  prove 0x3f80_0000 <= odd.bits() <= 0x4b7f_ffff
-  prove 0x4b35_04f3 <= odd.bits() -% exponent <= 0x4bb5_04f3
   prove 11863283.0 <= F32.from_bits(odd.bits() -% exponent) <= 23726566.0
-  prove -0.3 < f < 0.42
   prove exponent == 0 or -(24 << 23) <= i32.wrap(exponent) <= -(1 << 23)
   prove if exponent == 0 { F32.from_bits(odd.bits() -% exponent) <= 16777215.0 }
-  prove if exponent == 0 { f < -5e-8 }
 
   // This is a Chebyshev fit of ln(1 + f) / f.
   high = quartic(f, [-0.24968907, 0.19913348, -0.17278206, 0.16126248, -0.09895351])
   ratio = high.mul_add(f, 0.33334606).mul_add(f, -0.50000375).mul_add(f, 0.99999997)
-  prove 0.7 < ratio < 1.3
   F32(i32.wrap(exponent)) * (-ln_2 / F32(1 << 23)) - f * ratio
 }
 

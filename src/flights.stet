@@ -116,8 +116,6 @@ pub inline fn Flights.draw_bits(edit self, vectors: Vectors) {
   claim @has_drawn(old self, vectors * lane_count)
 
   for vector in 0..vectors {
-    invariant @has_drawn(old self, vector * lane_count)
-
     for k in 0..lane_count {
       invariant @has_drawn(old self, vector * lane_count + k)
 

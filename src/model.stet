@@ -170,17 +170,6 @@ pub proof fn tallies_are_unique(first: [Tally], second: [Tally], scenes: [Scene]
   }
 
   claim first == second
-
-  prove every at in 0..scenes.size { first[at] == second[at] } by {
-    columns_make_tally(first[at], second[at])
-  }
-}
-
-proof fn columns_make_tally(first: Tally, second: Tally) {
-  require every column in 0..column_count { first.column(column) == second.column(column) }
-  claim first == second
-
-  prove every band in 0..band_count { first.column(band + 1) == second.column(band + 1) }
 }
 
 pub proof fn totals_only_grow(scene: Scene, batch: Batch, fewer: Int, more: Int, column: Int) {

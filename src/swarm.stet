@@ -116,13 +116,7 @@ simd fn follow_in_lanes<n>(group: [Scene], batch: Batch) -> Tallies? {
 
   lantern = group[0]
   var swarm = Swarm<n> { walking: Walks<n>(), flying: Flights(), fresh: Flights(), book: Ledger() }
-  for lane in 0..group.size * n {
-    invariant swarm.walking.is_set_up()
-      and swarm.walking.is_empty()
-      and swarm.has_walls(group, lane)
-
-    swarm.walking.set_wall(lane, group[lane / n])
-  }
+  for lane in 0..group.size * n { swarm.walking.set_wall(lane, group[lane / n]) }
 
   vectors: Vectors = min(batch.count, slot_count).ceil_div(lane_count)
   var launched: Count = 0, tick: Tick = 0
@@ -132,22 +126,17 @@ simd fn follow_in_lanes<n>(group: [Scene], batch: Batch) -> Tallies? {
   var exposed_rows: u64 = 0
   spec rows = vectors * (lane_count / n)
   proof empty_swarm_is_in_order(swarm, group, batch, rows)
-  proof steps_are_bounded(swarm, group, batch, launched, rows, tick, group.size)
   loop {
+    // What's booked, and what the walks under way will add, is the model's tally of `launched`.
     invariant swarm.is_in_order(group, batch, launched, rows, tick)
-    invariant swarm.is_marked(batch, launched, rows, tick, vacant_rows, exposed_rows)
-    invariant steps_to_go<n>(swarm.book, group, batch, group.size) >= 0
     decreases steps_to_go<n>(swarm.book, group, batch, group.size)
 
     spec earlier = swarm.book
     while vacant_rows != 0 {
-      invariant has_same_steps(swarm.book, earlier)
-      invariant swarm.is_in_order(group, batch, launched, rows, tick)
       invariant swarm.is_marked(batch, launched, rows, tick, vacant_rows, exposed_rows)
 
       row = pop_row<n>(edit vacant_rows)
       swarm.refill(row, edit launched, group, vectors, batch, tick)
-      proof walks.add_bit(exposed_rows, 1, row)
       exposed_rows |= u64(1) << row
     }
 
@@ -228,17 +217,7 @@ fn follow_group(group: [Scene], batch: Batch, part_size: PartSize) -> Tallies {
   )
 
   var counts = early_counts
-  for wall in 0..group_size {
-    invariant every each in 0..group_size {
-      every column in 0..column_count {
-        counts[each].column(column)
-          == early_counts[each].column(column)
-            + if each < wall { late_counts[each].column(column) } else { 0 }
-      }
-    }
-
-    counts[wall].add(late_counts[wall])
-  }
+  for wall in 0..group_size { counts[wall].add(late_counts[wall]) }
 
   prove every scene in group {
     every column in 0..column_count {
@@ -246,6 +225,7 @@ fn follow_group(group: [Scene], batch: Batch, part_size: PartSize) -> Tallies {
         == model.total(scene, early, half, column) + model.total(scene, late, late.count, column)
     }
   } by {
+    // A photon's ending depends on its number, and not on the part that it's in.
     model.parts_add_up(scene, batch, early, late, batch.count, column)
   }
 
@@ -260,7 +240,6 @@ fn groups_of(scenes: [Scene]) -> List<[Scene]> {
   runs = scenes.chunks_by(scene => scene.apart_from_wall())
   for at, alike in runs {
     invariant identical(groups.flat_map(group => group), runs[..at].flat_map(run => run))
-    invariant every group in groups { 1 <= group.size <= group_size and is_group(group) }
 
     prove is_group(alike)
     for group in alike.chunks(group_size) {
@@ -268,7 +247,6 @@ fn groups_of(scenes: [Scene]) -> List<[Scene]> {
         groups.flat_map(each => each) + _rest.remaining().flat_map(each => each),
         runs[..at].flat_map(run => run) + alike,
       )
-      invariant every each in groups { 1 <= each.size <= group_size and is_group(each) }
 
       groups.push(group)
     }

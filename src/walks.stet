@@ -123,7 +123,6 @@ pub inline fn Walks.launch<n>(edit self, row: Size, photons: u32, tick: Tick, ed
   var flames = zeros
   for k in 0..lane_count {
     invariant @has_placed(old self, row, photons, tick, k)
-    invariant every j in 0..k { flames[j].is_nan() == not @is_new(photons, j) }
 
     is_new = photons & (u32(1) << (k % n)) != 0
     @x[half][row][k] = if is_new { 0.0 } else { @x[half][row][k] }
@@ -156,11 +155,7 @@ inline fn Walks.plan<n>(edit self, flying: Flights, vectors: Vectors, scene: Sce
   claim @has_planned(flying, scene, tick, vectors * lane_count)
 
   for vector in 0..vectors {
-    invariant @has_planned(flying, scene, tick, vector * lane_count)
-
     for k in 0..lane_count {
-      invariant @has_planned(flying, scene, tick, vector * lane_count + k)
-
       slot = vector * lane_count + k
       collision = collision_code(scene, flying.absorption_bits[slot], @last_tick[slot] == tick)
 
@@ -406,8 +401,6 @@ inline fn Walks.rows_at_surface<n>(self) -> u64 {
   claim every row in 0..64 {
     has_bit(result, row)
       == any k in 0..lane_count { has_bit(@alive[row], k) and not has_bit(@safe[row], k) }
-  } by {
-    any_without(@alive[row], @safe[row])
   }
 
   masks.bitmask_x64(row => @alive[row] & ~@safe[row] != 0)
@@ -495,9 +488,6 @@ pub inline fn Walks.step<n>(
   // Each part is drawn just after the last pass that reads this flight's.
   @plan(flying, vectors, scene, tick)
   crossing_rows = @drift(vectors, scene, tick) | exposed_rows
-  prove every row in 0..64 {
-    if has_bit(crossing_rows, row) { row < rows }
-  }
 
   book.count_step()
   flying.draw_bits(vectors)
@@ -589,7 +579,6 @@ pub inline fn Walks.step<n>(
     )
   }
 
-  prove @is_sound(flying, rows, tick)
   prove every k in 0..lane_count {
     pays(
       start.outlooks(flown, scene, rows, old tick, k),

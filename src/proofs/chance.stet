@@ -21,7 +21,6 @@ proof fn fits_stay_on_the_circle(turn: F32) {
   t = turn * turn
   (ratio, cosine) = (wide_quartic(F64(t), sine_terms), wide_quartic(F64(t), cosine_terms))
   fits_are_close(F64(t))
-  fits_round_little(t)
   roundings_add_up(turn, quartic(t, sine_terms), quartic(t, cosine_terms), ratio, cosine)
 }
 
@@ -32,13 +31,6 @@ proof fn fits_are_close(t: F64) {
   spec cosine = wide_quartic(t, cosine_terms)
   claim (t * ratio * ratio + cosine * cosine - 1.0).abs() <= 2.2e-7
   claim 0.9 <= ratio <= 1.6, cosine.abs() <= 1.001
-}
-
-proof fn fits_round_little(t: F32) {
-  require 0.0 <= t <= 1.001
-  claim (F64(quartic(t, sine_terms)) - wide_quartic(F64(t), sine_terms)).abs() <= 1.5e-7
-  claim (F64(quartic(t, cosine_terms)) - wide_quartic(F64(t), cosine_terms)).abs() <= 2e-7
-  claim quartic(t, sine_terms).abs() <= 2.0, quartic(t, cosine_terms).abs() <= 2.0
 }
 
 proof fn roundings_add_up(turn: F32, ratio: F32, cosine: F32, wide_ratio: F64, wide_cosine: F64) {

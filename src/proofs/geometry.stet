@@ -67,8 +67,6 @@ proof fn chord_is_short(line: Line, hollow_squared: F32) {
 proof fn roots_are_apart(small: F64, large: F64) {
   require 0.0 <= small <= 1.5, 0.0 <= large <= 1.01, small * small + 3.9e-7 <= large * large
   claim small + 1.8e-7 <= large
-
-  prove (large - small) * (large + small) >= 3.8e-7
 }
 
 proof fn short_of_hollow(line: Line, path: F32, hollow_squared: F32) {
@@ -84,7 +82,6 @@ proof fn short_of_hollow(line: Line, path: F32, hollow_squared: F32) {
   if half == 0.0 {
     no_chord_adds_nothing(past, half, path)
   } else if past >= 0.0 {
-    roots_are_apart(F64(half), F64(past))
     prove half - past <= 0.0
     prove -past - half <= 0.0
     nothing_is_added(past, half, path)
@@ -101,8 +98,6 @@ proof fn no_chord_adds_nothing(past: F32, half: F32, path: F32) {
   require past.abs() <= 1.01, half == 0.0, 0.0 <= path
   claim identical(reach(past, half, path), path)
 
-  prove -past - half == -past and half - past == -past
-
   nothing_is_added(past, half, path)
 }
 
@@ -111,7 +106,6 @@ proof fn nothing_is_added(past: F32, half: F32, path: F32) {
   claim identical(reach(past, half, path), path)
 
   prove if path > 0.0 { identical(path + 0.0, path) }
-  prove identical(at_least_zero(half - past - at_least_zero(-past - half)), F32(0.0))
 }
 
 spec fn off_middle(at: Point, middle: F32) -> F32 {
@@ -126,23 +120,6 @@ proof fn off_middle_is_close(at: Point, middle: F32) {
   claim if off.abs() <= 0.6 {
     is_within(at, 1.3) and (distance_squared(at) - F64(middle) - F64(off)).abs() <= 5.5e-7
   }
-
-  prove if off.abs() <= 0.6 { distance_squared(at) <= 1.65 }
-  prove if off.abs() <= 0.6 { is_within(at, 1.3) }
-  first = at.x.mul_add(at.x, -middle)
-  second = at.y.mul_add(at.y, first)
-  prove if off.abs() <= 0.6 { second.abs() <= 1.01 }
-  prove if off.abs() <= 0.6 { first.abs() <= 1.02 }
-  if off.abs() <= 0.6 {
-    square_is_added(at.x, -middle)
-    square_is_added(at.y, first)
-    square_is_added(at.z, second)
-  }
-}
-
-proof fn square_is_added(x: F32, sum: F32) {
-  require x.abs() <= 1.3, sum.abs() <= 1.02, x.mul_add(x, sum).abs() <= 1.02
-  claim (F64(x) * F64(x) + F64(sum) - F64(x.mul_add(x, sum))).abs() <= 1.7e-7
 }
 
 proof fn room_bounds(off: F32, margin: F32, leeway: F32) {
@@ -151,8 +128,6 @@ proof fn room_bounds(off: F32, margin: F32, leeway: F32) {
   claim leeway > 0.0, margin < 1.0, F64(off).abs() <= F64(leeway) + 1e-7
 
   (o, r) = (F64(off).abs(), F64(leeway))
-  prove o * o <= r * r * (1.0 + 1.3e-7) + 1e-30
-  prove o <= 0.6
   prove if o > r + 1e-7 { o * o >= (r + 0.99e-7) * (r + 0.99e-7) }
 }
 
@@ -167,7 +142,6 @@ pub proof fn room_keeps_clear(at: Point, hollow_squared: F32, margin: F32) {
     margin,
     at_least_zero(width(hollow_squared) / 2.0 - slack),
   )
-  prove F64(hollow_squared) + clearance <= distance_squared(at) <= 1.0 - clearance
 }
 
 proof fn margin_bounds(off: F32, path: F32, widest: F32, leeway: F32) {
@@ -180,10 +154,8 @@ proof fn margin_bounds(off: F32, path: F32, widest: F32, leeway: F32) {
   claim F64(path) * F64(path) - F64(off) <= F64(leeway) + 2e-7
 
   (o, l, w, r) = (F64(off), F64(path), F64(widest), F64(leeway))
-  prove o * o + l * l * w <= r * r * (1.0 + 3e-7) + 1e-30
   prove l * l * w <= 2.0 * r * (r + o) + 3.1e-7 * r * r + 1e-15
   room_bounds(off, margin(path, widest, 0.0), leeway)
-  prove 2.0 * r * (r + o + 1.1e-7) <= w * (r + o + 1.1e-7) + 1e-15
   prove l * l * w <= w * (r + o + 1.9e-7)
 }
 
@@ -199,7 +171,6 @@ proof fn margin_keeps_clear(at: Point, hollow_squared: F32, path: F32, widest: F
 
   (off, leeway) =
     (off_middle(at, middle(hollow_squared)), at_least_zero(width(hollow_squared) / 2.0 - slack))
-  off_middle_is_close(at, middle(hollow_squared))
   room_bounds(off, spare, leeway)
   margin_bounds(off, path, widest, leeway)
 }
@@ -239,13 +210,6 @@ proof fn distances_are_plain(line: Line, path: F32, hollow_squared: F32) {
   claim path <= distance, if path <= 3.0 { distance <= 6.0 }
   claim line.to_outside() == plain_to_outside(line), line.to_outside().abs() < 3.0
 
-  chord_is_short(line, hollow_squared)
-  chord_is_short(line, 1.0)
-  prove if not (line.miss_squared < 1.0) { half_chord(line.miss_squared, 1.0) == 0.0 }
-  prove if line.miss_squared < 1.0 {
-    identical(half_chord(line.miss_squared, 1.0), (1.0 - line.miss_squared).sqrt())
-  }
-
   prove identical(
     half_chord(line.miss_squared, 1.0) - line.past_nearest,
     -line.past_nearest + half_chord(line.miss_squared, 1.0),
@@ -254,7 +218,6 @@ proof fn distances_are_plain(line: Line, path: F32, hollow_squared: F32) {
     no_chord_adds_nothing(line.past_nearest, half_chord(line.miss_squared, hollow_squared), path)
   } else {
     (past, half) = (line.past_nearest, half_chord(line.miss_squared, hollow_squared))
-    prove identical(half, (hollow_squared - line.miss_squared).sqrt())
     chord_is_added(past, half, path)
   }
 }
@@ -271,9 +234,6 @@ proof fn chord_is_added(past: F32, half: F32, path: F32) {
   claim path <= reach(past, half, path), if path <= 3.0 { reach(past, half, path) <= 6.0 }
 
   prove identical(half - past, leaves)
-  prove -past - half <= leaves
-  prove if leaves > 0.0 { leaves - enters >= 0.0 } else { leaves - enters <= 0.0 }
-  prove if path > 0.0 and leaves - enters == 0.0 { identical(path + (leaves - enters), path) }
   if leaves - enters <= 0.0 { nothing_is_added(past, half, path) }
 }
 
@@ -286,6 +246,4 @@ pub proof fn no_stray_is_near(at: Point) {
 proof fn equal_distances(z: F32, up: F32, first: F32, second: F32) {
   require z.abs() <= 2.0, up.abs() <= 2.0, first.abs() <= 3.0, first == second
   claim z + first * up == z + second * up
-
-  prove first * up == second * up
 }

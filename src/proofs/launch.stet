@@ -144,20 +144,6 @@ pub proof fn launch_adds_outlooks<n>(
     if not walking.flame[k].is_nan() { flame_is_near(walking.flame[k]) }
   }
 
-  prove walking.is_sound(flying, rows, tick)
-  prove every k in 0..lane_count {
-    every each in 0..slot_count / n {
-      if each == row and has_bit(photons, k % n) {
-        before.outlook(flown, scene, rows, tick, each, k) == no_walk()
-          and walking.outlook(flying, scene, rows, tick, each, k)
-            == walking.new_outlook(flying, scene, row, photons, tick, k)
-      } else {
-        walking.outlook(flying, scene, rows, tick, each, k)
-          == before.outlook(flown, scene, rows, tick, each, k)
-      }
-    }
-  }
-
   prove every k in 0..lane_count {
     adds(
       before.outlooks(flown, scene, rows, tick, k),
@@ -192,8 +178,6 @@ proof fn one_more_outlook(before: [Ending], after: [Ending], row: Int, ending: E
   require (before[row] == no_walk() and after[row] == ending)
     or (after[row] == before[row] and ending == no_walk())
   claim adds(before, after, ending)
-
-  prove after == before.with_item_at(row, after[row])
 }
 
 // A fresh photon's outlook is its ending in that lane's own scene.
@@ -227,7 +211,6 @@ pub proof fn new_outlook_is_ending<n>(
 
   from = flame_at(scene.flame)
   flame_is_near(scene.flame)
-  prove (tick +% max_steps) -% tick == max_steps
   prove identical(scene.mean_free_path, lantern.mean_free_path)
   short_flight_ends_alike(lantern.with_hollow(scene.hollow_squared), from, sequence, max_steps)
   model.like_scenes_end_alike(
@@ -264,16 +247,6 @@ pub proof fn idle_lanes_owe_nothing<n>(
           walking.account(flying, book, scene, rows, tick, k, column) == book.booked(k, column)
         }
     }
-  }
-
-  prove every k in 0..lane_count {
-    every row in 0..rows {
-      if walking.is_walking(tick, row, k) {
-        under_way(walking.outlooks(flying, scene, rows, tick, k)) > 0
-      }
-    }
-  } by {
-    prove walking.outlooks(flying, scene, rows, tick, k)[row].steps > 0
   }
 
   if is_idle {

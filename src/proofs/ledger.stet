@@ -8,24 +8,6 @@ proof fn blank_lines_add_nothing(page: [u8], lines: Int) {
       on_page(page, page_lines, lane, code) == on_page(page, lines, lane, code)
     }
   }
-
-  prove every place in 0..line_size {
-    every code in 1..column_count {
-      times_written(page, page_lines, place, code) == times_written(page, lines, place, code)
-    }
-  } by {
-    place_stays_blank(page, lines, page_lines, place, code)
-  }
-}
-
-proof fn place_stays_blank(page: [u8], lines: Int, more: Int, place: Int, code: Int) {
-  require page.size == page_lines * line_size,
-    0 <= lines <= more <= page_lines,
-    is_blank(page, 4 * lines)
-  require 0 <= place < line_size, code != no_fate
-  claim times_written(page, more, place, code) == times_written(page, lines, place, code)
-
-  if more > lines { place_stays_blank(page, lines, more - 1, place, code) }
 }
 
 spec fn differ_in_row(before: [u8], after: [u8], row: Int) -> Bool {

@@ -205,8 +205,6 @@ proof fn settling_takes_step(turn: Turn, lane: Lane) {
 proof fn same_band(scene: Scene, z: F32, other: F32) {
   require z == other
   claim scene.band_at(z) == scene.band_at(other)
-
-  prove identical(z + 1.0, other + 1.0)
 }
 
 proof fn empty_lane_stays_empty(turn: Turn, lane: Lane) {

@@ -76,11 +76,6 @@ spec fn Walks.has_checked<n>(self, tick: Tick, rows: u64, left: u64) -> Bool {
   }
 }
 
-proof fn any_without(lanes: u16, others: u16) {
-  claim (lanes & ~others != 0)
-    == any k in 0..lane_count { has_bit(lanes, k) and not has_bit(others, k) } by bits
-}
-
 pub spec fn no_walk() -> Ending { Ending { column: 0, steps: 0 } }
 
 spec fn outlook(scene: Scene, at: Point, flight: Flight, steps_left: Int) -> Ending {

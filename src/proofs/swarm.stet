@@ -192,7 +192,6 @@ proof fn refill_keeps_order<n>(
     swarm.walking, swarm.flying, swarm.book, before.walking, before.flying, before.book, lantern,
     rows, row, filled, tick,
   )
-  prove swarm.has_walls(group, lane_count)
   prove every k in 0..group.size * n {
     every column in 0..column_count {
       swarm.walking.new_outlook(swarm.flying, lantern, row, filled, tick, k).worth(column)
@@ -263,11 +262,6 @@ proof fn empty_swarm_is_in_order<n>(swarm: Swarm<n>, group: [Scene], batch: Batc
   claim swarm.is_in_order(group, batch, 0, rows, 0)
 
   walks.idle_lanes_owe_nothing(swarm.walking, swarm.flying, swarm.book, group[0], rows, 0)
-  prove every wall in 0..group.size {
-    every column in 0..column_count {
-      every account in swarm.accounts(group[0], rows, 0, wall, column) { account == 0 }
-    }
-  }
 }
 
 proof fn tick_keeps_balance<n>(
@@ -404,14 +398,6 @@ spec fn has_more_steps(book: Ledger, earlier: Ledger, lane: Int) -> Bool {
     and every k in 0..lane_count { book.booked(k, 0) >= earlier.booked(k, 0) }
 }
 
-proof fn booked_grows(book: Ledger, earlier: Ledger, lane: Int, first: Int, count: Int) {
-  require has_more_steps(book, earlier, lane), 0 <= first, first + count <= lane_count
-  claim booked_in(book, first, count, 0)
-    >= booked_in(earlier, first, count, 0) + if first <= lane < first + count { 1 } else { 0 }
-
-  if count > 0 { booked_grows(book, earlier, lane, first, count - 1) }
-}
-
 proof fn fewer_steps_to_go<n>(
   book: Ledger,
   earlier: Ledger,
@@ -426,7 +412,6 @@ proof fn fewer_steps_to_go<n>(
 
   if walls > 0 {
     fewer_steps_to_go<n>(book, earlier, lane, group, batch, walls - 1)
-    booked_grows(book, earlier, lane, (walls - 1) * n, n)
   }
 }
 
