@@ -494,107 +494,27 @@ pub inline fn Walks.step<n>(
   ending_rows = @cross_hollow(flying, crossing_rows, scene, tick)
   flying.draw_lengths(vectors, scene.mean_free_path)
   spec codes = range_list(0, lane_count).map(k => @codes(flying, scene, tick, k))
-  prove every row in 0..rows {
-    every k in 0..lane_count {
-      start.has_sifted(
-        @lane(tick, row, k),
-        codes[k][row],
-        flown,
-        scene,
-        tick,
-        row,
-        k,
-        has_bit(crossing_rows, row),
-        has_bit(ending_rows, row),
-      )
-    }
-  }
-
+  prove start.have_sifted(self, flown, codes, crossing_rows, ending_rows, scene, rows, tick)
   @settle(flying, ending_rows, scene, tick, edit book)
   flying.draw_headings(vectors)
-  prove every slot in 0..vectors * lane_count {
-    identical(
-      flying.flight(slot),
-      flights.short_draw(flown.flight(slot).later, scene.mean_free_path),
-    )
-  }
-
-  prove every row in 0..rows {
-    every k in 0..lane_count {
-      start.has_stepped(
-        @lane(tick, row, k),
-        code_in(codes[k], ending_rows, row),
-        flown,
-        scene,
-        tick,
-        row,
-        k,
-        has_bit(ending_rows, row),
-      )
-    }
-  } by {
-    sieve_takes_step(
-      start.turn(flown, scene, tick, row, k),
-      start.lane(tick, row, k),
-      has_bit(crossing_rows, row),
-      has_bit(ending_rows, row),
-    )
-  }
+  prove has_drawn_next(flying, flown, scene, vectors * lane_count)
+  prove start.have_sieved(self, flown, codes, crossing_rows, ending_rows, scene, rows, tick)
 
   exposed = @rows_at_surface()
   if @has_stray(exposed, tick) { return none }
-  prove @is_exposed(rows, tick, exposed)
-  prove @is_listed(rows, tick, ending_rows)
-  prove every row in 0..rows {
-    every k in 0..lane_count {
-      if @is_walking(tick, row, k) { geometry.is_near(@point(half_after(tick), row, k)) }
-    }
-  } by {
-    stop_is_near(
-      start.turn(flown, scene, tick, row, k),
-      start.lane(tick, row, k).from,
-      @lane(tick, row, k).to,
-      code_in(codes[k], ending_rows, row),
-    )
-  }
-
-  prove every row in 0..rows {
-    every k in 0..lane_count {
-      is_tick(
-        start.outlook(flown, scene, rows, old tick, row, k),
-        @outlook(flying, scene, rows, tick, row, k),
-        code_in(codes[k], ending_rows, row),
-      )
-        and (not @is_walking(tick, row, k)
-          or (start.is_walking(old tick, row, k) and @last_tick[row * n + k % n] != tick))
-    }
-  } by {
-    step_is_tick(
-      start.turn(flown, scene, tick, row, k),
-      start.lane(tick, row, k).from,
-      @lane(tick, row, k).to,
-      code_in(codes[k], ending_rows, row),
-      old tick,
-      @last_tick[row * n + k % n],
-    )
-  }
-
-  prove every k in 0..lane_count {
-    pays(
-      start.outlooks(flown, scene, rows, old tick, k),
-      @outlooks(flying, scene, rows, tick, k),
-      codes[k],
-      ending_rows,
-    )
-  } by {
-    ticks_pay(
-      start.outlooks(flown, scene, rows, old tick, k),
-      @outlooks(flying, scene, rows, tick, k),
-      codes[k],
-      ending_rows,
-    )
-  }
-
+  proof tick_follows_model(
+    start,
+    flown,
+    self,
+    flying,
+    codes,
+    crossing_rows,
+    ending_rows,
+    exposed,
+    scene,
+    rows,
+    old tick,
+  )
   prove if rows > 0 and start.is_busy(old tick, 0) and not @is_busy(tick, 0) {
     has_bit(ending_rows, 0) and has_bit(@vacancies(0), 0)
   }
