@@ -9,7 +9,8 @@ awk 'FNR == 2 { brightness[++n] = $2 + 0 }
   END { gap = brightness[1] - brightness[2]; exit n != 2 || gap > 0.25 || gap < -0.25 }' coarse fine
 
 # There the lanes' shortcuts have the least to spare. Each number of walls has a layout of its own.
-for walls in "0.000601" "0.000601 0.002" "0.001 0.002 0.003" "0.000601 0.001 0.002 0.003 30"; do
+for walls in "0.000601" "0.000601 0.002" "0.001 0.002 0.003" "0.000601 0.001 0.002 0.003 30" \
+  "0.0006 0.00091 0.00095"; do
   fine="--photons 50000 --max-steps 300 --scattering 1650 --absorption 10 $walls"
   "$PROGRAM" $fine > lanes
   "$PROGRAM" --plain $fine | diff lanes -
