@@ -16,6 +16,9 @@
 ## Other rules
 - A wall must be at least 1/200,000 of the diameter, and so must the mean distance between collisions.
   SPEC.md gives no such limit, but below it the rounding of 32-bit positions would skew the answer.
+  A figure that's exactly on the limit is accepted.
+- The chance that a collision absorbs a photon is rounded to a multiple of 2^-31, so one that's
+  under about 2e-10 counts as none.
 - If any thickness is refused, none is tried, and the exit code is 2.
 - A step is one flight. A photon that escapes or is absorbed on its last allowed step isn't cut off.
 - Every thickness uses the same random sequences, so its row doesn't depend on what else is listed.

@@ -39,7 +39,8 @@ For a real one, give its *reduced* scattering coefficient.
 ## Speed
 128 photons step together in SIMD lanes, and a fresh one takes over as each finishes. A photon draws
 the same flights at every thickness, so it draws them once and goes through up to eight walls side by
-side. A flight that stays well inside its wall skips the geometry.
+side. A flight that stays well inside its wall skips the geometry, unless the wall is under about
+1/130,000 of the diameter.
 
 | Eight walls, on four cores with AVX-512 | Steps | Time |
 |-|-|-|
@@ -52,15 +53,49 @@ by side wait for the slowest, so one that's far thicker than the rest is quicker
 `--plain` follows the photons one by one, and takes about 30 times as long.
 
 ## What's proved, and what's tested
-Proved, for the plain walk (`--plain`) only:
-- Escaped, absorbed and cut off add up to exactly the number of photons asked for.
-- A material that absorbs nothing never records an absorption.
+Proved, for every lantern, seed, number of photons and step limit, in runs that finish:
+- The SIMD walk and the plain walk (`--plain`) give exactly the same counts, in every band, and the
+  same number of steps. That covers rounding, and how the walls and photons are shared among cores.
+  A wall's counts don't depend on which other walls are listed.
+- In both, escaped, absorbed and cut off add up to exactly the number of photons asked for.
+- In both, a material that absorbs nothing never records an absorption.
+- A lantern is accepted just when it can be built and is within the two limits on detail. That
+  means that the flame is in the hollow and below the rim, the rim is no higher than the globe, no
+  rate is negative, and the wall and the mean free path are each at least 1/200,000 of the diameter,
+  give or take the rounding of those figures. The reason given for a refusal is true, and if one
+  wall is refused, no wall gets counts.
+- For a diameter from a nanometer to a kilometer, that still holds once the lantern is in 32-bit
+  numbers: the wall and the mean free path are within 5% of their limit or above it, and the flame
+  is in the hollow, to within rounding.
+
+It's also proved that the SIMD loop always ends.
+
+The proofs stop at the counts that are handed to the table. They show that the two walks agree, and
+not that they follow the physics, since both use the same random sequences, sampling and choice of
+band, and both are tied to the same single flight.
 
 Only tested:
-- Those two rules, for the SIMD walk that runs by default.
-- The two walks give exactly the same counts, on generated lanterns and in full-size runs. They share
-  the random sequences, the sampling and the choice of band, which have their own tests.
-- The counts agree with the Beer-Lambert law, with solid angles and with a separately written model.
-- Reading the options, refusing impossible lanterns, and printing the table.
+- The physics. Single flights are measured against the geometry, and the sampling against the
+  library's math. The counts agree with the Beer-Lambert law, with solid angles and with a
+  separately written model.
+- That 1/200,000 is coarse enough for rounding not to skew the answer.
+- Reading the options, printing the table or the refusal, and the exit code.
+- That nothing panics, and that the built program's vector instructions do what the source says.
+- That the SIMD walk does the work itself, and doesn't leave it to the plain one as described below.
 
-Checked at run time: no count overflows.
+Checked at run time:
+- No count overflows.
+- No photon in the SIMD walk has been left well outside the globe by rounding. If one were, its part
+  of the batch would be done by the plain walk, with the same counts. No run has been seen to do so.
+
+### Finding your way around the proofs
+src/model.stet says what the counts should be, and each walk is proved to give them. The longer
+arguments are in src/proofs/, and proofs/found/ has searches that `stet prove` has saved.
+
+| In src/proofs/ | Why |
+|-|-|
+| chance | a heading's squared length is within `heading_error` of 1 |
+| geometry | `slack` is enough for that error and all rounding, so that a shortcut lands where the plain flight does |
+| sieve, passes | each lane takes the model's step, whichever passes its row goes through |
+| ledger, step, launch | what a lane has counted, plus what its walks will add, changes only when a photon is launched |
+| swarm, model | the lanes add up to the model's counts, and those count each photon once |
