@@ -497,8 +497,6 @@ pub inline fn Walks.step<n>(
   prove start.have_sifted(self, flown, codes, crossing_rows, ending_rows, scene, rows, tick)
   @settle(flying, ending_rows, scene, tick, edit book)
   flying.draw_headings(vectors)
-  prove has_drawn_next(flying, flown, scene, vectors * lane_count)
-  prove start.have_sieved(self, flown, codes, crossing_rows, ending_rows, scene, rows, tick)
 
   exposed = @rows_at_surface()
   if @has_stray(exposed, tick) { return none }

@@ -82,13 +82,16 @@ proof fn short_of_hollow(line: Line, path: F32, hollow_squared: F32) {
   if half == 0.0 {
     no_chord_adds_nothing(past, half, path)
   } else if past >= 0.0 {
+    // The hollow is behind the photon.
     prove half - past <= 0.0
-    prove -past - half <= 0.0
     nothing_is_added(past, half, path)
   } else {
+    // The hollow is ahead, and the margin shows that the flight stops short of its middle.
     prove F64(path) + F64(past) < 0.0
       or (F64(path) + F64(past)) * (F64(path) + F64(past)) <= F64(path) * F64(path)
     prove F64(path) + F64(past) < 0.0
+
+    // So it also stops short of the near side.
     roots_are_apart(F64(half), -(F64(path) + F64(past)))
     prove path <= -past - half
   }
@@ -171,7 +174,6 @@ proof fn margin_keeps_clear(at: Point, hollow_squared: F32, path: F32, widest: F
 
   (off, leeway) =
     (off_middle(at, middle(hollow_squared)), at_least_zero(width(hollow_squared) / 2.0 - slack))
-  room_bounds(off, spare, leeway)
   margin_bounds(off, path, widest, leeway)
 }
 

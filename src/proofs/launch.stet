@@ -140,8 +140,6 @@ pub proof fn launch_adds_outlooks<n>(
 
   prove every k in 0..lane_count {
     walking.flame[k].is_nan() or geometry.is_near(flame_at(walking.flame[k]))
-  } by {
-    if not walking.flame[k].is_nan() { flame_is_near(walking.flame[k]) }
   }
 
   prove every k in 0..lane_count {

@@ -464,7 +464,6 @@ proof fn tick_follows_model<n>(
   }
 
   prove now.is_exposed(rows, tick, exposed)
-  prove now.is_listed(rows, tick, ending)
   prove every row in 0..rows {
     every k in 0..lane_count {
       if now.is_walking(tick, row, k) { geometry.is_near(now.point(half_after(tick), row, k)) }
