@@ -13,6 +13,7 @@ fn column(arguments: Str, at: Int) -> List<Text> {
 const wall_column = 0
 const brightness_column = 1
 const escaped_column = 4
+const top_column = 5
 const absorbed_column = 6
 const cut_off_column = 7
 
@@ -46,6 +47,15 @@ test "the shape and the step limit can be chosen" with scenarios {
     closed = "--photons 200 --absorption 0 --diameter 50 --height 50 --flame 25"
     expect column("{closed} 2", brightness_column) == ["100.0%"]
     expect column("{closed} --max-steps 1 20", cut_off_column) == ["200"]
+  })
+}
+
+// With this seed, rounding puts one photon a hair above the globe as it leaves.
+test "no light leaves a closed globe by the top" with scenarios {
+  with_tool(() => {
+    closed = "--height 120 --flame 119.9649 --scattering 100 --absorption 0 0.035"
+    walk = each("", " --plain")
+    expect column("--photons 200 --seed 13941 {closed}{walk}", top_column) == ["0"]
   })
 }
 
