@@ -78,6 +78,10 @@ fn predict(options: Options, walls: [F64]) -> List<report.Row> fails Refusal {
     }
   }
 
+  claim if succeeds and globe.height == globe.diameter {
+    every row in result { row.counts.out_the_top == 0 }
+  }
+
   // Check every thickness first, so that a mistake in the last doesn't wait for the others.
   var scenes = List<Scene>()
   for wall in walls {
