@@ -14,6 +14,12 @@ pub fn follow_each(scenes: [Scene], batch: Batch) -> List<Tally> {
     if scenes[at].absorption_odds == 0 { counts.absorbed == 0 }
   }
 
+  claim every at, counts in result {
+    if scenes[at].is_closed() { counts.out_the_top == 0 }
+  } by {
+    model.every_photon_is_counted(counts, scenes[at], batch)
+  }
+
   parallel.map(scenes, scene => follow(scene, batch))
 }
 

@@ -28,7 +28,7 @@ pub data Point { x: F32, y: F32, z: F32 }
 // One lantern, as its photons see it. The origin is the globe's center, and its outer radius is 1.
 pub type Scene {
   pub readonly hollow_squared: F32,  // The square of the inner radius.
-  pub readonly rim: F32,
+  pub readonly rim: F32,             // This is infinite in a closed globe, so nothing is above it.
   pub readonly flame: F32,
   pub readonly mean_free_path: F32,    // This is infinite in a clear material.
   pub readonly absorption_odds: Odds,  // The chance that a collision absorbs the photon.
@@ -80,6 +80,7 @@ pub fn Scene.new(globe: Globe, material: Material, wall: F64) -> Scene {
 
   tested claim never panics
   claim if succeeds and material.absorption == 0.0 { result.absorption_odds == 0 }
+  claim if succeeds and globe.height == globe.diameter { result.is_closed() }
 
   // No wall or mean free path is under 80 roundings of a position, and no flame is in the wall.
   claim if succeeds and 1e-6 <= globe.diameter <= 1e6 {
@@ -110,7 +111,7 @@ pub fn Scene.new(globe: Globe, material: Material, wall: F64) -> Scene {
 
   Scene {
     hollow_squared: F32(hollow * hollow),
-    rim: F32(globe.in_radii(globe.height) - 1.0),
+    rim: if globe.is_closed() { F32.infinity() } else { F32(globe.in_radii(globe.height) - 1.0) },
     flame: F32(globe.in_radii(globe.flame) - 1.0),
     mean_free_path: if paths_across == 0.0 { F32.infinity() } else { F32(2.0 / paths_across) },
     absorption_odds: absorption_odds(material),
@@ -118,6 +119,9 @@ pub fn Scene.new(globe: Globe, material: Material, wall: F64) -> Scene {
 }
 
 fn Globe.in_radii(self, length: F64) -> F64 { length / @diameter * 2.0 }
+fn Globe.is_closed(self) -> Bool { @height == @diameter }
+
+pub spec fn Scene.is_closed(self) -> Bool { @rim == F32.infinity() }
 
 // This is equal for lanterns that differ only in their walls.
 pub fn Scene.apart_from_wall(self) -> Scene { Scene { ..self, hollow_squared: 0.0 } }
@@ -144,5 +148,6 @@ pub type Band = Int where 0 <= it < band_count
 
 // The clamp is for a height that rounding has put just past either end.
 pub inline fn Scene.band_at(self, z: F32) -> Band {
-  ((z + 1.0) * (F32(band_count) / (@rim + 1.0))).to_int_clamped(0, band_count - 1)
+  top = if @rim < 1.0 { @rim } else { 1.0 }
+  ((z + 1.0) * (F32(band_count) / (top + 1.0))).to_int_clamped(0, band_count - 1)
 }

@@ -75,6 +75,12 @@ test "bands have equal heights, from the bottom to the rim" {
   expect scene.band_at(-1.000_001) == 0 and scene.band_at(0.5) == band_count - 1
 }
 
+test "a closed globe's bands reach its top" {
+  scene = Scene(Globe { ..globe, height: 100.0 }, wax, 1.0)
+  expect scene.band_at(0.749) == band_count - 2 and scene.band_at(0.751) == band_count - 1
+  expect scene.band_at(1.000_001) == band_count - 1
+}
+
 type Millimeters = Int where -1 <= it <= 9
 
 // Whole numbers this small often tie, and have no rounding.

@@ -64,6 +64,7 @@ proof fn totals_add_up(scene: Scene, batch: Batch, count: Int) {
       + total(scene, batch, count, 11)
     == count
   claim if scene.absorption_odds == 0 { total(scene, batch, count, absorbed_column) == 0 }
+  claim if scene.is_closed() { total(scene, batch, count, top_column) == 0 }
 
   if count > 0 { totals_add_up(scene, batch, count - 1) }
 }
@@ -72,6 +73,7 @@ pub proof fn every_photon_is_counted(counts: Tally, scene: Scene, batch: Batch) 
   require is_tally(counts, scene, batch)
   claim tally.counted(counts) == batch.count
   claim if scene.absorption_odds == 0 { counts.absorbed == 0 }
+  claim if scene.is_closed() { counts.out_the_top == 0 }
 
   totals_add_up(scene, batch, batch.count)
 }
