@@ -63,6 +63,15 @@ fn refusal(message: Str) -> CommandResult {
   CommandResult { exit_code: 2, stderr: "lantern: {message}\n" }
 }
 
+// About a quarter of the light leaves by this top.
+test "a top that's sliced too finely to simulate gets no numbers" with scenarios {
+  with_tool(() => {
+    sliver = "--height 119.999999 --flame 119.999 --scattering 1600 --absorption 0 0.0006"
+    run = run_command("--photons 200 {sliver}")
+    expect run.stdout == "" and run.exit_code == 2
+  })
+}
+
 test "a mistake gets a reason, and no numbers" with scenarios {
   with_tool(() => {
     expect run_command("1 60")
