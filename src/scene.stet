@@ -72,6 +72,21 @@ spec fn is_true_of(problem: Problem, globe: Globe, material: Material, wall: F64
   }
 }
 
+spec fn is_within_one_percent(kept: F64, asked: F64) -> Bool {
+  (kept - asked).abs() <= asked / 100.0
+}
+
+// The scene is the lantern that was asked for, and rounding has spoiled none of its thin parts.
+spec fn Scene.is_true_to(self, globe: Globe, material: Material, wall: F64) -> Bool {
+  height = globe.height / globe.diameter * 2.0
+  paths_across = (material.scattering + material.absorption) * globe.diameter
+  is_within_one_percent(1.0 - F64(@hollow_squared).sqrt(), wall / globe.diameter * 2.0)
+    and (F64(@flame) - (globe.flame / globe.diameter * 2.0 - 1.0)).abs() <= 1e-7
+    and (globe.height == globe.diameter or is_within_one_percent(1.0 + F64(@rim), height))
+    and (globe.height == globe.diameter or is_within_one_percent(1.0 - F64(@rim), 2.0 - height))
+    and (paths_across < 1e-30 or is_within_one_percent(F64(@mean_free_path), 2.0 / paths_across))
+}
+
 pub fn Scene.new(globe: Globe, material: Material, wall: F64) -> Scene {
   claim succeeds == is_allowed(globe, material, wall)
   claim every problem: Problem {
@@ -88,6 +103,8 @@ pub fn Scene.new(globe: Globe, material: Material, wall: F64) -> Scene {
       and result.mean_free_path >= 0.99e-5
       and result.flame * result.flame <= result.hollow_squared + 1e-6
   }
+
+  claim if succeeds and 1e-6 <= globe.diameter <= 1e6 { result.is_true_to(globe, material, wall) }
 
   // Each test is written so that a NaN fails it.
   if not (globe.diameter > 0.0) { fail Problem.no_size }
