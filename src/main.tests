@@ -67,8 +67,9 @@ fn refusal(message: Str) -> CommandResult {
 test "a top that's sliced too finely to simulate gets no numbers" with scenarios {
   with_tool(() => {
     sliver = "--height 119.999999 --flame 119.999 --scattering 1600 --absorption 0 0.0006"
-    run = run_command("--photons 200 {sliver}")
-    expect run.stdout == "" and run.exit_code == 2
+    reason = "the height must equal the diameter, or be at least 1/200,000 of it lower"
+    expect run_command("--photons 200 {sliver}")
+      == refusal("can't try a wall of 0.0006 mm: {reason}")
   })
 }
 

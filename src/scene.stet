@@ -1,4 +1,6 @@
 // The lantern: a hollow globe with its top sliced off, and a flame on its axis.
+part proofs/scene
+
 import ./chance { Odds }
 
 // In millimeters. `diameter` is the outside's, and heights are measured from the table.
@@ -12,9 +14,13 @@ pub data Material { scattering: F64, absorption: F64 }
 // at most 200,000 of either. The fraction lets in a figure that's on the limit as it was typed.
 const finest_detail = 200_000.000_000_001
 
+// The same goes for the cap that's sliced off, so a rim may be up to this share of the diameter.
+const highest_rim = 0.999_995_000_000_001
+
 pub table Problem | message: Str {
   no_size         | "the diameter must be above 0"
   bad_height      | "the height must be above 0, and no more than the diameter"
+  cap_too_thin    | "the height must equal the diameter, or be at least 1/200,000 of it lower"
   negative_rate   | "scattering and absorption can't be negative"
   too_dense       | "(scattering + absorption) * diameter can't be above 200,000"
   wall_too_thin   | "the wall must be at least 1/200,000 of the diameter"
@@ -50,13 +56,17 @@ spec fn is_too_thin(globe: Globe, wall: F64) -> Bool {
   not (wall / globe.diameter * 200_000.000_000_001 >= 1.0)
 }
 
+spec fn is_cap_too_thin(globe: Globe) -> Bool {
+  globe.height != globe.diameter and not (globe.height / globe.diameter <= 0.999_995_000_000_001)
+}
+
 spec fn is_too_dense(globe: Globe, material: Material) -> Bool {
   not ((material.scattering + material.absorption) * globe.diameter <= 200_000.000_000_001)
 }
 
 pub spec fn is_allowed(globe: Globe, material: Material, wall: F64) -> Bool {
   can_be_built(globe, material, wall)
-    and not (is_too_thin(globe, wall) or is_too_dense(globe, material))
+    and not (is_too_thin(globe, wall) or is_cap_too_thin(globe) or is_too_dense(globe, material))
 }
 
 // What each refusal tells the user.
@@ -64,6 +74,7 @@ spec fn is_true_of(problem: Problem, globe: Globe, material: Material, wall: F64
   match problem {
     :no_size => not (globe.diameter > 0.0)
     :bad_height => not (0.0 < globe.height <= globe.diameter)
+    :cap_too_thin => is_cap_too_thin(globe)
     :negative_rate => not (material.scattering >= 0.0 and material.absorption >= 0.0)
     :too_dense => is_too_dense(globe, material)
     :wall_too_thin => is_too_thin(globe, wall)
@@ -109,6 +120,10 @@ pub fn Scene.new(globe: Globe, material: Material, wall: F64) -> Scene {
   // Each test is written so that a NaN fails it.
   if not (globe.diameter > 0.0) { fail Problem.no_size }
   if not (0.0 < globe.height <= globe.diameter) { fail Problem.bad_height }
+  if not (globe.is_closed() or globe.height / globe.diameter <= highest_rim) {
+    fail Problem.cap_too_thin
+  }
+
   if not (material.scattering >= 0.0 and material.absorption >= 0.0) { fail Problem.negative_rate }
 
   paths_across = (material.scattering + material.absorption) * globe.diameter
@@ -124,6 +139,12 @@ pub fn Scene.new(globe: Globe, material: Material, wall: F64) -> Scene {
   prove if 1e-6 <= globe.diameter <= 1e6 { -1e-9 <= hollow <= 0.999_990_1 }
   prove if 1e-6 <= globe.diameter <= 1e6 {
     (globe.in_radii(globe.flame) - 1.0).abs() <= hollow + 1e-9
+  }
+
+  proof if 1e-6 <= globe.diameter <= 1e6 {
+    wall_is_kept(globe.in_radii(wall))
+    height_is_kept(globe.in_radii(globe.flame))
+    height_is_kept(globe.in_radii(globe.height))
   }
 
   Scene {

@@ -53,6 +53,16 @@ test "a wall or a material that's just on the limit is accepted" {
   }
 }
 
+test "a cap that's just on the limit is accepted" {
+  for tenths in 10..3000 {
+    diameter = F64(tenths) / 10.0
+    height = "{999_995 * tenths}e-7".to_float() else panic("that's a number")
+    shape = Globe { diameter, height, flame: diameter / 2.0 }
+    expect Scene(shape, wax, 0.1) succeeds
+    expect Scene(Globe { ..shape, height: height + 1e-11 }, wax, 0.1) fails :cap_too_thin
+  }
+}
+
 test "a lantern of any size gives a refusal or a sound scene" (
   diameter: F64,
   material: Material,

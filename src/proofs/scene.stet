@@ -1,0 +1,33 @@
+// What a lantern's measurements lose in 32-bit numbers. Here they're in radii.
+part of scene
+
+proof fn wall_is_kept(wall: F64) {
+  spec hollow = 1.0 - wall
+
+  require 0.99e-5 <= wall <= 1.000_001
+
+  claim is_within_one_percent(1.0 - F64(F32(hollow * hollow)).sqrt(), wall)
+}
+
+proof fn height_is_kept(height: F64) {
+  spec z = F64(F32(height - 1.0))
+
+  require 0.0 <= height <= 2.000_001
+
+  claim (z - (height - 1.0)).abs() <= 7e-8
+  claim if height >= 0.99e-5 { is_within_one_percent(1.0 + z, height) }
+  claim if height <= 1.999_990_1 { is_within_one_percent(1.0 - z, 2.0 - height) }
+
+  position_is_kept(height - 1.0)
+  cap_is_kept(height, z)
+}
+
+proof fn position_is_kept(position: F64) {
+  require position.abs() <= 1.000_002
+  claim (F64(F32(position)) - position).abs() <= 7e-8
+}
+
+proof fn cap_is_kept(height: F64, z: F64) {
+  require 0.0 <= height <= 2.000_001, z.abs() <= 2.0, (z - (height - 1.0)).abs() <= 7e-8
+  claim if height <= 1.999_990_1 { is_within_one_percent(1.0 - z, 2.0 - height) }
+}
