@@ -73,6 +73,16 @@ test "a top that's sliced too finely to simulate gets no numbers" with scenarios
   })
 }
 
+// This absorption rounds to none, though a billion collisions would absorb a fifth of the light. A
+// wall with that many takes minutes, so this one is thin.
+test "an absorption that's too faint for the step limit gets no numbers" with scenarios {
+  with_tool(() => {
+    faint = "--photons 20 --scattering 1666 --absorption 3.8e-7 0.001"
+    run = run_command("{faint} --max-steps 4294967295")
+    expect run.stdout == "" and run.exit_code == 2
+  })
+}
+
 test "a mistake gets a reason, and no numbers" with scenarios {
   with_tool(() => {
     expect run_command("1 60")
