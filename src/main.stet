@@ -82,6 +82,12 @@ fn predict(options: Options, walls: [F64]) -> List<report.Row> fails Refusal {
     every row in result { row.counts.out_the_top == 0 }
   }
 
+  claim if succeeds {
+    every wall in walls {
+      Scene(globe, material, wall).absorbs_like(material, options.max_steps)
+    }
+  }
+
   // Check every thickness first, so that a mistake in the last doesn't wait for the others.
   var scenes = List<Scene>()
   for wall in walls {

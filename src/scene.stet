@@ -170,6 +170,16 @@ pub spec fn Scene.with_hollow(self, hollow_squared: F32) -> Scene {
   if 0.0 <= hollow_squared < 1.0 { Scene { ..self, hollow_squared } } else { self }
 }
 
+// Rounding the odds moves the share of the light that's absorbed by under 0.03 points. Either the
+// error is small beside the chance itself, or no walk is long enough for it to add up.
+pub spec fn Scene.absorbs_like(self, material: Material, max_steps: u32) -> Bool {
+  if material.absorption == 0.0 { return @absorption_odds == 0 }
+
+  share = material.absorption / (material.scattering + material.absorption)
+  error = (F64(@absorption_odds) / 2_147_483_648.0 - share).abs()
+  error <= 0.000_3 * share or error * F64(max_steps) <= 0.000_3
+}
+
 fn absorption_odds(material: Material) -> Odds {
   if material.absorption == 0.0 { return 0 }
 
