@@ -58,16 +58,22 @@ fn Options.chosen_material(self) -> Material {
 }
 
 type Refusal { wall: F64, problem: scene.Problem }
+type TooFaint {}
+
+const too_faint_reason =
+  "--max-steps can't be above 1,000,000 if absorption is under a millionth of scattering, but not 0"
 
 fn Options.batch(self) -> Batch {
   Batch { seed: @seed, count: @photons, max_steps: @max_steps }
 }
 
 // Returns the table's row for each wall, unless any of them is refused.
-fn predict(options: Options, walls: [F64]) -> List<report.Row> fails Refusal {
+fn predict(options: Options, walls: [F64]) -> List<report.Row> fails Refusal | TooFaint {
   spec globe = options.globe()
   spec material = options.chosen_material()
-  claim succeeds == every wall in walls { is_allowed(globe, material, wall) }
+  spec is_too_faint = material.is_too_faint(options.max_steps)
+  claim succeeds == (not is_too_faint and every wall in walls { is_allowed(globe, material, wall) })
+  claim if fails TooFaint { .. } { is_too_faint }
   claim if fails Refusal { wall, .. } { not is_allowed(globe, material, wall) }
   claim if succeeds {
     result.size == walls.size and every at, row in result {
@@ -98,6 +104,8 @@ fn predict(options: Options, walls: [F64]) -> List<report.Row> fails Refusal {
     scenes.push(lantern)
   }
 
+  if options.chosen_material().is_too_faint(options.max_steps) { fail TooFaint {} }
+
   counts = if options.plain {
     plain.follow_each(scenes, options.batch())
   } else {
@@ -111,7 +119,12 @@ fn main() -> u8 {
   options = cli.read<Options>("lantern") catch e { return cli.report(e) }
   walls = if options.walls.is_empty() { default_walls } else { options.walls }
   rows = predict(options, walls) catch e {
-    io.print_error("lantern: can't try a wall of {e.wall} mm: {e.problem.message}")
+    reason = match e {
+      Refusal(refusal) => "can't try a wall of {refusal.wall} mm: {refusal.problem.message}"
+      TooFaint(_) => too_faint_reason
+    }
+
+    io.print_error("lantern: {reason}")
     return 2
   }
 

@@ -78,8 +78,18 @@ test "a top that's sliced too finely to simulate gets no numbers" with scenarios
 test "an absorption that's too faint for the step limit gets no numbers" with scenarios {
   with_tool(() => {
     faint = "--photons 20 --scattering 1666 --absorption 3.8e-7 0.001"
-    run = run_command("{faint} --max-steps 4294967295")
-    expect run.stdout == "" and run.exit_code == 2
+    expect run_command("{faint} --max-steps {each(1_000_001, 4_294_967_295)}")
+      == refusal(too_faint_reason)
+    expect column("{faint} --max-steps 1000000", escaped_column) == ["20"]
+  })
+}
+
+test "any step limit goes with no absorption, or with a millionth of the scattering"
+    with scenarios {
+  with_tool(() => {
+    rates = "--scattering 3 --absorption {each("0", "0.000003")}"
+    expect column("--photons 20 {rates} --max-steps 4294967295 1", escaped_column) == ["20"]
+    expect run_command("--scattering 3 --absorption 0.00000299 --max-steps 2000000").exit_code == 2
   })
 }
 

@@ -108,6 +108,12 @@ pub fn Scene.new(globe: Globe, material: Material, wall: F64) -> Scene {
   claim if succeeds and material.absorption == 0.0 { result.absorption_odds == 0 }
   claim if succeeds and globe.height == globe.diameter { result.is_closed() }
 
+  claim every max_steps: u32 {
+    if succeeds and not material.is_too_faint(max_steps) {
+      result.absorbs_like(material, max_steps)
+    }
+  }
+
   // No wall or mean free path is under 80 roundings of a position, and no flame is in the wall.
   claim if succeeds and 1e-6 <= globe.diameter <= 1e6 {
     result.hollow_squared <= 0.999_981
@@ -174,18 +180,47 @@ pub spec fn Scene.with_hollow(self, hollow_squared: F32) -> Scene {
 // error is small beside the chance itself, or no walk is long enough for it to add up.
 pub spec fn Scene.absorbs_like(self, material: Material, max_steps: u32) -> Bool {
   if material.absorption == 0.0 { return @absorption_odds == 0 }
+  is_fine_enough(@absorption_odds, material, max_steps)
+}
+
+spec fn is_fine_enough(odds: Odds, material: Material, max_steps: u32) -> Bool {
+  opaque
 
   share = material.absorption / (material.scattering + material.absorption)
-  error = (F64(@absorption_odds) / 2_147_483_648.0 - share).abs()
+  error = (F64(odds) / 2_147_483_648.0 - share).abs()
   error <= 0.000_3 * share or error * F64(max_steps) <= 0.000_3
 }
 
+// Odds are good to 2^-32 a collision, which matters if they're tiny and the walks are very long.
+// The limit is just under a millionth, to let in an absorption that's a millionth of the
+// scattering.
+pub fn Material.is_too_faint(self, max_steps: u32) -> Bool {
+  max_steps > 1_000_000
+    and @absorption != 0.0
+    and @absorption / (@scattering + @absorption) < 0.999_998e-6
+}
+
 fn absorption_odds(material: Material) -> Odds {
+  claim if material.absorption != 0.0 {
+    every max_steps: u32 {
+      material.is_too_faint(max_steps) or is_fine_enough(result, material, max_steps)
+    }
+  }
+
   if material.absorption == 0.0 { return 0 }
 
   share = material.absorption / (material.scattering + material.absorption)
   odds = (share * F64(chance.always)).round().to_int(0, chance.always)
     else panic("a share of two rates is between 0 and 1")
+  prove -0.1 <= share <= 1.1
+  prove F64(u32(odds)) == (share * 2_147_483_648.0).round()
+  prove (F64(u32(odds)) - share * 2_147_483_648.0).abs() <= 0.51
+  prove every max_steps: u32 {
+    material.is_too_faint(max_steps) or is_fine_enough(u32(odds), material, max_steps)
+  } by {
+    share_is_kept(share, u32(odds), max_steps)
+  }
+
   u32(odds)
 }
 

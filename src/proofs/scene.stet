@@ -31,3 +31,14 @@ proof fn cap_is_kept(height: F64, z: F64) {
   require 0.0 <= height <= 2.000_001, z.abs() <= 2.0, (z - (height - 1.0)).abs() <= 7e-8
   claim if height <= 1.999_990_1 { is_within_one_percent(1.0 - z, 2.0 - height) }
 }
+
+proof fn share_is_kept(share: F64, odds: Odds, max_steps: u32) {
+  spec error = (F64(odds) / 2_147_483_648.0 - share).abs()
+
+  require -0.1 <= share <= 1.1, (F64(odds) - share * 2_147_483_648.0).abs() <= 0.51
+
+  claim if share >= 0.999_998e-6 { error <= 0.000_3 * share }
+  claim if max_steps <= 1_000_000 { error * F64(max_steps) <= 0.000_3 }
+
+  prove error <= 2.4e-10
+}
