@@ -93,6 +93,13 @@ test "any step limit goes with no absorption, or with a millionth of the scatter
   })
 }
 
+test "a step limit that's too high is refused with the true range" with scenarios {
+  with_tool(() => {
+    expect run_command("--max-steps 4294967296")
+      == refusal("--max-steps must be from 1 to 4294967295 (see --help)")
+  })
+}
+
 test "a mistake gets a reason, and no numbers" with scenarios {
   with_tool(() => {
     expect run_command("1 60")
