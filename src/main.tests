@@ -100,6 +100,17 @@ test "a step limit that's too high is refused with the true range" with scenario
   })
 }
 
+test "the bounds that a refusal names are accepted" with scenarios {
+  with_tool(() => {
+    option = each("--photons", "--max-steps", "--seed")
+    run = run_command("{option} {each("-1", "9".repeat(20))}")
+    expect run.exit_code == 2
+    for bound in run.stderr.words().filter(word => word.to_int() is not none) {
+      expect run_command("--photons 1 {option} {bound} 1").exit_code == 0
+    }
+  })
+}
+
 test "a mistake gets a reason, and no numbers" with scenarios {
   with_tool(() => {
     expect run_command("1 60")
