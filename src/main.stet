@@ -5,7 +5,7 @@ import ./swarm
 import ./plain
 import ./report
 import ./scene { Globe, Material, Scene, is_allowed }
-import ./tally { Batch, StepLimit, counted }
+import ./tally { Batch, counted }
 
 // These materials are made up. Their rates are per millimeter.
 table Preset | scattering: F64 | absorption: F64 {
@@ -17,6 +17,9 @@ const default_walls: List<F64> = [1.0, 2.0, 3.0, 4.0, 5.0, 6.0, 7.0, 8.0]
 
 type PhotonCount = Int where it >= 1
 
+// A StepLimit's range, on an Int so that a refusal names this range and not a u32's.
+type StepCount = Int where 1 <= it <= 4_294_967_295
+
 // Predicts how brightly and evenly a globe lantern glows at each wall thickness.
 data Options {
   walls: List<F64>,                // thicknesses to try, in mm (default: 1 to 8)
@@ -27,7 +30,7 @@ data Options {
   height: F64?,                    // the rim's height (default: 5/6 of the diameter)
   flame: F64?,                     // the flame's height (default: 1/3 of the diameter)
   photons: PhotonCount = 100_000,  // photons to launch for each thickness
-  max_steps: StepLimit = 100_000,  // cut a photon off after this many flights
+  max_steps: StepCount = 100_000,  // cut a photon off after this many flights
   seed: u64 = 1,                   // the same seed gives the same counts
   plain: Bool,                     // follow photons one by one: slower, with the same counts
 }
@@ -64,14 +67,14 @@ const too_faint_reason =
   "--max-steps can't be above 1,000,000 if absorption is under a millionth of scattering, but not 0"
 
 fn Options.batch(self) -> Batch {
-  Batch { seed: @seed, count: @photons, max_steps: @max_steps }
+  Batch { seed: @seed, count: @photons, max_steps: u32(@max_steps) }
 }
 
 // Returns the table's row for each wall, unless any of them is refused.
 fn predict(options: Options, walls: [F64]) -> List<report.Row> fails Refusal | TooFaint {
   spec globe = options.globe()
   spec material = options.chosen_material()
-  spec is_too_faint = material.is_too_faint(options.max_steps)
+  spec is_too_faint = material.is_too_faint(options.batch().max_steps)
   claim succeeds == (not is_too_faint and every wall in walls { is_allowed(globe, material, wall) })
   claim if fails TooFaint { .. } { is_too_faint }
   claim if fails Refusal { wall, .. } { not is_allowed(globe, material, wall) }
@@ -90,7 +93,7 @@ fn predict(options: Options, walls: [F64]) -> List<report.Row> fails Refusal | T
 
   claim if succeeds {
     every wall in walls {
-      Scene(globe, material, wall).absorbs_like(material, options.max_steps)
+      Scene(globe, material, wall).absorbs_like(material, options.batch().max_steps)
     }
   }
 
@@ -104,7 +107,7 @@ fn predict(options: Options, walls: [F64]) -> List<report.Row> fails Refusal | T
     scenes.push(lantern)
   }
 
-  if options.chosen_material().is_too_faint(options.max_steps) { fail TooFaint {} }
+  if options.chosen_material().is_too_faint(options.batch().max_steps) { fail TooFaint {} }
 
   counts = if options.plain {
     plain.follow_each(scenes, options.batch())

@@ -96,7 +96,7 @@ test "any step limit goes with no absorption, or with a millionth of the scatter
 test "a step limit that's too high is refused with the true range" with scenarios {
   with_tool(() => {
     expect run_command("--max-steps 4294967296")
-      == refusal("--max-steps must be from 1 to 4294967295 (see --help)")
+      == refusal("--max-steps must be 1 to 4294967295 (see --help)")
   })
 }
 
@@ -118,7 +118,8 @@ test "a mistake gets a reason, and no numbers" with scenarios {
     expect run_command("--absorption -1")
       == refusal("can't try a wall of 1 mm: scattering and absorption can't be negative")
     expect run_command("--photons 0") == refusal("--photons must be at least 1 (see --help)")
-    expect run_command("--max-steps 0") == refusal("--max-steps must be at least 1 (see --help)")
+    expect run_command("--max-steps 0")
+      == refusal("--max-steps must be 1 to 4294967295 (see --help)")
     expect run_command("nan")
       == refusal("WALL has to be a number, such as 0.5 or 1e-8 (see --help)")
   })
