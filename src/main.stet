@@ -77,7 +77,12 @@ fn predict(options: Options, walls: [F64]) -> List<report.Row> fails Refusal | T
   spec is_too_faint = material.is_too_faint(options.batch().max_steps)
   claim succeeds == (not is_too_faint and every wall in walls { is_allowed(globe, material, wall) })
   claim if fails TooFaint { .. } { is_too_faint }
-  claim if fails Refusal { wall, .. } { not is_allowed(globe, material, wall) }
+  claim if fails Refusal { wall, problem } {
+    not is_allowed(globe, material, wall)
+      and scene.is_true_of(problem, globe, material, wall)
+      and any listed in walls { identical(listed, wall) }
+  }
+
   claim if succeeds {
     result.size == walls.size and every at, row in result {
       identical(row.wall, walls[at])
@@ -96,6 +101,9 @@ fn predict(options: Options, walls: [F64]) -> List<report.Row> fails Refusal | T
       Scene(globe, material, wall).absorbs_like(material, options.batch().max_steps)
     }
   }
+
+  // The two walks give the same counts, so no test could tell which one was taken.
+  claim if options.plain { swarm.follow_each never called } else { plain.follow_each never called }
 
   // Check every thickness first, so that a mistake in the last doesn't wait for the others.
   var scenes = List<Scene>()

@@ -70,7 +70,7 @@ pub spec fn is_allowed(globe: Globe, material: Material, wall: F64) -> Bool {
 }
 
 // What each refusal tells the user.
-spec fn is_true_of(problem: Problem, globe: Globe, material: Material, wall: F64) -> Bool {
+pub spec fn is_true_of(problem: Problem, globe: Globe, material: Material, wall: F64) -> Bool {
   match problem {
     :no_size => not (globe.diameter > 0.0)
     :bad_height => not (0.0 < globe.height <= globe.diameter)
