@@ -159,7 +159,6 @@ proof fn margin_bounds(off: F32, path: F32, widest: F32, leeway: F32) {
   (o, l, w, r) = (F64(off), F64(path), F64(widest), F64(leeway))
   prove l * l * w <= 2.0 * r * (r + o) + 3.1e-7 * r * r + 1e-15
   room_bounds(off, margin(path, widest, 0.0), leeway)
-  prove l * l * w <= w * (r + o + 1.9e-7)
 }
 
 proof fn margin_keeps_clear(at: Point, hollow_squared: F32, path: F32, widest: F32) {

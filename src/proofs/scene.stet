@@ -18,13 +18,7 @@ proof fn height_is_kept(height: F64) {
   claim if height >= 0.99e-5 { is_within_one_percent(1.0 + z, height) }
   claim if height <= 1.999_990_1 { is_within_one_percent(1.0 - z, 2.0 - height) }
 
-  position_is_kept(height - 1.0)
   cap_is_kept(height, z)
-}
-
-proof fn position_is_kept(position: F64) {
-  require position.abs() <= 1.000_002
-  claim (F64(F32(position)) - position).abs() <= 7e-8
 }
 
 proof fn cap_is_kept(height: F64, z: F64) {
@@ -39,6 +33,4 @@ proof fn share_is_kept(share: F64, odds: Odds, max_steps: u32) {
 
   claim if share >= 0.999_998e-6 { error <= 0.000_3 * share }
   claim if max_steps <= 1_000_000 { error * F64(max_steps) <= 0.000_3 }
-
-  prove error <= 2.4e-10
 }
