@@ -22,8 +22,9 @@ To try your own thicknesses, material or shape, all in millimeters (`--help` lis
 
 - **Brightness** is the share of the flame's light that comes out through the curved wall.
 - **Evenness** is the dimmest band's light as a share of the brightest's, over eight bands of equal
-  area from the bottom to the rim. The bars show those bands. At 100,000 photons it's good to a few
-  points, so raise `--photons` to compare close figures.
+  area from the bottom to the rim. The bars show those bands. Chance tends to lower a high figure: at
+  100,000 photons, a perfectly even lantern reads about 98% if it's bright, and about 92% if its
+  brightness is 15%. So raise `--photons` to compare close figures.
 - **Escaped, absorbed and cut off** add up to the photons launched. Escaped includes those that left
   by the top, which don't add to the glow.
 
@@ -35,6 +36,14 @@ directions. It may cross the hollow and enter the wall again, which is what even
 
 There's no refraction or surface reflection, and no candle or table. The two materials are made up.
 For a real one, give its *reduced* scattering coefficient.
+
+### How exact it is
+Rounding and sampling leave small errors that more photons won't remove. These were measured:
+- A wall near the thinnest that's allowed can be 0.2 points out in brightness. If the flame all but
+  touches a wall of a few times that or less, a count can be out by about 1% of the photons.
+- Headings have 65,536 heights, so the light that goes straight from the flame to an opening or a band
+  can be out by about one photon in 100,000. For a pinhole, that may be all of its light.
+- No flight uses up more than 16.6 mean free paths, which about one in 17 million should.
 
 ## Speed
 128 photons step together in SIMD lanes, and a fresh one takes over as each finishes. A photon draws
@@ -58,17 +67,21 @@ Proved, for every lantern, seed, number of photons and step limit, in runs that 
   same number of steps. That covers rounding, and how the walls and photons are shared among cores.
   A wall's counts don't depend on which other walls are listed.
 - In both, escaped, absorbed and cut off add up to exactly the number of photons asked for.
-- In both, a material that absorbs nothing never records an absorption.
-- A lantern is accepted just when it can be built and is within the two limits on detail. That
-  means that the flame is in the hollow and below the rim, the rim is no higher than the globe, no
-  rate is negative, and the wall and the mean free path are each at least 1/200,000 of the diameter,
-  give or take the rounding of those figures. The reason given for a refusal is true, and if one
-  wall is refused, no wall gets counts.
-- For a diameter from a nanometer to a kilometer, that still holds once the lantern is in 32-bit
-  numbers: the wall and the mean free path are within 5% of their limit or above it, and the flame
-  is in the hollow, to within rounding.
+- In both, a material that absorbs nothing never records an absorption, and no light leaves a closed
+  globe by the top.
+- A lantern is accepted just when it can be built and is within the limits on detail. That means
+  that the flame is in the hollow and below the rim, the rim is no higher than the globe, no rate is
+  negative, and the wall, the mean free path and any sliced-off cap are each at least 1/200,000 of
+  the diameter, give or take the rounding of those figures. A refused wall is one that was listed,
+  the problem that's picked for it is one that it has, and then no wall gets counts.
+- For a diameter from a nanometer to a kilometer, the lantern that's simulated is the one that was
+  asked for. In 32-bit numbers, its wall, height, cap and mean free path are each within 1%, unless
+  that path is over 1e30 diameters, and its flame is within a ten-millionth of the radius.
+- The chance of absorption is rounded by at most 0.03% of itself, or else by so little that it adds up
+  to at most 0.03 points within the step limit. A run is refused if its absorption is too faint for
+  its step limit, and just where that starts is only tested.
 
-It's also proved that the SIMD loop always ends.
+It's also proved that the SIMD loop always ends, and that `--plain` decides which walk is called.
 
 The proofs stop at the counts that are handed to the table. They show that the two walks agree, and
 not that they follow the physics, since both use the same random sequences, sampling and choice of
@@ -78,8 +91,8 @@ Only tested:
 - The physics. Single flights are measured against the geometry, and the sampling against the
   library's math. The counts agree with the Beer-Lambert law, with solid angles and with a
   separately written model.
-- That 1/200,000 is coarse enough for rounding not to skew the answer.
-- Reading the options, printing the table or the refusal, and the exit code.
+- That 1/200,000 is coarse enough for rounding to skew the answer only a little.
+- Reading the options, wording and printing the table or the refusal, and the exit code.
 - That nothing panics, and that the built program's vector instructions do what the source says.
 - That the SIMD walk does the work itself, and doesn't leave it to the plain one as described below.
 
@@ -94,6 +107,7 @@ arguments are in src/proofs/, and proofs/found/ has searches that `stet prove` h
 
 | In src/proofs/ | Why |
 |-|-|
+| scene | a lantern's measurements and its chance of absorption survive rounding |
 | chance | a heading's squared length is within `heading_error` of 1 |
 | geometry | `slack` is enough for that error and all rounding, so that a shortcut lands where the plain flight does |
 | sieve, passes | each lane takes the model's step, whichever passes its row goes through |
