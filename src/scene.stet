@@ -1,10 +1,13 @@
-// The lantern: a hollow globe with its top sliced off, and a flame on its axis.
+// The lantern: a hollow globe with its top sliced off, or an open cup, with a flame on its axis.
 part proofs/scene
 
 import ./chance { Odds }
 
+pub type Shape = globe | cylinder
+
 // In millimeters. `diameter` is the outside's, and heights are measured from the table.
 pub data Globe { diameter: F64, height: F64, flame: F64 }
+pub data Cylinder { diameter: F64, height: F64, flame: F64, base: F64 }
 
 // How often light is scattered and absorbed, per millimeter that it travels.
 pub data Material { scattering: F64, absorption: F64 }
@@ -12,29 +15,39 @@ pub data Material { scattering: F64, absorption: F64 }
 // Positions are 32-bit floats, good to about 1e-7 of the radius. A wall or a mean free path has to
 // be much longer than that, or rounding would decide where the photons go. So the diameter may be
 // at most 200,000 of either. The fraction lets in a figure that's on the limit as it was typed.
+// In a cylinder, this goes for the base and the height too.
 const finest_detail = 200_000.000_000_001
 
 // The same goes for the cap that's sliced off, so a rim may be up to this share of the diameter.
 const highest_rim = 0.999_995_000_000_001
 
-pub table Problem | message: Str {
-  no_size         | "the diameter must be above 0"
-  bad_height      | "the height must be above 0, and no more than the diameter"
-  cap_too_thin    | "the height must equal the diameter, or be at least 1/200,000 of it lower"
-  negative_rate   | "scattering and absorption can't be negative"
-  too_dense       | "(scattering + absorption) * diameter can't be above 200,000"
-  wall_too_thin   | "the wall must be at least 1/200,000 of the diameter"
-  no_hollow       | "the wall leaves no hollow inside"
-  flame_outside   | "the flame must be in the hollow, clear of the wall and below the rim"
+pub table Problem  | message: Str {
+  no_size          | "the diameter must be above 0"
+  bad_height       | "the height must be above 0, and no more than the diameter"
+  cap_too_thin     | "the height must equal the diameter, or be at least 1/200,000 of it lower"
+  negative_rate    | "scattering and absorption can't be negative"
+  too_dense        | "(scattering + absorption) * diameter can't be above 200,000"
+  wall_too_thin    | "the wall must be at least 1/200,000 of the diameter"
+  no_hollow        | "the wall leaves no hollow inside"
+  flame_outside    | "the flame must be in the hollow, clear of the wall and below the rim"
+  no_height        | "the height must be above 0"
+  cup_too_dense    | "the mean free path must be at least 1/200,000 of both the diameter and the height"
+  side_too_thin    | "the wall must be at least 1/200,000 of both the diameter and the height"
+  base_too_thin    | "the base must be at least 1/200,000 of both the diameter and the height"
+  flame_not_in_cup | "the flame must be above the base and below the rim"
 }
 
 // In the same units as a Scene. z points up.
 pub data Point { x: F32, y: F32, z: F32 }
 
-// One lantern, as its photons see it. The origin is the globe's center, and its outer radius is 1.
+// One lantern, as its photons see it. A globe's center is at the origin, and its outer radius is 1.
+// A cylinder stands on the origin, and the larger of its diameter and height is 1.
 pub type Scene {
-  pub readonly hollow_squared: F32,  // The square of the inner radius.
-  pub readonly rim: F32,             // This is infinite in a closed globe, so nothing is above it.
+  pub readonly shape: Shape,
+  pub readonly hollow_squared: F32,   // The square of the inner radius.
+  pub readonly outside_squared: F32,  // The square of the outer radius.
+  pub readonly floor: F32,            // The top of a cylinder's base. A globe doesn't use this.
+  pub readonly rim: F32,              // This is infinite in a closed globe, so nothing is above it.
   pub readonly flame: F32,
   pub readonly mean_free_path: F32,    // This is infinite in a clear material.
   pub readonly absorption_odds: Odds,  // The chance that a collision absorbs the photon.
@@ -43,6 +56,7 @@ pub type Scene {
     and -1.0 <= flame <= 1.0
     and flame <= rim
     and mean_free_path > 0.0
+    and outside_squared > 0.0
 
 // The flame has room inside the wall and below the rim, and the material doesn't make light.
 pub spec fn can_be_built(globe: Globe, material: Material, wall: F64) -> Bool {
@@ -80,6 +94,7 @@ pub spec fn is_true_of(problem: Problem, globe: Globe, material: Material, wall:
     :wall_too_thin => is_too_thin(globe, wall)
     :no_hollow => not (wall < globe.diameter - wall)
     :flame_outside => not (wall < globe.flame < min(globe.diameter - wall, globe.height))
+    :no_height | :cup_too_dense | :side_too_thin | :base_too_thin | :flame_not_in_cup => false
   }
 }
 
@@ -105,6 +120,7 @@ pub fn Scene.new(globe: Globe, material: Material, wall: F64) -> Scene {
   }
 
   tested claim never panics
+  claim if succeeds { result.shape is :globe }
   claim if succeeds and material.absorption == 0.0 { result.absorption_odds == 0 }
   claim if succeeds and globe.height == globe.diameter { result.is_closed() }
 
@@ -154,7 +170,10 @@ pub fn Scene.new(globe: Globe, material: Material, wall: F64) -> Scene {
   }
 
   Scene {
+    shape: :globe,
     hollow_squared: F32(hollow * hollow),
+    outside_squared: 1.0,
+    floor: 0.0,
     rim: if globe.is_closed() { F32.infinity() } else { F32(globe.in_radii(globe.height) - 1.0) },
     flame: F32(globe.in_radii(globe.flame) - 1.0),
     mean_free_path: if paths_across == 0.0 { F32.infinity() } else { F32(2.0 / paths_across) },
@@ -165,10 +184,85 @@ pub fn Scene.new(globe: Globe, material: Material, wall: F64) -> Scene {
 fn Globe.in_radii(self, length: F64) -> F64 { length / @diameter * 2.0 }
 fn Globe.is_closed(self) -> Bool { @height == @diameter }
 
+// The flame has room inside the wall, above the base and below the rim, the material doesn't make
+// light, and nothing is too fine to simulate.
+pub spec fn Cylinder.is_allowed(self, material: Material, wall: F64) -> Bool {
+  0.0 < wall < @diameter - wall
+    and 0.0 < @base < @flame < @height
+    and material.scattering >= 0.0
+    and material.absorption >= 0.0
+    and not (@is_too_thin(wall) or @is_too_thin(@base) or @is_too_dense(material))
+}
+
+spec fn Cylinder.is_too_thin(self, length: F64) -> Bool {
+  not (length / max(@diameter, @height) * 200_000.000_000_001 >= 1.0)
+}
+
+spec fn Cylinder.is_too_dense(self, material: Material) -> Bool {
+  not ((material.scattering + material.absorption) * max(@diameter, @height) <= 200_000.000_000_001)
+}
+
+// What each refusal tells the user.
+pub spec fn Cylinder.has_problem(self, problem: Problem, material: Material, wall: F64) -> Bool {
+  match problem {
+    :no_size => not (@diameter > 0.0)
+    :no_height => not (@height > 0.0)
+    :negative_rate => not (material.scattering >= 0.0 and material.absorption >= 0.0)
+    :cup_too_dense => @is_too_dense(material)
+    :side_too_thin => @is_too_thin(wall)
+    :base_too_thin => @is_too_thin(@base)
+    :no_hollow => not (wall < @diameter - wall)
+    :flame_not_in_cup => not (@base < @flame < @height)
+    :bad_height | :cap_too_thin | :too_dense | :wall_too_thin | :flame_outside => false
+  }
+}
+
+pub fn Scene.of_cylinder(cup: Cylinder, material: Material, wall: F64) -> Scene {
+  claim succeeds == cup.is_allowed(material, wall)
+  claim every problem: Problem {
+    if fails problem { cup.has_problem(problem, material, wall) }
+  }
+
+  tested claim never panics
+  claim if succeeds { result.shape is :cylinder }
+  claim if succeeds and material.absorption == 0.0 { result.absorption_odds == 0 }
+  claim every max_steps: u32 {
+    if succeeds and not material.is_too_faint(max_steps) {
+      result.absorbs_like(material, max_steps)
+    }
+  }
+
+  // Each test is written so that a NaN fails it.
+  if not (cup.diameter > 0.0) { fail Problem.no_size }
+  if not (cup.height > 0.0) { fail Problem.no_height }
+  if not (material.scattering >= 0.0 and material.absorption >= 0.0) { fail Problem.negative_rate }
+
+  size = max(cup.diameter, cup.height)
+  paths_across = (material.scattering + material.absorption) * size
+  if not (paths_across <= finest_detail) { fail Problem.cup_too_dense }
+  if not (wall / size * finest_detail >= 1.0) { fail Problem.side_too_thin }
+  if not (cup.base / size * finest_detail >= 1.0) { fail Problem.base_too_thin }
+  if not (wall < cup.diameter - wall) { fail Problem.no_hollow }
+  if not (cup.base < cup.flame < cup.height) { fail Problem.flame_not_in_cup }
+
+  outside = cup.diameter / size / 2.0
+  hollow = outside - wall / size
+  Scene {
+    shape: :cylinder,
+    hollow_squared: F32(hollow * hollow),
+    outside_squared: F32(outside * outside),
+    floor: F32(cup.base / size),
+    rim: F32(cup.height / size),
+    flame: F32(cup.flame / size),
+    mean_free_path: if paths_across == 0.0 { F32.infinity() } else { F32(1.0 / paths_across) },
+    absorption_odds: absorption_odds(material),
+  }
+}
+
 pub spec fn Scene.is_closed(self) -> Bool { @rim == F32.infinity() }
 
-// This is equal for lanterns that differ only in their walls.
-pub fn Scene.apart_from_wall(self) -> Scene { Scene { ..self, hollow_squared: 0.0 } }
+// This is equal for lanterns that differ only in their walls and bases.
+pub fn Scene.apart_from_wall(self) -> Scene { Scene { ..self, hollow_squared: 0.0, floor: 0.0 } }
 
 pub fn Scene.is_like(self, other: Scene) -> Bool { @apart_from_wall() == other.apart_from_wall() }
 
@@ -224,13 +318,14 @@ fn absorption_odds(material: Material) -> Odds {
   u32(odds)
 }
 
-// The outside is divided into bands of equal height, from the bottom to the rim. On a sphere, those
-// have equal areas too.
+// The outside is divided into bands of equal height, from the bottom to the rim. On a sphere or a
+// cylinder, those have equal areas too.
 pub const band_count = 8
 pub type Band = Int where 0 <= it < band_count
 
 // The clamp is for a height that rounding has put just past either end.
 pub inline fn Scene.band_at(self, z: F32) -> Band {
   top = if @rim < 1.0 { @rim } else { 1.0 }
-  ((z + 1.0) * (F32(band_count) / (top + 1.0))).to_int_clamped(0, band_count - 1)
+  depth: F32 = if @shape is :globe { 1.0 } else { 0.0 }  // How far below the origin the table is.
+  ((z + depth) * (F32(band_count) / (top + depth))).to_int_clamped(0, band_count - 1)
 }
