@@ -11,6 +11,7 @@ import ./tally { Tally, column_count, steps_column }
 pub const no_fate: u32 = 0
 pub inline fn through_wall(band: Band) -> u32 { u32(band) + 1 }
 pub const out_the_top: u32 = tally.top_column
+pub const out_the_base: u32 = tally.base_column
 pub const absorbed: u32 = tally.absorbed_column
 pub const cut_off: u32 = tally.cut_off_column
 
@@ -187,6 +188,7 @@ pub fn Ledger.tally(self, lane: Lane16) -> Tally {
   Tally {
     glow,
     out_the_top: @totals[out_the_top][lane],
+    out_the_base: @totals[out_the_base][lane],
     absorbed: @totals[absorbed][lane],
     cut_off: @totals[cut_off][lane],
     steps: Int(@steps[lane]),

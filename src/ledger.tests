@@ -4,6 +4,7 @@ fn code_of(fate: Fate) -> u32 {
   match fate {
     :through_wall(band) => through_wall(band)
     :out_the_top => out_the_top
+    :out_the_base => out_the_base
     :absorbed => absorbed
     :cut_off => cut_off
   }

@@ -139,6 +139,6 @@ fn main() -> u8 {
     return 2
   }
 
-  Console.print(report.text(rows).trim_end())
+  Console.print(report.text(:globe, rows).trim_end())
   0
 }

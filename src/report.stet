@@ -1,5 +1,6 @@
 // Turns the counts into brightness and evenness, and lays them out as a table.
 import unicode
+import ./scene { Shape }
 import ./tally { Tally }
 
 pub data Row { wall: F64, counts: Tally }
@@ -11,9 +12,12 @@ const enough_for_evenness = 1000
 const bars: List<Text> = ["▁", "▂", "▃", "▄", "▅", "▆", "▇", "█"]
 
 const headings: List<Text> = [
-  "wall mm", "brightness", "evenness", "bottom..rim", "escaped", "(by top)", "absorbed", "cut off",
-  "mean steps",
+  "wall mm", "brightness", "evenness", "bottom..rim", "escaped", "(by top)", "(by base)",
+  "absorbed", "cut off", "mean steps",
 ]
+
+// Where "(by base)" is. A globe has no base, so its table leaves that out.
+const by_base = 6
 
 fn brightest_band(counts: Tally) -> Int { counts.glow.max() else panic("there are bands") }
 fn dimmest_band(counts: Tally) -> Int { counts.glow.min() else panic("there are bands") }
@@ -58,15 +62,20 @@ fn cells(row: Row) -> List<Text> {
     profile(counts),
     "{counts.escaped()}",
     "{counts.out_the_top}",
+    "{counts.out_the_base}",
     "{counts.absorbed}",
     "{counts.cut_off}",
     (F64(counts.steps) / F64(counts.photons())).to_fixed(1),
   ]
 }
 
-pub fn text(rows: [Row]) -> Text {
-  lines = [headings] + rows.map(row => cells(row))
-  var output = unicode.format_table(lines, List.filled(headings.size, unicode.Align.right))
+pub fn text(shape: Shape, rows: [Row]) -> Text {
+  var lines = [headings] + rows.map(row => cells(row))
+  if shape is :globe {
+    for edit line in lines { _ = line.remove(by_base) }
+  }
+
+  var output = unicode.format_table(lines, List.filled(lines[0].size, unicode.Align.right))
   if rows.any(row => is_evenness_rough(row.counts)) {
     output.add("~ Too few photons got through to judge evenness well. Raise --photons.\n")
   }

@@ -6,9 +6,18 @@ const lit = Tally {
 }
 
 test "a row gives brightness, evenness and every count" {
-  expect text([Row { wall: 2.5, counts: lit }]) == """
+  expect text(:globe, [Row { wall: 2.5, counts: lit }]) == """
     wall mm  brightness  evenness  bottom..rim  escaped  (by top)  absorbed  cut off  mean steps
         2.5       72.0%     12.5%     █▇▆▅▄▃▂▁    46000     10000      4000        0        20.5
+
+    """
+}
+
+test "a cylinder's row adds the light that left by the base, which escaped but isn't glow" {
+  counts = Tally { ..lit, out_the_base: 22_000 }
+  expect text(:cylinder, [Row { wall: 2.5, counts }]) == """
+    wall mm  brightness  evenness  bottom..rim  escaped  (by top)  (by base)  absorbed  cut off  mean steps
+        2.5       50.0%     12.5%     █▇▆▅▄▃▂▁    68000     10000      22000      4000        0        14.2
 
     """
 }
@@ -21,12 +30,12 @@ test "a dark lantern has no evenness" {
 test "evenness from a few photons is marked as rough" {
   dim = Tally { glow: [999, 500, 1, 0, 1, 1, 1, 1] }
   expect (evenness(dim), profile(dim)) == ("~0.0%", "█▄▁·▁▁▁▁")
-  expect text([Row { wall: 1.0, counts: dim }]).ends_with("Raise --photons.\n")
+  expect text(:globe, [Row { wall: 1.0, counts: dim }]).ends_with("Raise --photons.\n")
   expect evenness(Tally { glow: [1000; 8] }) == "100.0%"
 }
 
 test "photons that were cut off are pointed out, and don't add to the brightness" {
   cut = Tally { ..lit, cut_off: 22_000 }
   expect brightness(cut) == "50.0%"
-  expect text([Row { wall: 1.0, counts: cut }]).ends_with("Raise --max-steps.\n")
+  expect text(:globe, [Row { wall: 1.0, counts: cut }]).ends_with("Raise --max-steps.\n")
 }

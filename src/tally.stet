@@ -9,19 +9,20 @@ pub type StepLimit = u32 where it >= 1
 pub data Batch { seed: u64, first: Count = 0, count: Count, max_steps: StepLimit }
   where count <= Int.max_value() - first
 
-// The first two are the ways to escape.
-pub type Fate = through_wall(Band) | out_the_top | absorbed | cut_off
+// The first three are the ways to escape.
+pub type Fate = through_wall(Band) | out_the_top | out_the_base | absorbed | cut_off
 
 pub data Tally {
   glow: [Int; band_count] = [0; band_count],  // Photons that came through each band of the wall.
   out_the_top: Int = 0,
+  out_the_base: Int = 0,
   absorbed: Int = 0,
   cut_off: Int = 0,
   steps: Int = 0,  // The total for all of the photons.
 }
 
 pub fn Tally.through_wall(self) -> Int { @glow.sum() }
-pub fn Tally.escaped(self) -> Int { @through_wall() + @out_the_top }
+pub fn Tally.escaped(self) -> Int { @through_wall() + @out_the_top + @out_the_base }
 
 pub fn Tally.photons(self) -> Int {
   claim result == counted(self)
@@ -31,20 +32,22 @@ pub fn Tally.photons(self) -> Int {
 
 // The photons that have been counted, under any fate.
 pub spec fn counted(counts: Tally) -> Int {
-  counts.glow.sum() + counts.out_the_top + counts.absorbed + counts.cut_off
+  counts.glow.sum() + counts.out_the_top + counts.out_the_base + counts.absorbed + counts.cut_off
 }
 
 // Proofs take a tally a column at a time. The first has the steps, and each fate has one more.
-pub const column_count = band_count + 4
+pub const column_count = band_count + 5
 pub const steps_column = 0
 pub const top_column = band_count + 1
 pub const absorbed_column = band_count + 2
 pub const cut_off_column = band_count + 3
+pub const base_column = band_count + 4
 
 pub spec fn column_of(fate: Fate) -> Int {
   match fate {
     :through_wall(band) => band + 1
     :out_the_top => top_column
+    :out_the_base => base_column
     :absorbed => absorbed_column
     :cut_off => cut_off_column
   }
@@ -55,6 +58,7 @@ pub spec fn Tally.column(self, column: Int) -> Int {
   match column {
     tally.steps_column => @steps
     tally.top_column => @out_the_top
+    tally.base_column => @out_the_base
     tally.absorbed_column => @absorbed
     tally.cut_off_column => @cut_off
     else => 0
@@ -81,6 +85,7 @@ pub inline fn Tally.record(edit self, fate: Fate, steps: u32) {
   match fate {
     :through_wall(band) => @glow[band] += 1
     :out_the_top => @out_the_top += 1
+    :out_the_base => @out_the_base += 1
     :absorbed => @absorbed += 1
     :cut_off => @cut_off += 1
   }
@@ -98,6 +103,7 @@ pub fn Tally.add(edit self, other: Tally) {
 
   for band in 0..band_count { @glow[band] += other.glow[band] }
   @out_the_top += other.out_the_top
+  @out_the_base += other.out_the_base
   @absorbed += other.absorbed
   @cut_off += other.cut_off
   @steps += other.steps

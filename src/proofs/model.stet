@@ -62,6 +62,7 @@ proof fn totals_add_up(scene: Scene, batch: Batch, count: Int) {
       + total(scene, batch, count, 9)
       + total(scene, batch, count, 10)
       + total(scene, batch, count, 11)
+      + total(scene, batch, count, 12)
     == count
   claim if scene.absorption_odds == 0 { total(scene, batch, count, absorbed_column) == 0 }
   claim if scene.is_closed() { total(scene, batch, count, top_column) == 0 }
