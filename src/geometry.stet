@@ -17,7 +17,7 @@ pub inline fn shortened(free_path: F32) -> F32 {
   if free_path < longest_path { free_path } else { longest_path }
 }
 
-inline fn at_least_zero(value: F32) -> F32 {
+pub inline fn at_least_zero(value: F32) -> F32 {
   if value > 0.0 { value } else { 0.0 }
 }
 

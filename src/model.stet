@@ -6,7 +6,8 @@ import ./chance { Count, Direction, Sequence }
 import ./plain
 import ./scene { Point, Scene, band_count }
 import ./tally {
-  Batch, Ending, StepLimit, Tally, absorbed_column, column_count, cut_off_column, top_column,
+  Batch, Ending, StepLimit, Tally, absorbed_column, base_column, column_count, cut_off_column,
+  top_column,
 }
 
 // A photon's next flight, and the sequence that its later ones come from.
@@ -44,6 +45,7 @@ pub spec fn fate_at(
   is_last: Bool,
 ) -> Int {
   if landing.at.z > scene.rim { return top_column }
+  if scene.is_under_base(landing.at.z) { return base_column }
   if landing.is_outside { return scene.band_at(landing.at.z) + 1 }
   if chance.happens(scene.absorption_odds, absorption_bits) { return absorbed_column }
   if is_last { cut_off_column } else { goes_on }
@@ -56,7 +58,7 @@ pub spec fn ending(scene: Scene, from: Point, flight: Flight, steps_left: Int) -
   claim if scene.absorption_odds == 0 { result.column != absorbed_column }
   claim if scene.is_closed() { result.column != top_column }
 
-  landing = plain.fly(from, flight.heading, flight.free_path, scene.hollow_squared)
+  landing = plain.fly_in(scene, from, flight.heading, flight.free_path)
   column = fate_at(scene, landing, flight.absorption_bits, steps_left <= 1)
   if column != goes_on { return Ending { column, steps: 1 } }
 

@@ -1,6 +1,7 @@
 // The plain walk, which follows photons one by one.
 import parallel
 import ./chance { Count, Direction, Sequence }
+import ./cylinder
 import ./model
 import ./scene { Point, Scene }
 import ./tally { Batch, Fate, StepLimit, Tally, column_of, counted }
@@ -64,11 +65,12 @@ fn follow_photon(scene: Scene, seed: u64, photon: Count, max_steps: StepLimit) -
     steps += 1
     heading = chance.direction(sequence.next())
     free_path = chance.free_paths(sequence.next()) * scene.mean_free_path
-    landing = fly(at, heading, free_path, scene.hollow_squared)
+    landing = fly_in(scene, at, heading, free_path)
     at = landing.at
 
     // The lantern is convex, so light that has left never meets it again.
     if at.z > scene.rim { return (:out_the_top, steps) }
+    if scene.is_under_base(at.z) { return (:out_the_base, steps) }
     if landing.is_outside { return (:through_wall(scene.band_at(at.z)), steps) }
     if chance.happens(scene.absorption_odds, sequence.next()) { return (:absorbed, steps) }
   }
@@ -78,7 +80,16 @@ fn follow_photon(scene: Scene, seed: u64, photon: Count, max_steps: StepLimit) -
 
 pub data Landing { at: Point, is_outside: Bool }
 
-// One flight, which ends at a collision or at the globe's outer surface.
+pub inline fn fly_in(scene: Scene, from: Point, heading: Direction, free_path: F32) -> Landing {
+  match scene.shape {
+    :globe => fly(from, heading, free_path, scene.hollow_squared)
+    :cylinder => cylinder.fly(
+      from, heading, free_path, scene.hollow_squared, scene.outside_squared, scene.floor,
+    )
+  }
+}
+
+// One flight in a globe, which ends at a collision or at the outer surface.
 pub inline fn fly(from: Point, heading: Direction, free_path: F32, hollow_squared: F32) -> Landing {
   Point { x, y, z } = from
   var distance = free_path

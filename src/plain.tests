@@ -1,7 +1,7 @@
 // These tests hold the plain walk to answers that are known from physics.
 import math { tau }
 import random
-import ./scene { Globe, Material, band_count }
+import ./scene { Cylinder, Globe, Material, band_count }
 
 const photons = 20_000
 const batch = Batch { seed: 1, count: photons, max_steps: 100_000 }
@@ -144,4 +144,104 @@ test "a flight uses up its free path in the material, unless it gets out first" 
     expect hollow_squared - 1e-5 < squared < 1.0 + 1e-5
     expect (in_material - free_path).abs() < tolerance
   }
+}
+
+const tall_cup = Cylinder { diameter: 60.0, height: 80.0, flame: 25.0, base: 15.0 }
+const wide_cup = Cylinder { ..tall_cup, diameter: 150.0 }
+
+// The share of the flame's light that heads for the table, or for the cup's side below this height.
+fn share_under(cup: Cylinder, height: F64) -> F64 {
+  (rise, radius) = (height - cup.flame, cup.diameter / 2.0)
+  (1.0 + rise / (rise * rise + radius * radius).sqrt()) / 2.0
+}
+
+// The lowest band is all base, and the top's share includes the wall's upper edge.
+test "through a clear cylinder, the bands, the top and the base get light by their solid angles" {
+  cup = each(tall_cup, wide_cup)
+  counts = follow(Scene.of_cylinder(cup, clear, 20.0), batch)
+  for band, glow in counts.glow {
+    low = 10.0 * F64(band)
+    expect is_share(glow, share_under(cup, low + 10.0) - share_under(cup, low))
+  }
+
+  expect is_share(counts.out_the_top, 1.0 - share_under(cup, 80.0))
+  expect is_share(counts.out_the_base, share_under(cup, 0.0))
+  expect counts.escaped() == photons and counts.steps == photons
+}
+
+test "a tinted cylinder's wall and base each dim the light by the Beer-Lambert law" {
+  tinted = Material { scattering: 0.0, absorption: 0.1 }
+  thickness = each(1.0, 8.0)
+
+  // These add up the light at each slope, through an endless tube and through an endless slab.
+  slopes = List.filled_by(1000, at => (F64(at) + 0.5) / 1000.0)
+  through_tube = slopes.sum(up => (-0.1 * thickness / (1.0 - up * up).sqrt()).exp()) / 1000.0
+  through_slab = slopes.sum(down => (-0.1 * thickness / down).exp()) / 2000.0
+
+  tube = Cylinder { diameter: 20.0, height: 2000.0, flame: 1000.0, base: 3.0 }
+  expect is_share(
+    follow(Scene.of_cylinder(tube, tinted, thickness), batch).through_wall(),
+    through_tube,
+  )
+  dish = Cylinder { diameter: 2000.0, height: 20.0, flame: 10.0, base: thickness }
+  expect is_share(follow(Scene.of_cylinder(dish, tinted, 3.0), batch).out_the_base, through_slab)
+}
+
+// In a lantern that's nearly all material, and too large to leave, only the draws decide a walk.
+test "a photon is absorbed at the same step in a cylinder as in a globe" {
+  murky = Material { scattering: 10.0, absorption: 1.0 }
+  solid_cup = Cylinder { diameter: 100.0, height: 100.0, flame: 50.0, base: 49.99 }
+  in_globe = Scene(closed_globe, murky, 49.99)
+  in_cup = Scene.of_cylinder(solid_cup, murky, 49.999_99)
+  for photon in 0..200 {
+    expect follow_photon(in_cup, 3, photon, 20) == follow_photon(in_globe, 3, photon, 20)
+  }
+}
+
+// This is `creep` for a cup that's 80 mm high. It asks at each point whether it has left the cup.
+fn creep_in_cup(cup: Cylinder, material: Material, wall: F64, edit rng: random.Rng) -> Fate {
+  radius = cup.diameter / 2.0
+  rate = material.scattering + material.absorption
+  var x = 0.0, y = 0.0, z = cup.flame
+  loop {
+    up = 2.0 * rng.float() - 1.0
+    bearing = tau * rng.float()
+    (east, north) = ((1.0 - up * up).sqrt() * bearing.cos(), (1.0 - up * up).sqrt() * bearing.sin())
+    var path_left = -(1.0 - rng.float()).ln() / rate
+    loop {
+      from_axis = (x * x + y * y).sqrt()
+      if z > cup.height { return :out_the_top }
+      if z < 0.0 { return :out_the_base }
+      if from_axis > radius { return :through_wall((z / 10.0).to_int_clamped(0, 7)) }
+      if path_left <= 0.0 { break }
+
+      // It can safely go as far as the nearest surface.
+      past_hollow = max(from_axis - (radius - wall), cup.base - z)
+      to_outside = min(radius - from_axis, min(z, cup.height - z))
+      var stride = max(min(past_hollow.abs(), to_outside), 0.01)
+      if past_hollow > 0.0 {
+        stride = min(stride, path_left)
+        path_left -= stride
+      }
+
+      (x, y, z) = (x + stride * east, y + stride * north, z + stride * up)
+    }
+
+    if rng.chance(material.absorption / rate) { return :absorbed }
+  }
+}
+
+test "a cylinder that scatters and absorbs agrees with a separate model" {
+  set_time_limit(120s)
+  (cup, wall) = each((Cylinder { ..tall_cup, base: 2.0 }, 8.0), (wide_cup, 3.0))
+  wax = Material { scattering: 0.4, absorption: 0.01 }
+  var rng = random.new(7), model = Tally {}
+  for _ in 0..photons { model.record(creep_in_cup(cup, wax, wall, edit rng), 0) }
+
+  counts = follow(Scene.of_cylinder(cup, wax, wall), batch)
+  for band in 0..band_count { expect agree(counts.glow[band], model.glow[band]) }
+  expect agree(counts.through_wall(), model.through_wall())
+  expect agree(counts.out_the_top, model.out_the_top)
+  expect agree(counts.out_the_base, model.out_the_base)
+  expect agree(counts.absorbed, model.absorbed)
 }

@@ -259,6 +259,9 @@ pub fn Scene.of_cylinder(cup: Cylinder, material: Material, wall: F64) -> Scene 
   }
 }
 
+// A globe only touches the table, so nothing gets under one.
+pub inline fn Scene.is_under_base(self, z: F32) -> Bool { @shape is :cylinder and z < 0.0 }
+
 pub spec fn Scene.is_closed(self) -> Bool { @rim == F32.infinity() }
 
 // This is equal for lanterns that differ only in their walls and bases.

@@ -205,6 +205,7 @@ fn follow_group(group: [Scene], batch: Batch, part_size: PartSize) -> Tallies {
   decreases batch.count
 
   if batch.count <= part_size {
+    if group[0].shape is :cylinder { return follow_one_by_one(group, batch) }
     return follow_in_widest_lanes(group, batch) else follow_one_by_one(group, batch)
   }
 
