@@ -4,7 +4,7 @@ import ./model
 import ./swarm
 import ./plain
 import ./report
-import ./scene { Globe, Material, Scene, is_allowed }
+import ./scene { Cylinder, Globe, Material, Problem, Scene, Shape }
 import ./tally { Batch, counted }
 
 // These materials are made up. Their rates are per millimeter.
@@ -20,36 +20,48 @@ type PhotonCount = Int where it >= 1
 // A StepLimit's range, on an Int so that a refusal names this range and not a u32's.
 type StepCount = Int where 1 <= it <= 4_294_967_295
 
-// Predicts how brightly and evenly a globe lantern glows at each wall thickness.
+// Predicts how brightly and evenly a globe or a cylinder lantern glows at each wall thickness.
 data Options {
-  walls: List<F64>,                // thicknesses to try, in mm (default: 1 to 8)
-  material: Preset = :wax,         // a made-up material to start from
-  scattering: F64?,                // scatterings per mm, in place of the material's
-  absorption: F64?,                // absorptions per mm, in place of the material's
-  diameter: F64 = 120.0,           // the globe's outside diameter
-  height: F64?,                    // the rim's height (default: 5/6 of the diameter)
-  flame: F64?,                     // the flame's height (default: 1/3 of the diameter)
+  walls: List<F64>,  // thicknesses to try, in mm (default: 1 to 8)
+  shape: Shape = :globe,  // a sliced-off globe, or an open cup with a flat base
+  material: Preset = :wax,  // a made-up material to start from
+  scattering: F64?,  // scatterings per mm, in place of the material's
+  absorption: F64?,  // absorptions per mm, in place of the material's
+  diameter: F64 = 120.0,  // the outside diameter
+  height: F64?,  // the rim's height above the table (default: 5/6 of the diameter)
+  flame: F64?,  // the flame's height above the table (default: 1/3 of the diameter)
+  base: F64?,  // the thickness of a cylinder's floor (default: the same as each wall)
   photons: PhotonCount = 100_000,  // photons to launch for each thickness
   max_steps: StepCount = 100_000,  // cut a photon off after this many flights
-  seed: u64 = 1,                   // the same seed gives the same counts
-  plain: Bool,                     // follow photons one by one: slower, with the same counts
-}
+  seed: u64 = 1,  // the same seed gives the same counts
+  plain: Bool,  // follow photons one by one: slower, with the same counts
+} where base is none or shape is :cylinder, "--base needs --shape cylinder"
 
 Options is cli.Cli {
   walls as "WALL",
+  shape as "--shape",
   material as "--material",
   scattering as "--scattering RATE",
   absorption as "--absorption RATE",
   diameter as "--diameter MM",
   height as "--height MM",
-  flame as "--flame MM"
+  flame as "--flame MM",
+  base as "--base MM"
 }
 
+fn Options.rim_height(self) -> F64 { @height else (@diameter / 6.0 * 5.0) }
+fn Options.flame_height(self) -> F64 { @flame else (@diameter / 3.0) }
+
 fn Options.globe(self) -> Globe {
-  Globe {
+  Globe { diameter: @diameter, height: @rim_height(), flame: @flame_height() }
+}
+
+fn Options.cylinder(self, wall: F64) -> Cylinder {
+  Cylinder {
     diameter: @diameter,
-    height: @height else (@diameter / 6.0 * 5.0),
-    flame: @flame else (@diameter / 3.0),
+    height: @rim_height(),
+    flame: @flame_height(),
+    base: @base else wall,
   }
 }
 
@@ -60,7 +72,28 @@ fn Options.chosen_material(self) -> Material {
   }
 }
 
-type Refusal { wall: F64, problem: scene.Problem }
+fn Options.lantern(self, wall: F64) -> Scene {
+  match @shape {
+    :globe => Scene(@globe(), @chosen_material(), wall)
+    :cylinder => Scene.of_cylinder(@cylinder(wall), @chosen_material(), wall)
+  }
+}
+
+spec fn Options.allows(self, wall: F64) -> Bool {
+  match @shape {
+    :globe => scene.is_allowed(@globe(), @chosen_material(), wall)
+    :cylinder => @cylinder(wall).is_allowed(@chosen_material(), wall)
+  }
+}
+
+spec fn Options.has_problem(self, problem: Problem, wall: F64) -> Bool {
+  match @shape {
+    :globe => scene.is_true_of(problem, @globe(), @chosen_material(), wall)
+    :cylinder => @cylinder(wall).has_problem(problem, @chosen_material(), wall)
+  }
+}
+
+type Refusal { wall: F64, problem: Problem }
 type TooFaint {}
 
 const too_faint_reason =
@@ -72,33 +105,32 @@ fn Options.batch(self) -> Batch {
 
 // Returns the table's row for each wall, unless any of them is refused.
 fn predict(options: Options, walls: [F64]) -> List<report.Row> fails Refusal | TooFaint {
-  spec globe = options.globe()
   spec material = options.chosen_material()
   spec is_too_faint = material.is_too_faint(options.batch().max_steps)
-  claim succeeds == (not is_too_faint and every wall in walls { is_allowed(globe, material, wall) })
+  claim succeeds == (not is_too_faint and every wall in walls { options.allows(wall) })
   claim if fails TooFaint { .. } { is_too_faint }
   claim if fails Refusal { wall, problem } {
-    not is_allowed(globe, material, wall)
-      and scene.is_true_of(problem, globe, material, wall)
+    not options.allows(wall)
+      and options.has_problem(problem, wall)
       and any listed in walls { identical(listed, wall) }
   }
 
   claim if succeeds {
     result.size == walls.size and every at, row in result {
       identical(row.wall, walls[at])
-        and model.is_tally(row.counts, Scene(globe, material, walls[at]), options.batch())
+        and model.is_tally(row.counts, options.lantern(walls[at]), options.batch())
         and counted(row.counts) == options.photons
         and (material.absorption != 0.0 or row.counts.absorbed == 0)
     }
   }
 
-  claim if succeeds and globe.height == globe.diameter {
+  claim if succeeds and options.shape is :globe and options.rim_height() == options.diameter {
     every row in result { row.counts.out_the_top == 0 }
   }
 
   claim if succeeds {
     every wall in walls {
-      Scene(globe, material, wall).absorbs_like(material, options.batch().max_steps)
+      options.lantern(wall).absorbs_like(material, options.batch().max_steps)
     }
   }
 
@@ -108,9 +140,7 @@ fn predict(options: Options, walls: [F64]) -> List<report.Row> fails Refusal | T
   // Check every thickness first, so that a mistake in the last doesn't wait for the others.
   var scenes = List<Scene>()
   for wall in walls {
-    lantern = Scene(options.globe(), options.chosen_material(), wall) catch problem {
-      fail Refusal { wall, problem }
-    }
+    lantern = options.lantern(wall) catch problem { fail Refusal { wall, problem } }
 
     scenes.push(lantern)
   }
@@ -139,6 +169,6 @@ fn main() -> u8 {
     return 2
   }
 
-  Console.print(report.text(:globe, rows).trim_end())
+  Console.print(report.text(options.shape, rows).trim_end())
   0
 }

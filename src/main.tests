@@ -124,3 +124,108 @@ test "a mistake gets a reason, and no numbers" with scenarios {
       == refusal("WALL has to be a number, such as 0.5 or 1e-8 (see --help)")
   })
 }
+
+// A run with too few photons to judge evenness.
+fn rough_table(lines: Str) -> CommandResult {
+  note = "~ Too few photons got through to judge evenness well. Raise --photons."
+  CommandResult { stdout: "{lines}\n{note}\n" }
+}
+
+test "a clear cylinder's light leaves by the side, the top and the base" with scenarios {
+  with_tool(() => {
+    cup = "--shape cylinder --scattering 0 --absorption 0"
+    run = run_command("{cup}{each("", " --plain")} --photons 5000 --seed 1 2")
+    expect run == rough_table("""
+      wall mm  brightness  evenness  bottom..rim  escaped  (by top)  (by base)  absorbed  cut off  mean steps
+            2       62.4%    ~46.7%     ▆▇███▆▅▄     5000       719       1162         0        0         1.0
+      """)
+  })
+}
+
+test "a cylinder may be taller than it's wide, and each row's base is as thick as its wall"
+    with scenarios {
+  with_tool(() => {
+    cup = "--shape cylinder --material porcelain --diameter 70 --height 80 --flame 25"
+    run = run_command("{cup}{each("", " --plain")} --photons 150 --seed 273 1 1.5 2")
+    expect run == rough_table("""
+      wall mm  brightness  evenness  bottom..rim  escaped  (by top)  (by base)  absorbed  cut off  mean steps
+            1       50.0%    ~21.1%     ▄▅█▄▃▄▃▂      143        46         22         7        0        19.5
+          1.5       39.3%    ~25.0%     ▆▅▇█▅▄▂▃      138        57         22        12        0        36.5
+            2       32.7%    ~11.1%     ▇▄███▆▁▂      133        62         22        17        0        54.3
+      """)
+  })
+}
+
+test "--base gives every row the same base" with scenarios {
+  with_tool(() => {
+    cup = "--shape cylinder --diameter 100 --height 150 --flame 30 --base 12"
+    run = run_command("{cup}{each("", " --plain")} --photons 150 --seed 44 2 4")
+    expect run == rough_table("""
+      wall mm  brightness  evenness  bottom..rim  escaped  (by top)  (by base)  absorbed  cut off  mean steps
+            2       60.0%    ~12.0%     ▂█▆▄▄▃▁▁      137        46          1        13        0        32.3
+            4       42.0%    ~11.1%     ▂█▇▄▃▂▁▁      121        57          1        29        0        65.6
+      """)
+  })
+}
+
+test "a cylinder's photons can be cut off" with scenarios {
+  with_tool(() => {
+    cup = "--shape cylinder --absorption 0 --base 0.5 --max-steps 20"
+    run = run_command("{cup}{each("", " --plain")} --photons 400 --seed 1 3")
+    expect run.exit_code == 0 and run.stdout == """
+      wall mm  brightness  evenness  bottom..rim  escaped  (by top)  (by base)  absorbed  cut off  mean steps
+            3        7.8%    ~25.0%     ▄▂▃█▃▆▂▃      254       133         90         0      146        11.2
+      ~ Too few photons got through to judge evenness well. Raise --photons.
+      Some photons were cut off, so the glow may be brighter. Raise --max-steps.
+
+      """
+  })
+}
+
+test "a globe is the default shape, and its table has no column for a base" with scenarios {
+  with_tool(() => {
+    expect run_command("--shape globe --photons 200 2") == run_command("--photons 200 2")
+    expect not run_command("--photons 200 2").stdout.contains("base")
+  })
+}
+
+test "a cylinder's row doesn't depend on the other walls" with scenarios {
+  with_tool(() => {
+    cup = "--shape cylinder --photons 300{each("", " --base 3")}"
+    expect run_command("{cup} 7 2 0.5").stdout.lines()[2]
+      == run_command("{cup} 2").stdout.lines()[1]
+  })
+}
+
+test "a cylinder's mistake gets a reason and no numbers, even in just one wall" with scenarios {
+  with_tool(() => {
+    too_fine = "must be at least 1/200,000 of both the diameter and the height"
+    (arguments, reason) = each(
+      ("--flame 6 2 6", "6 mm: the flame must be above the base and below the rim"),
+      ("--flame 100 2", "2 mm: the flame must be above the base and below the rim"),
+      ("--base 40 2", "2 mm: the flame must be above the base and below the rim"),
+      ("--diameter 50 --height 400 0.0019", "0.0019 mm: the wall {too_fine}"),
+      ("--base 0 2", "2 mm: the base {too_fine}"),
+      ("--height 100000 2", "2 mm: the mean free path {too_fine}"),
+      ("--diameter 0 2", "2 mm: the diameter must be above 0"),
+      ("--height 0 2", "2 mm: the height must be above 0"),
+      ("--base 2 2 60", "60 mm: the wall leaves no hollow inside"),
+      ("--scattering -1 2", "2 mm: scattering and absorption can't be negative"),
+    )
+    expect run_command("--shape cylinder {arguments}") == refusal("can't try a wall of {reason}")
+  })
+}
+
+test "a cylinder's absorption can be too faint for the step limit" with scenarios {
+  with_tool(() => {
+    expect run_command("--shape cylinder --absorption 1e-7 --max-steps 1000001")
+      == refusal(too_faint_reason)
+  })
+}
+
+test "only a cylinder has a base" with scenarios {
+  with_tool(() => {
+    expect run_command("{each("", "--shape globe ")}--base 5 2")
+      == refusal("--base needs --shape cylinder (see --help)")
+  })
+}

@@ -33,3 +33,9 @@ check --absorption 0 --height 120
 awk '/^ / { if ($7 != 0) exit 1 }' lanes
 
 check --scattering 0 --absorption 0
+
+"$PROGRAM" --shape globe 2 > globe
+diff - globe <<'END'
+wall mm  brightness  evenness  bottom..rim  escaped  (by top)  absorbed  cut off  mean steps
+      2       59.3%     61.5%     █▇▆▆▆▅▅▅    95366     36066      4634        0        19.4
+END
