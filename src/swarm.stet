@@ -17,7 +17,7 @@ import ./walks { Rows, Tick, Walks, pop_row }
 const group_size = 8
 type Tallies = [Tally; group_size]
 
-// A group's scenes differ only in their walls.
+// A group's scenes differ only in their walls and bases.
 fn is_group(group: [Scene]) -> Bool { group.all(scene => scene.is_like(group[0])) }
 
 // One core's work on a batch. Each vector has `n` photons in it.
@@ -142,14 +142,25 @@ simd fn follow_in_lanes<n>(group: [Scene], batch: Batch) -> Tallies? {
 
     if not swarm.book.has_walks() { break }
     spec (before, last_tick) = (swarm, tick)
-    Rows { vacant, exposed } = try swarm.walking.step(
-      edit swarm.flying,
-      edit swarm.book,
-      edit tick,
-      vectors,
-      exposed_rows,
-      lantern,
-    )
+    Rows { vacant, exposed } = match lantern.shape {
+      :globe => try swarm.walking.step(
+        edit swarm.flying,
+        edit swarm.book,
+        edit tick,
+        vectors,
+        exposed_rows,
+        lantern,
+      )
+      :cylinder => swarm.walking.step_in_cylinder(
+        edit swarm.flying,
+        edit swarm.book,
+        edit tick,
+        vectors,
+        exposed_rows,
+        lantern,
+      )
+    }
+
     (vacant_rows, exposed_rows) = (vacant, exposed)
     proof tick_keeps_balance(swarm, before, group, batch, launched, rows, tick, last_tick)
     proof steps_are_bounded(swarm, group, batch, launched, rows, tick, group.size)
@@ -205,7 +216,6 @@ fn follow_group(group: [Scene], batch: Batch, part_size: PartSize) -> Tallies {
   decreases batch.count
 
   if batch.count <= part_size {
-    if group[0].shape is :cylinder { return follow_one_by_one(group, batch) }
     return follow_in_widest_lanes(group, batch) else follow_one_by_one(group, batch)
   }
 

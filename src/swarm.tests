@@ -1,4 +1,4 @@
-import ./scene { Globe, Material }
+import ./scene { Cylinder, Globe, Material }
 
 const globe = Globe { diameter: 100.0, height: 80.0, flame: 30.0 }
 const wax = Material { scattering: 1.0, absorption: 0.02 }
@@ -119,5 +119,71 @@ test "lanes give the plain counts for any lantern" (
   steps: u8,
 ) {
   tallies = check(design.scenes(), Batch { seed, first, count, max_steps: u32(steps) + 1 })
+  if design.absorption == 0 { expect tallies.all(counts => counts.absorbed == 0) }
+}
+
+const cup = Cylinder { diameter: 60.0, height: 80.0, flame: 30.0, base: 2.0 }
+
+// Each has a base as thick as its wall, so that both differ from lane to lane.
+fn cups(shape: Cylinder, material: Material, walls: [F64]) -> List<Scene> {
+  walls.map(wall => Scene.of_cylinder(Cylinder { ..shape, base: wall }, material, wall))
+}
+
+test "lanes give a cylinder's plain counts, however many of them are filled" {
+  count = each(0, 1, 15, 16, 17, 127, 128, 129, 257)
+  walls = first_walls(each(1, 2, 3, 8, 9))
+  _ = check(cups(cup, wax, walls), Batch { seed: 5, count, max_steps: 1000 })
+}
+
+test "lanes give a cylinder's plain counts when photons meet every fate" {
+  lanterns = cups(cup, wax, [6.0, 2.0, 6.0, 4.0, 3.0])
+  for counts in check(lanterns[..each(1, 5)], Batch { seed: 9, count: 3000, max_steps: 40 }) {
+    expect counts.glow.all(glow => glow > 0) and counts.out_the_top > 0 and counts.out_the_base > 0
+    expect counts.absorbed > 0 and counts.cut_off > 0
+  }
+}
+
+test "lanterns of different shapes or widths don't share their lanes" {
+  lanterns = cups(cup, wax, [1.0, 2.0])
+    + cups(Cylinder { ..cup, diameter: 40.0 }, wax, [2.0])
+    + sweep(globe, wax, [1.0, 2.0])
+  _ = check(lanterns, Batch { seed: 8, count: 100, max_steps: 100 })
+}
+
+test "lanes give a cylinder's plain counts at the edges of what's allowed" {
+  material = Material { scattering: each(0.0, 1e-300, 1999.0), absorption: each(0.0, 0.5) }
+  (diameter, height) = each((100.0, 100.0), (0.002, 100.0), (100.0, 0.001))
+  shape = Cylinder { ..cup, diameter, height, flame: each(0.000_900_001, height - 1e-12) }
+  lanterns = cups(shape, material, [0.0005, 0.0009])
+  _ = check(lanterns, Batch { seed: 3, count: 70, max_steps: each(u32(1), 50) })
+}
+
+test "the lanes don't leave a cylinder to the plain walk" {
+  lanterns = cups(cup, wax, first_walls(each(1, 2, 4, 8)))
+  batch = Batch { seed: 12, count: 500, max_steps: 1000 }
+  expect follow_in_widest_lanes(lanterns, batch) == follow_one_by_one(lanterns, batch)
+}
+
+// Every Design is also a sweep of cylinders, from a dish to a tube, whose bases differ.
+fn Design.cups(self) -> List<Scene> {
+  wall = 0.1 + 0.4 * F64(@wall)
+  height = 10.0 + 4.0 * F64(@rim)
+  flame = height * F64(@flame + 1) / 102.0
+  material = Material { scattering: F64(@scattering) / 32.0, absorption: F64(@absorption) / 512.0 }
+  shares = [1.0] + @thinner_walls.map(share => F64(share + 1) / 101.0)
+  shares[..@wall_count].map(share => {
+    shape = Cylinder { diameter: 100.0, height, flame, base: flame * (1.0 - 0.9 * share) }
+    Scene.of_cylinder(shape, material, 0.01 + wall * share)
+  })
+}
+
+test "lanes give the plain counts for any cylinder" (
+  design: Design,
+  seed: u64,
+  first: u32,
+  count: u8,
+  steps: u8,
+) {
+  tallies = check(design.cups(), Batch { seed, first, count, max_steps: u32(steps) + 1 })
   if design.absorption == 0 { expect tallies.all(counts => counts.absorbed == 0) }
 }

@@ -2,15 +2,17 @@
 // vector lane to itself. A row is one vector of walks: `n` photons, each in up to `16 / n` walls.
 // Lane k of a row has its photon `k % n`, in wall `k / n`.
 //
-// A step goes through a sieve. `drift` moves every row as if the wall had no surfaces, which is
-// right for most of them. `cross_hollow` moves those that came near a surface again, and `settle`
-// finds the fates in those that may have left the lantern or been stopped.
+// In a globe, a step goes through a sieve. `drift` moves every row as if the wall had no surfaces,
+// which is right for most of them. `cross_hollow` moves those that came near a surface again, and
+// `settle` finds the fates in those that may have left the lantern or been stopped.
 //
 // The arithmetic for one lane is in geometry.stet, with the proof that the sieve is safe.
+part cylinder_walks
 part proofs/sieve, proofs/passes, proofs/step, proofs/launch
 
 import masks { Lane16 }
 import ./chance { Direction }
+import ./cylinder
 import ./flights { Flights, Slot, Vectors, lane_count, slot_count }
 import ./geometry { Line, line_of, moved }
 import ./ledger { Ledger, no_fate }
@@ -54,6 +56,7 @@ pub type Walks<n> {
 
   // Each lane's wall.
   pub readonly hollow_squared: Floats = zeros,
+  pub readonly floor: Floats = zeros,
   middle: Floats = zeros,
   room: Floats = zeros,
   pub readonly flame: Floats = [nowhere; lane_count],
@@ -90,6 +93,7 @@ pub inline fn Walks.set_wall<n>(edit self, lane: Lane16, scene: Scene) {
 
   width = geometry.width(scene.hollow_squared)
   @hollow_squared[lane] = scene.hollow_squared
+  @floor[lane] = scene.floor
   @middle[lane] = geometry.middle(scene.hollow_squared)
   @room[lane] = geometry.room(scene.hollow_squared)
   @flame[lane] = scene.flame
@@ -442,7 +446,7 @@ pub inline fn Walks.vacancies<n>(self, row: masks.Lane64) -> u16 {
 // and `exposed` ones have a walk that starts near a surface or at the flame.
 pub data Rows { vacant: u64, exposed: u64 }
 
-// Takes one step of every walk. Returns none if that leaves a stray.
+// Takes one step of every walk in a globe. Returns none if that leaves a stray.
 pub inline fn Walks.step<n>(
   edit self,
   edit flying: Flights,

@@ -39,3 +39,24 @@ diff - globe <<'END'
 wall mm  brightness  evenness  bottom..rim  escaped  (by top)  absorbed  cut off  mean steps
       2       59.3%     61.5%     █▇▆▆▆▅▅▅    95366     36066      4634        0        19.4
 END
+
+# A cylinder's table has one more column, and what escapes includes the top's and the base's light.
+check_cylinder() {
+  "$PROGRAM" --shape cylinder "$@" > lanes
+  "$PROGRAM" --shape cylinder --plain "$@" | diff lanes -
+  awk '/^ / { rows++; glow = ($5 - $6 - $7) / 1000 - $2
+      if ($5 + $8 + $9 != 100000 || glow > 0.051 || glow < -0.051) bad = 1 }
+    END { exit bad || rows != 8 }' lanes
+}
+
+check_cylinder
+# The owner worked out that a 2 mm wall is about 39% bright and 42% even.
+awk '$1 == 2 { ok = $2 + 0 > 38 && $2 + 0 < 40 && $3 + 0 > 40 && $3 + 0 < 44 } END { exit !ok }' lanes
+
+check_cylinder --material porcelain --height 300 --base 0.5 --max-steps 100
+awk '/^ / { if ($7 == 0 || $8 == 0 || $9 == 0) exit 1 }' lanes
+
+check_cylinder --absorption 0
+awk '/^ / { if ($8 != 0) exit 1 }' lanes
+
+check_cylinder --scattering 0 --absorption 0
