@@ -15,6 +15,11 @@ pub inline fn fly(
   outside_squared: F32,
   floor: F32,
 ) -> Landing {
+  // The lanes would take a NaN for a walk that has ended.
+  claim if from.z.abs() <= 1.0 and heading.is_unit() and free_path >= 0.0 {
+    result.is_outside or not result.at.z.is_nan()
+  }
+
   // A longer flight leaves the cup at the same place.
   path = shortened(free_path)
 

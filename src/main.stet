@@ -73,6 +73,14 @@ fn Options.chosen_material(self) -> Material {
 }
 
 fn Options.lantern(self, wall: F64) -> Scene {
+  claim if succeeds and @shape is :globe {
+    identical(result, Scene(@globe(), @chosen_material(), wall))
+  }
+
+  claim if succeeds and @shape is :cylinder {
+    identical(result, Scene.of_cylinder(@cylinder(wall), @chosen_material(), wall))
+  }
+
   match @shape {
     :globe => Scene(@globe(), @chosen_material(), wall)
     :cylinder => Scene.of_cylinder(@cylinder(wall), @chosen_material(), wall)
@@ -105,6 +113,7 @@ fn Options.batch(self) -> Batch {
 
 // Returns the table's row for each wall, unless any of them is refused.
 fn predict(options: Options, walls: [F64]) -> List<report.Row> fails Refusal | TooFaint {
+  spec globe = options.globe()
   spec material = options.chosen_material()
   spec is_too_faint = material.is_too_faint(options.batch().max_steps)
   claim succeeds == (not is_too_faint and every wall in walls { options.allows(wall) })
@@ -124,7 +133,7 @@ fn predict(options: Options, walls: [F64]) -> List<report.Row> fails Refusal | T
     }
   }
 
-  claim if succeeds and options.shape is :globe and options.rim_height() == options.diameter {
+  claim if succeeds and options.shape is :globe and globe.height == globe.diameter {
     every row in result { row.counts.out_the_top == 0 }
   }
 
@@ -139,7 +148,16 @@ fn predict(options: Options, walls: [F64]) -> List<report.Row> fails Refusal | T
 
   // Check every thickness first, so that a mistake in the last doesn't wait for the others.
   var scenes = List<Scene>()
-  for wall in walls {
+  for done, wall in walls {
+    invariant scenes.size == done and every at, each in scenes {
+      options.lantern(walls[at]) returns asked and identical(each, asked)
+    }
+
+    invariant every each in scenes {
+      (material.absorption != 0.0 or each.absorption_odds == 0)
+        and (options.shape is :cylinder or globe.height != globe.diameter or each.is_closed())
+    }
+
     lantern = options.lantern(wall) catch problem { fail Refusal { wall, problem } }
 
     scenes.push(lantern)

@@ -57,6 +57,7 @@ pub type Scene {
     and flame <= rim
     and mean_free_path > 0.0
     and outside_squared > 0.0
+    and (shape is :globe or rim <= 1.0)
 
 // The flame has room inside the wall and below the rim, and the material doesn't make light.
 pub spec fn can_be_built(globe: Globe, material: Material, wall: F64) -> Bool {
@@ -269,8 +270,8 @@ pub fn Scene.apart_from_wall(self) -> Scene { Scene { ..self, hollow_squared: 0.
 
 pub fn Scene.is_like(self, other: Scene) -> Bool { @apart_from_wall() == other.apart_from_wall() }
 
-pub spec fn Scene.with_hollow(self, hollow_squared: F32) -> Scene {
-  if 0.0 <= hollow_squared < 1.0 { Scene { ..self, hollow_squared } } else { self }
+pub spec fn Scene.with_wall(self, hollow_squared: F32, floor: F32) -> Scene {
+  if 0.0 <= hollow_squared < 1.0 { Scene { ..self, hollow_squared, floor } } else { self }
 }
 
 // Rounding the odds moves the share of the light that's absorbed by under 0.03 points. Either the

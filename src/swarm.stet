@@ -133,7 +133,7 @@ simd fn follow_in_lanes<n>(group: [Scene], batch: Batch) -> Tallies? {
 
     spec earlier = swarm.book
     while vacant_rows != 0 {
-      invariant swarm.is_marked(batch, launched, rows, tick, vacant_rows, exposed_rows)
+      invariant swarm.is_marked(lantern, batch, launched, rows, tick, vacant_rows, exposed_rows)
 
       row = pop_row<n>(edit vacant_rows)
       swarm.refill(row, edit launched, group, vectors, batch, tick)

@@ -8,7 +8,7 @@
 //
 // The arithmetic for one lane is in geometry.stet, with the proof that the sieve is safe.
 part cylinder_walks
-part proofs/sieve, proofs/passes, proofs/step, proofs/launch
+part proofs/sieve, proofs/passes, proofs/step, proofs/launch, proofs/cylinder_walks
 
 import masks { Lane16 }
 import ./chance { Direction }
@@ -88,6 +88,7 @@ pub inline fn Walks.set_wall<n>(edit self, lane: Lane16, scene: Scene) {
   claim every k in 0..lane_count {
     k == lane
       or (identical(@hollow_squared[k], old @hollow_squared[k])
+        and identical(@floor[k], old @floor[k])
         and identical(@flame[k], old @flame[k]))
   }
 
@@ -373,7 +374,7 @@ inline fn Walks.settle<n>(
   tick: Tick,
   edit book: Ledger,
 ) {
-  proved require book.is_in_order()
+  proved require scene.shape is :globe and book.is_in_order()
   claim @has_settled(old self, flying, scene, tick, rows, 0)
   claim (old self).has_booked(book, old book, flying, scene, tick, rows, 0)
 
@@ -457,14 +458,15 @@ pub inline fn Walks.step<n>(
   scene: Scene,
 ) -> Rows? {
   spec rows = vectors * (lane_count / n)
-  proved require @is_sound(flying, rows, tick) and @is_booked(flying, book, scene, rows, tick)
-  proved require @is_exposed(rows, tick, exposed_rows)
+  proved require @is_sound(flying, scene, rows, tick)
+    and @is_booked(flying, book, scene, rows, tick)
+  proved require scene.shape is :globe and @is_exposed(scene, rows, tick, exposed_rows)
   claim if result is not none {
-    @is_sound(flying, rows, tick) and @is_booked(flying, book, scene, rows, tick)
+    @is_sound(flying, scene, rows, tick) and @is_booked(flying, book, scene, rows, tick)
   }
 
   claim if result is some(next) {
-    @is_exposed(rows, tick, next.exposed) and @is_listed(rows, tick, next.vacant)
+    @is_exposed(scene, rows, tick, next.exposed) and @is_listed(rows, tick, next.vacant)
   }
 
   claim if result is some(next) and rows > 0 and (old self).is_busy(old tick, 0) {

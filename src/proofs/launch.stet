@@ -8,7 +8,9 @@ pub spec fn Walks.is_empty<n>(self) -> Bool {
 }
 
 pub spec fn Walks.has_wall<n>(self, k: Lane16, scene: Scene) -> Bool {
-  identical(@hollow_squared[k], scene.hollow_squared) and identical(@flame[k], scene.flame)
+  identical(@hollow_squared[k], scene.hollow_squared)
+    and identical(@floor[k], scene.floor)
+    and identical(@flame[k], scene.flame)
 }
 
 spec fn flame_at(height: F32) -> Point { Point { x: 0.0, y: 0.0, z: height } }
@@ -73,8 +75,16 @@ pub spec fn Walks.has_admitted<n>(
 
 pub spec fn Walks.has_walls_of<n>(self, other: Walks<n>) -> Bool {
   identical(
-    (@hollow_squared, @middle, @room, @flame, @widest, @alive),
-    (other.hollow_squared, other.middle, other.room, other.flame, other.widest, other.alive),
+    (@hollow_squared, @floor, @middle, @room, @flame, @widest, @alive),
+    (
+      other.hollow_squared,
+      other.floor,
+      other.middle,
+      other.room,
+      other.flame,
+      other.widest,
+      other.alive,
+    ),
   )
 }
 
@@ -102,7 +112,7 @@ pub spec fn Walks.new_outlook<n>(
   if not @is_new(photons, k) { return no_walk() }
   slot = row * n + k % n
   outlook(
-    scene.with_hollow(@hollow_squared[k]),
+    scene.with_wall(@hollow_squared[k], @floor[k]),
     flame_at(@flame[k]),
     flying.flight(slot),
     @last_tick[slot] -% tick,
@@ -122,14 +132,15 @@ pub proof fn launch_adds_outlooks<n>(
   photons: u32,
   tick: Tick,
 ) {
-  require before.is_sound(flown, rows, tick),
+  require before.is_sound(flown, scene, rows, tick),
     before.is_booked(flown, booked, scene, rows, tick),
     row < rows
   require walking.has_walls_of(before),
     walking.has_admitted(flying, before, flown, row, photons, tick)
   require walking.has_placed(before, row, photons, tick, lane_count),
     walking.has_begun(book, booked, photons)
-  claim walking.is_sound(flying, rows, tick), walking.is_booked(flying, book, scene, rows, tick)
+  claim walking.is_sound(flying, scene, rows, tick),
+    walking.is_booked(flying, book, scene, rows, tick)
   claim every k in 0..lane_count {
     every column in 0..column_count {
       walking.account(flying, book, scene, rows, tick, k, column)
@@ -210,7 +221,12 @@ pub proof fn new_outlook_is_ending<n>(
   from = flame_at(scene.flame)
   flame_is_near(scene.flame)
   prove identical(scene.mean_free_path, lantern.mean_free_path)
-  short_flight_ends_alike(lantern.with_hollow(scene.hollow_squared), from, sequence, max_steps)
+  short_flight_ends_alike(
+    lantern.with_wall(scene.hollow_squared, scene.floor),
+    from,
+    sequence,
+    max_steps,
+  )
   model.like_scenes_end_alike(
     scene,
     lantern,
@@ -263,7 +279,8 @@ pub proof fn lane_is_in_credit<n>(
   tick: Tick,
   k: Lane16,
 ) {
-  require walking.is_sound(flying, rows, tick), walking.is_booked(flying, book, scene, rows, tick)
+  require walking.is_sound(flying, scene, rows, tick),
+    walking.is_booked(flying, book, scene, rows, tick)
   claim book.booked(k, 0) <= walking.account(flying, book, scene, rows, tick, k, 0)
   claim if walking.flame[k].is_nan() { book.walking[k] == 0 }
 

@@ -11,14 +11,16 @@ pub proof fn like_scenes_end_alike(
 ) {
   require scene.is_like(other)
   decreases steps_left
-  claim ending(other.with_hollow(scene.hollow_squared), from, flight, steps_left)
+  claim ending(other.with_wall(scene.hollow_squared, scene.floor), from, flight, steps_left)
     == ending(scene, from, flight, steps_left)
 
   prove identical(scene.rim + 1.0, other.rim + 1.0)
+  prove identical(scene.rim + 0.0, other.rim + 0.0)
+  prove identical(scene.outside_squared, other.outside_squared)
   prove identical(scene.mean_free_path, other.mean_free_path)
 
   if steps_left > 1 {
-    landing = plain.fly(from, flight.heading, flight.free_path, scene.hollow_squared)
+    landing = plain.fly_in(scene, from, flight.heading, flight.free_path)
     like_scenes_end_alike(
       scene,
       other,

@@ -205,10 +205,11 @@ spec fn Walks.code<n>(
 ) -> u32 {
   require row < slot_count / n
 
+  if scene.shape is :cylinder { return @fly_lane(flying, scene, tick, row, k).0 }
   @lane(tick, row, k).code(flying.heading_z[row * n + k % n], @collision[row * n + k % n], scene)
 }
 
-// The code that `settle` finds in one lane of every row.
+// The code that `settle` or `fly_rows` finds in one lane of every row.
 spec fn Walks.codes<n>(self, flying: Flights, scene: Scene, tick: Tick, k: Lane16) -> [u32] {
   opaque
 

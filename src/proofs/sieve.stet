@@ -73,19 +73,24 @@ spec fn Lane.settled(self, up: F32, collision: u32, scene: Scene) -> Lane {
 }
 
 // What one lane's step depends on, apart from where it starts.
-spec data Turn { flight: Flight, is_last: Bool, wall: Wall, widest: F32, scene: Scene }
+spec data Turn { flight: Flight, is_last: Bool, wall: Wall, floor: F32, widest: F32, scene: Scene }
 
 spec fn Turn.plan(self) -> Plan { plan_of(@flight, @is_last, @widest, @scene) }
 
 spec fn Turn.can_start(self, from: Point) -> Bool {
-  geometry.is_near(from)
+  @scene.shape is :globe
+    and geometry.is_near(from)
     and flights.is_sound(@flight)
     and geometry.is_wall(@wall.hollow_squared, @widest)
     and identical(@wall, wall_of(@wall.hollow_squared))
 }
 
 spec fn Turn.landing(self, from: Point) -> plain.Landing {
-  plain.fly(from, @flight.heading, @flight.free_path, @wall.hollow_squared)
+  (heading, path, hollow_squared) = (@flight.heading, @flight.free_path, @wall.hollow_squared)
+  match @scene.shape {
+    :globe => plain.fly(from, heading, path, hollow_squared)
+    :cylinder => cylinder.fly(from, heading, path, hollow_squared, @scene.outside_squared, @floor)
+  }
 }
 
 // The lane has the model's fate in its code, or else it's where the model has it.
@@ -95,7 +100,9 @@ spec fn Turn.is_step(self, from: Point, to: Point, code: u32) -> Bool {
 
   fate = model.fate_at(@scene, @landing(from), @flight.absorption_bits, @is_last)
   if fate != model.goes_on { return code % 256 == fate and not has_walk(to) }
-  code == no_fate and identical(to, @landing(from).at) and geometry.is_within(to, 8.0)
+  code == no_fate
+    and identical(to, @landing(from).at)
+    and if @scene.shape is :globe { geometry.is_within(to, 8.0) } else { has_walk(to) }
 }
 
 spec fn Turn.crossed(self, lane: Lane) -> Lane {

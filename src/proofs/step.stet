@@ -24,8 +24,16 @@ pub spec fn Walks.is_busy<n>(self, tick: Tick, row: Int) -> Bool {
   any k in 0..lane_count { @is_walking(tick, row, k) }
 }
 
+// The lanes are proved to make the model's flight from such a point.
+spec fn is_in_reach(scene: Scene, at: Point) -> Bool {
+  match scene.shape {
+    :globe => geometry.is_near(at)
+    :cylinder => at.z.abs() <= 1.0
+  }
+}
+
 // Each walk in the first `rows` is ready for its next flight, and the other rows aren't in use.
-pub spec fn Walks.is_sound<n>(self, flying: Flights, rows: Int, tick: Tick) -> Bool {
+pub spec fn Walks.is_sound<n>(self, flying: Flights, scene: Scene, rows: Int, tick: Tick) -> Bool {
   @is_set_up()
     and 0 <= rows <= slot_count / n
     and (every row in rows..64 { @alive[row] == 0 })
@@ -33,7 +41,7 @@ pub spec fn Walks.is_sound<n>(self, flying: Flights, rows: Int, tick: Tick) -> B
       every k in 0..lane_count {
         if @is_walking(tick, row, k) {
           not @flame[k].is_nan()
-            and geometry.is_near(@point(half_after(tick), row, k))
+            and is_in_reach(scene, @point(half_after(tick), row, k))
             and flights.is_sound(flying.flight(row * n + k % n))
             and @last_tick[row * n + k % n] != tick
         }
@@ -41,15 +49,16 @@ pub spec fn Walks.is_sound<n>(self, flying: Flights, rows: Int, tick: Tick) -> B
     }
 }
 
-// The set has every row that can't be left to `drift`.
-pub spec fn Walks.is_exposed<n>(self, rows: Int, tick: Tick, set: u64) -> Bool {
+// The set has every row that can't be left to `drift`, which in a cylinder is any with a walk.
+pub spec fn Walks.is_exposed<n>(self, scene: Scene, rows: Int, tick: Tick, set: u64) -> Bool {
   (every row in 0..64 {
     if has_bit(set, row) { row < rows }
   })
     and every row in 0..slot_count / n {
       every k in 0..lane_count {
         if row < rows and not has_bit(set, row) and @is_walking(tick, row, k) {
-          geometry.is_clear(@point(half_after(tick), row, k), @hollow_squared[k])
+          scene.shape is :globe
+            and geometry.is_clear(@point(half_after(tick), row, k), @hollow_squared[k])
         }
       }
     }
@@ -103,7 +112,7 @@ spec fn Walks.outlook<n>(
 
   slot = row * n + k % n
   outlook(
-    scene.with_hollow(@hollow_squared[k]),
+    scene.with_wall(@hollow_squared[k], @floor[k]),
     @point(half_after(tick), row, k),
     flying.flight(slot),
     @last_tick[slot] -% tick,
@@ -230,7 +239,7 @@ proof fn ticks_pay(before: [Ending], after: [Ending], codes: [u32], rows: u64) {
 }
 
 proof fn stop_is_near(turn: Turn, from: Point, to: Point, code: u32) {
-  require turn.is_step(from, to, code), has_walk(to)
+  require turn.scene.shape is :globe, turn.is_step(from, to, code), has_walk(to)
   claim if geometry.is_clear(to, turn.wall.hollow_squared) or not geometry.is_stray(to) {
     geometry.is_near(to)
   }
@@ -244,21 +253,28 @@ proof fn short_flight_ends_alike(
   sequence: chance.Sequence,
   steps_left: Int,
 ) {
-  require geometry.is_near(at)
+  require is_in_reach(scene, at)
 
   spec flight = model.draw(sequence, scene.mean_free_path)
   claim outlook(scene, at, flights.short_draw(sequence, scene.mean_free_path), steps_left)
     == model.ending(scene, at, flight, steps_left)
 
-  geometry.shortening_changes_nothing(at, flight.heading, flight.free_path, scene.hollow_squared)
+  if scene.shape is :globe {
+    geometry.shortening_changes_nothing(at, flight.heading, flight.free_path, scene.hollow_squared)
+  } else {
+    prove identical(
+      geometry.shortened(geometry.shortened(flight.free_path)),
+      geometry.shortened(flight.free_path),
+    )
+  }
 }
 
 proof fn step_is_tick(turn: Turn, from: Point, to: Point, code: u32, tick: Tick, last_tick: Tick) {
-  spec scene = turn.scene.with_hollow(turn.wall.hollow_squared)
+  spec scene = turn.scene.with_wall(turn.wall.hollow_squared, turn.floor)
   spec next = flights.short_draw(turn.flight.later, turn.scene.mean_free_path)
   spec steps_left = last_tick -% tick
 
-  require turn.is_step(from, to, code), not has_walk(to) or geometry.is_near(to)
+  require turn.is_step(from, to, code), not has_walk(to) or is_in_reach(turn.scene, to)
   require turn.is_last == (last_tick == tick +% 1)
   require if has_walk(from) { 0.0 <= turn.wall.hollow_squared < 1.0 and last_tick != tick }
 
@@ -290,6 +306,7 @@ spec fn Walks.turn<n>(
     flight: flying.flight(slot),
     is_last: @last_tick[slot] == tick,
     wall: @wall(k),
+    floor: @floor[k],
     widest: @widest[slot % lane_count],
     scene,
   }
@@ -408,18 +425,21 @@ proof fn tick_follows_model<n>(
 ) {
   spec tick = earlier +% 1
 
-  require start.is_sound(flown, rows, earlier), has_drawn_next(flying, flown, scene, rows * n)
+  require scene.shape is :globe
+  require start.is_sound(flown, scene, rows, earlier),
+    has_drawn_next(flying, flown, scene, rows * n)
   require start.have_sieved(now, flown, codes, crossing, ending, scene, rows, tick)
   require codes.size == lane_count, every each in codes { each.size == slot_count / n }
   require identical(
     (now.hollow_squared, now.middle, now.room, now.flame, now.widest, now.last_tick),
     (start.hollow_squared, start.middle, start.room, start.flame, start.widest, start.last_tick),
   )
+  require identical(now.floor, start.floor)
   require every row in rows..64 { now.alive[row] == 0 and not has_bit(ending, row) }
   require exposed == now.rows_at_surface(), now.has_checked(tick, exposed, 0)
 
-  claim now.is_sound(flying, rows, tick)
-  claim now.is_exposed(rows, tick, exposed), now.is_listed(rows, tick, ending)
+  claim now.is_sound(flying, scene, rows, tick)
+  claim now.is_exposed(scene, rows, tick, exposed), now.is_listed(rows, tick, ending)
   claim if rows > 0 and start.is_busy(earlier, 0) and not now.is_busy(tick, 0) {
     has_bit(ending, 0)
   }
@@ -463,7 +483,7 @@ proof fn tick_follows_model<n>(
     )
   }
 
-  prove now.is_exposed(rows, tick, exposed)
+  prove now.is_exposed(scene, rows, tick, exposed)
   prove every row in 0..rows {
     every k in 0..lane_count {
       if now.is_walking(tick, row, k) { geometry.is_near(now.point(half_after(tick), row, k)) }

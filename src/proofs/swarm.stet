@@ -84,7 +84,7 @@ spec fn Swarm.is_in_order<n>(
 ) -> Bool {
   @is_balanced(group, batch, launched, rows, tick)
     and @has_walls(group, lane_count)
-    and @walking.is_sound(@flying, rows, tick)
+    and @walking.is_sound(@flying, group[0], rows, tick)
     and @walking.is_booked(@flying, @book, group[0], rows, tick)
     and is_waiting(@fresh, group[0], batch, launched)
 }
@@ -235,6 +235,7 @@ proof fn refill_keeps_order<n>(
 // The row sets are up to date, and the swarm can't run dry while photons are waiting.
 spec fn Swarm.is_marked<n>(
   self,
+  lantern: Scene,
   batch: Batch,
   launched: Int,
   rows: Int,
@@ -243,7 +244,7 @@ spec fn Swarm.is_marked<n>(
   exposed: u64,
 ) -> Bool {
   @walking.is_listed(rows, tick, vacant)
-    and @walking.is_exposed(rows, tick, exposed)
+    and @walking.is_exposed(lantern, rows, tick, exposed)
     and (launched == batch.count
       or (rows > 0 and (has_bit(vacant, 0) or @walking.is_busy(tick, 0))))
 }
@@ -323,7 +324,7 @@ proof fn idle_swarm_has_booked_all<n>(
   exposed: u64,
 ) {
   require swarm.is_in_order(group, batch, launched, rows, tick),
-    swarm.is_marked(batch, launched, rows, tick, 0, exposed)
+    swarm.is_marked(group[0], batch, launched, rows, tick, 0, exposed)
   require every k in 0..lane_count { swarm.book.walking[k] == 0 }
   claim every wall in 0..group.size {
     every column in 0..column_count {
