@@ -137,6 +137,11 @@ fn predict(options: Options, walls: [F64]) -> List<report.Row> fails Refusal | T
     every row in result { row.counts.out_the_top == 0 }
   }
 
+  // A globe's table has no column for these.
+  claim if succeeds and options.shape is :globe {
+    every row in result { row.counts.out_the_base == 0 }
+  }
+
   claim if succeeds {
     every wall in walls {
       options.lantern(wall).absorbs_like(material, options.batch().max_steps)
@@ -155,6 +160,7 @@ fn predict(options: Options, walls: [F64]) -> List<report.Row> fails Refusal | T
 
     invariant every each in scenes {
       (material.absorption != 0.0 or each.absorption_odds == 0)
+        and each.shape == options.shape
         and (options.shape is :cylinder or globe.height != globe.diameter or each.is_closed())
     }
 

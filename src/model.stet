@@ -57,6 +57,7 @@ pub spec fn ending(scene: Scene, from: Point, flight: Flight, steps_left: Int) -
   claim 1 <= result.column < column_count and 1 <= result.steps <= max(steps_left, 1)
   claim if scene.absorption_odds == 0 { result.column != absorbed_column }
   claim if scene.is_closed() { result.column != top_column }
+  claim if scene.shape is :globe { result.column != base_column }
 
   landing = plain.fly_in(scene, from, flight.heading, flight.free_path)
   column = fate_at(scene, landing, flight.absorption_bits, steps_left <= 1)

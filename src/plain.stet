@@ -21,6 +21,12 @@ pub fn follow_each(scenes: [Scene], batch: Batch) -> List<Tally> {
     model.every_photon_is_counted(counts, scenes[at], batch)
   }
 
+  claim every at, counts in result {
+    if scenes[at].shape is :globe { counts.out_the_base == 0 }
+  } by {
+    model.every_photon_is_counted(counts, scenes[at], batch)
+  }
+
   parallel.map(scenes, scene => follow(scene, batch))
 }
 

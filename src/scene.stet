@@ -218,6 +218,20 @@ pub spec fn Cylinder.has_problem(self, problem: Problem, material: Material, wal
   }
 }
 
+// The scene is the cylinder that was asked for, and rounding has spoiled none of its thin parts.
+spec fn Scene.is_true_to_cup(self, cup: Cylinder, material: Material, wall: F64) -> Bool {
+  size = max(cup.diameter, cup.height)
+  radius = F64(@outside_squared).sqrt()
+  paths_across = (material.scattering + material.absorption) * size
+  is_within_one_percent(radius, cup.diameter / size / 2.0)
+    and is_within_one_percent(radius - F64(@hollow_squared).sqrt(), wall / size)
+    and is_within_one_percent(F64(@floor), cup.base / size)
+    and is_within_one_percent(F64(@rim), cup.height / size)
+    and (F64(@flame) - cup.flame / size).abs() <= 1e-7
+    and @floor <= @flame <= @rim
+    and (paths_across < 1e-30 or is_within_one_percent(F64(@mean_free_path), 1.0 / paths_across))
+}
+
 pub fn Scene.of_cylinder(cup: Cylinder, material: Material, wall: F64) -> Scene {
   claim succeeds == cup.is_allowed(material, wall)
   claim every problem: Problem {
@@ -231,6 +245,10 @@ pub fn Scene.of_cylinder(cup: Cylinder, material: Material, wall: F64) -> Scene 
     if succeeds and not material.is_too_faint(max_steps) {
       result.absorbs_like(material, max_steps)
     }
+  }
+
+  claim if succeeds and 1e-6 <= max(cup.diameter, cup.height) <= 1e6 {
+    result.is_true_to_cup(cup, material, wall)
   }
 
   // Each test is written so that a NaN fails it.
@@ -248,6 +266,14 @@ pub fn Scene.of_cylinder(cup: Cylinder, material: Material, wall: F64) -> Scene 
 
   outside = cup.diameter / size / 2.0
   hollow = outside - wall / size
+  prove if paths_across > 0.0 { 1.0 / paths_across >= 1.0 / finest_detail }
+  proof if 1e-6 <= size <= 1e6 {
+    side_is_kept(outside, wall / size)
+    length_is_kept(cup.base / size)
+    length_is_kept(cup.flame / size)
+    length_is_kept(cup.height / size)
+  }
+
   Scene {
     shape: :cylinder,
     hollow_squared: F32(hollow * hollow),

@@ -68,6 +68,7 @@ proof fn totals_add_up(scene: Scene, batch: Batch, count: Int) {
     == count
   claim if scene.absorption_odds == 0 { total(scene, batch, count, absorbed_column) == 0 }
   claim if scene.is_closed() { total(scene, batch, count, top_column) == 0 }
+  claim if scene.shape is :globe { total(scene, batch, count, base_column) == 0 }
 
   if count > 0 { totals_add_up(scene, batch, count - 1) }
 }
@@ -77,6 +78,7 @@ pub proof fn every_photon_is_counted(counts: Tally, scene: Scene, batch: Batch) 
   claim tally.counted(counts) == batch.count
   claim if scene.absorption_odds == 0 { counts.absorbed == 0 }
   claim if scene.is_closed() { counts.out_the_top == 0 }
+  claim if scene.shape is :globe { counts.out_the_base == 0 }
 
   totals_add_up(scene, batch, batch.count)
 }

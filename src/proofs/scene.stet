@@ -1,4 +1,4 @@
-// What a lantern's measurements lose in 32-bit numbers. Here they're in radii.
+// What a lantern's measurements lose in 32-bit numbers. Here they're in a Scene's units.
 part of scene
 
 proof fn wall_is_kept(wall: F64) {
@@ -24,6 +24,36 @@ proof fn height_is_kept(height: F64) {
 proof fn cap_is_kept(height: F64, z: F64) {
   require 0.0 <= height <= 2.000_001, z.abs() <= 2.0, (z - (height - 1.0)).abs() <= 7e-8
   claim if height <= 1.999_990_1 { is_within_one_percent(1.0 - z, 2.0 - height) }
+}
+
+proof fn side_is_kept(outside: F64, wall: F64) {
+  spec radius = F64(F32(outside * outside)).sqrt()
+  spec hollow = outside - wall
+
+  require 4.99e-6 <= wall <= outside + 1e-12, outside <= 0.500_001
+
+  claim is_within_one_percent(radius, outside)
+  claim is_within_one_percent(radius - F64(F32(hollow * hollow)).sqrt(), wall)
+
+  radius_is_kept(outside)
+  radius_is_kept(hollow)
+  gap_is_kept(outside, wall, radius, F64(F32(hollow * hollow)).sqrt())
+}
+
+proof fn gap_is_kept(outside: F64, wall: F64, outer: F64, inner: F64) {
+  require 4.99e-6 <= wall <= 0.6, 0.0 <= outside <= 0.6, 0.0 <= outer <= 0.6, 0.0 <= inner <= 0.6
+  require (outer - outside).abs() <= 2e-8, (inner - (outside - wall)).abs() <= 2e-8
+  claim is_within_one_percent(outer - inner, wall)
+}
+
+proof fn radius_is_kept(radius: F64) {
+  require -1e-9 <= radius <= 0.500_001
+  claim (F64(F32(radius * radius)).sqrt() - radius).abs() <= 2e-8
+}
+
+proof fn length_is_kept(length: F64) {
+  require 4.99e-6 <= length <= 1.000_001
+  claim is_within_one_percent(F64(F32(length)), length), (F64(F32(length)) - length).abs() <= 1e-7
 }
 
 proof fn share_is_kept(share: F64, odds: Odds, max_steps: u32) {
