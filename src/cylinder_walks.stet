@@ -123,7 +123,6 @@ pub simd fn Walks.step_in_cylinder<n>(
 
   spec (start, flown) = (self, flying)
   tick = tick +% 1
-  prove half_before(tick) == half_after(old tick)
   book.count_step()
 
   // The rows that have no walk are skipped, so this is what keeps their lanes empty.

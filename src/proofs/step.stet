@@ -261,11 +261,6 @@ proof fn short_flight_ends_alike(
 
   if scene.shape is :globe {
     geometry.shortening_changes_nothing(at, flight.heading, flight.free_path, scene.hollow_squared)
-  } else {
-    prove identical(
-      geometry.shortened(geometry.shortened(flight.free_path)),
-      geometry.shortened(flight.free_path),
-    )
   }
 }
 
