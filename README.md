@@ -20,85 +20,128 @@ To try your own thicknesses, material or shape, all in millimeters (`--help` lis
     tmp/lantern --material porcelain 0.5 1 1.5 2
     tmp/lantern --scattering 1.2 --absorption 0.02 --diameter 90 --height 70 --flame 25 2 4 6
 
+The lantern is a globe, unless you ask for a cylinder, such as a wax hurricane or a tealight cup:
+
+    $ tmp/lantern --shape cylinder --diameter 100 --height 150 --flame 30 --base 12 2 4
+    wall mm  brightness  evenness  bottom..rim  escaped  (by top)  (by base)  absorbed  cut off  mean steps
+          2       60.2%     17.5%     ▃█▇▅▄▃▂▁    89850     28048       1629     10150        0        42.2
+          4       42.8%     19.1%     ▄█▇▅▄▃▂▂    81184     36305       2042     18816        0        76.8
+
+`--base` is the thickness of its floor. Without it, each row's base is as thick as that row's wall.
+
 - **Brightness** is the share of the flame's light that comes out through the curved wall.
 - **Evenness** is the dimmest band's light as a share of the brightest's, over eight bands of equal
   area from the bottom to the rim. The bars show those bands. Chance tends to lower a high figure: at
   100,000 photons, a perfectly even lantern reads about 98% if it's bright, and about 92% if its
   brightness is 15%. So raise `--photons` to compare close figures.
 - **Escaped, absorbed and cut off** add up to the photons launched. Escaped includes those that left
-  by the top, which don't add to the glow.
+  by the top or by a cylinder's base, which don't add to the glow.
 
 ## The model
-The lantern is a hollow globe with its top sliced off, and the flame is a point on its axis. The
-outside keeps its size, as in a mold, and the wall grows inward. A photon flies an exponentially
-distributed distance through the material, and is then absorbed or scattered equally in all
-directions. It may cross the hollow and enter the wall again, which is what evens out the glow.
+A globe is hollow, with its top sliced off. A cylinder is an open cup with a flat base of the same
+material, and may be taller than it's wide. The flame is a point on the axis, and heights are measured
+from the table. The outside keeps its size, as in a mold, and the wall and the base grow inward.
 
-There's no refraction or surface reflection, and no candle or table. The two materials are made up.
+A photon flies an exponentially distributed distance through the material, and is then absorbed or
+scattered equally in all directions. It may cross the hollow and enter the wall or the base again, which
+is what evens out the glow. With the same seed it draws the same flights in both shapes, so they compare
+fairly. A cylinder's glow is what comes through its curved side, including the base's outer edge. Light
+leaves by the top through the opening or the wall's flat upper edge, and by the base through the
+underside. None of it returns.
+
+There's no refraction or surface reflection, and no candle, and the table reflects nothing. The two materials are made up.
 For a real one, give its *reduced* scattering coefficient.
 
 ### How exact it is
 Rounding and sampling leave small errors that more photons won't remove. These were measured:
-- A wall near the thinnest that's allowed can be 0.2 points out in brightness. If the flame all but
-  touches a wall of a few times that or less, a count can be out by about 1% of the photons.
+- A wall or a base near the thinnest that's allowed can put brightness, or another count, 0.2 points
+  out. If the flame all but touches a globe's wall of a few times that or less, a count can be out by
+  about 1% of the photons.
 - Headings have 65,536 heights, so the light that goes straight from the flame to an opening or a band
   can be out by about one photon in 100,000. For a pinhole, that may be all of its light.
 - No flight uses up more than 16.6 mean free paths, which about one in 17 million should.
 
+A cylinder has three of its own:
+- If the flame all but touches both the rim and the wall, being within about 1/20,000 of the
+  cylinder's size of each, a count can be out by about 3% of the photons in the densest materials.
+- In a very flat dish, few of the headings' heights lead straight to each band, so evenness can read
+  low. In a clear one, it's about 4 points low if the diameter is 300 times the height, 10 points at
+  1,000 times, and 0% at 10,000 times.
+- No heading is within 0.3 degrees of upright, so in a long tube no light goes straight to an end that's
+  over 90 diameters from the flame. That's under one photon in 100,000.
+
 ## Speed
 128 photons step together in SIMD lanes, and a fresh one takes over as each finishes. A photon draws
 the same flights at every thickness, so it draws them once and goes through up to eight walls side by
-side. A flight that stays well inside its wall skips the geometry, unless the wall is under about
-1/130,000 of the diameter.
+side. In a globe, a flight that stays well inside its wall skips the geometry, unless the wall is under
+about 1/130,000 of the diameter. In a cylinder every flight is worked out in full, so a step takes about
+three times as long.
 
 | Eight walls, on four cores with AVX-512 | Steps | Time |
 |-|-|-|
-| The run above | 45 million | 0.02 s |
+| The first run above | 45 million | 0.02 s |
 | `--photons 10000000` | 4.5 billion | 1.3 s |
 | `--photons 10000000 --material porcelain` | 8.3 billion | 1.9 s |
+| `--photons 10000000 --shape cylinder` | 3.6 billion | 4.3 s |
 
-The two long runs take about 2 MB of memory, and slow/sweep.sh checks their tables. Walls that go side
-by side wait for the slowest, so one that's far thicker than the rest is quicker in a run of its own.
-`--plain` follows the photons one by one, and takes about 30 times as long.
+The long runs take about 2 MB of memory, and slow/sweep.sh checks the two globes' tables. Walls that go
+side by side wait for the slowest, so one that's far thicker than the rest is quicker in a run of its
+own. `--plain` follows the photons one by one, and takes about 30 times as long for a globe, and 10 times
+for a cylinder.
 
 ## What's proved, and what's tested
-Proved, for every lantern, seed, number of photons and step limit, in runs that finish:
+Proved for both shapes, for every lantern, seed, number of photons and step limit, in runs that finish:
 - The SIMD walk and the plain walk (`--plain`) give exactly the same counts, in every band, and the
   same number of steps. That covers rounding, and how the walls and photons are shared among cores.
   A wall's counts don't depend on which other walls are listed.
-- In both, escaped, absorbed and cut off add up to exactly the number of photons asked for.
-- In both, a material that absorbs nothing never records an absorption, and no light leaves a closed
-  globe by the top.
-- A lantern is accepted just when it can be built and is within the limits on detail. That means
-  that the flame is in the hollow and below the rim, the rim is no higher than the globe, no rate is
-  negative, and the wall, the mean free path and any sliced-off cap are each at least 1/200,000 of
-  the diameter, give or take the rounding of those figures. A refused wall is one that was listed,
-  the problem that's picked for it is one that it has, and then no wall gets counts.
-- For a diameter from a nanometer to a kilometer, the lantern that's simulated is the one that was
-  asked for. In 32-bit numbers, its wall, height, cap and mean free path are each within 1%, unless
-  that path is over 1e30 diameters, and its flame is within a ten-millionth of the radius.
+- In both walks, the photons that leave by the side, the top or the base, are absorbed or are cut off
+  add up to exactly the number asked for.
+- In both walks, a material that absorbs nothing never records an absorption.
+- A refused wall is one that was listed, the problem that's picked for it is one that it has, and then
+  no wall gets counts.
 - The chance of absorption is rounded by at most 0.03% of itself, or else by so little that it adds up
   to at most 0.03 points within the step limit. A run is refused if its absorption is too faint for
   its step limit, and just where that starts is only tested.
+
+For a globe:
+- No light leaves by a base, and none leaves a closed globe by the top.
+- It's accepted just when it can be built and is within the limits on detail. That means
+  that the flame is in the hollow and below the rim, the rim is no higher than the globe, no rate is
+  negative, and the wall, the mean free path and any sliced-off cap are each at least 1/200,000 of
+  the diameter, give or take the rounding of those figures.
+- For a diameter from a nanometer to a kilometer, the lantern that's simulated is the one that was
+  asked for. In 32-bit numbers, its wall, height, cap and mean free path are each within 1%, unless
+  that path is over 1e30 diameters, and its flame is within a ten-millionth of the radius.
+
+For a cylinder, whose size is the larger of its diameter and height:
+- It's accepted just when its wall leaves a hollow, its flame is strictly above the base and below the
+  rim, no rate is negative, and the wall, the base and the mean free path are each at least 1/200,000 of
+  its size, give or take the rounding of those figures.
+- For a size from a nanometer to a kilometer, the cylinder that's simulated is the one that was asked
+  for. In 32-bit numbers, its radius, wall, base, height and mean free path are each within 1%, unless
+  that path is over 1e30 times its size, and its flame is within a ten-millionth of its size.
 
 It's also proved that the SIMD loop always ends, and that `--plain` decides which walk is called.
 
 The proofs stop at the counts that are handed to the table. They show that the two walks agree, and
 not that they follow the physics, since both use the same random sequences, sampling and choice of
-band, and both are tied to the same single flight.
+band, and both are tied to the same single flight. In a cylinder, both make that flight by the same
+function.
 
-Only tested:
-- The physics. Single flights are measured against the geometry, and the sampling against the
-  library's math. The counts agree with the Beer-Lambert law, with solid angles and with a
-  separately written model.
+Only tested, for both shapes:
+- The physics, including which way out a photon is counted under. Single flights are measured against
+  the geometry, and the sampling against the library's math. The counts agree with the Beer-Lambert
+  law, with solid angles and with a separately written model.
 - That 1/200,000 is coarse enough for rounding to skew the answer only a little.
-- Reading the options, wording and printing the table or the refusal, and the exit code.
+- Reading the options, which includes the default base and refusing `--base` for a globe.
+- Working out brightness and evenness from the side's counts alone, wording and printing the table or
+  the refusal, and the exit code.
 - That nothing panics, and that the built program's vector instructions do what the source says.
 - That the SIMD walk does the work itself, and doesn't leave it to the plain one as described below.
 
 Checked at run time:
 - No count overflows.
-- No photon in the SIMD walk has been left well outside the globe by rounding. If one were, its part
+- No photon in the SIMD walk has been left well outside a globe by rounding. If one were, its part
   of the batch would be done by the plain walk, with the same counts. No run has been seen to do so.
 
 ### Finding your way around the proofs
@@ -110,6 +153,7 @@ arguments are in src/proofs/, and proofs/found/ has searches that `stet prove` h
 | scene | a lantern's measurements and its chance of absorption survive rounding |
 | chance | a heading's squared length is within `heading_error` of 1 |
 | geometry | `slack` is enough for that error and all rounding, so that a shortcut lands where the plain flight does |
-| sieve, passes | each lane takes the model's step, whichever passes its row goes through |
+| sieve, passes | each lane in a globe takes the model's step, whichever passes its row goes through |
+| cylinder_walks | each lane in a cylinder takes the model's step, and a row that's skipped has no walk |
 | ledger, step, launch | what a lane has counted, plus what its walks will add, changes only when a photon is launched |
 | swarm, model | the lanes add up to the model's counts, and those count each photon once |

@@ -21,6 +21,11 @@ type PhotonCount = Int where it >= 1
 type StepCount = Int where 1 <= it <= 4_294_967_295
 
 // Predicts how brightly and evenly a globe or a cylinder lantern glows at each wall thickness.
+//
+// A cylinder is an open cup that stands on the table, and may be taller than it's wide. Its wall
+// and base grow inward. Only light that comes through its curved side is glow, and the table also
+// counts what leaves by the top and by the base. For example:
+//   lantern --shape cylinder --diameter 100 --height 150 --flame 30 --base 12 2 4
 data Options {
   walls: List<F64>,  // thicknesses to try, in mm (default: 1 to 8)
   shape: Shape = :globe,  // a sliced-off globe, or an open cup with a flat base
