@@ -74,8 +74,8 @@ A cylinder has three of its own:
 128 photons step together in SIMD lanes, and a fresh one takes over as each finishes. A photon draws
 the same flights at every thickness, so it draws them once and goes through up to eight walls side by
 side. In a globe, a flight that stays well inside its wall skips the geometry, unless the wall is under
-about 1/130,000 of the diameter. In a cylinder every flight is worked out in full, so a step takes about
-three times as long.
+about 1/130,000 of the diameter. In a cylinder every flight is worked out in full, so a step takes three
+or four times as long.
 
 | Eight walls, on four cores with AVX-512 | Steps | Time |
 |-|-|-|
