@@ -49,8 +49,8 @@ fairly. A cylinder's glow is what comes through its curved side, including the b
 leaves by the top through the opening or the wall's flat upper edge, and by the base through the
 underside. None of it returns.
 
-There's no refraction or surface reflection, and no candle, and the table reflects nothing. The two materials are made up.
-For a real one, give its *reduced* scattering coefficient.
+There's no refraction or surface reflection, there's no candle, and the table reflects nothing. The two
+materials are made up. For a real one, give its *reduced* scattering coefficient.
 
 ### How exact it is
 Rounding and sampling leave small errors that more photons won't remove. These were measured:
