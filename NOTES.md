@@ -1,7 +1,10 @@
 # Notes
 
 ## Open questions
-None.
+- With `--enough`, should a row that has enough go on doubling while another falls short? "Until every
+  row has at least N" could mean that, but then a wall's counts would depend on which other walls are
+  listed, against rule 2. So each row stops as soon as it has enough, and the rows of one table may
+  come from different numbers of photons.
 
 ## Rules that must always hold
 These cover globes and cylinders alike.
@@ -14,6 +17,8 @@ These cover globes and cylinders alike.
    within their random noise, and the small errors that README.md lists under "How exact it is".
 5. A lantern that can't be built, or can't be simulated accurately, is refused with a reason. I never
    get numbers for it.
+6. With `--enough`, a row's figures are exactly those that I get without it, by giving the number in
+   its `photons` column as `--photons`.
 
 ## Other rules
 - A globe's wall must be at least 1/200,000 of the diameter. So must the mean distance between
@@ -40,3 +45,7 @@ These cover globes and cylinders alike.
   the outer edge of its base is glow.
 - Evenness is marked `~` if the brightest band has fewer than 1,000 photons, and is `-` if no light
   comes through the wall.
+- With `--enough N`, a row's photons are the first of 1, 2, 4, ... 256 times `--photons` that puts at
+  least N in its brightest band. If none does, it's printed at 256 times, the exit code is still 0, and
+  one last footnote says so. A row that gets there on the eighth doubling needs no footnote.
+- `--enough` is a whole number of at least 1. Like `--photons`, it's refused if it's above 2^63 - 1.
