@@ -12,33 +12,33 @@ const enough_for_evenness = 1000
 const bars: List<Text> = ["▁", "▂", "▃", "▄", "▅", "▆", "▇", "█"]
 
 const headings: List<Text> = [
-  "wall mm", "brightness", "evenness", "bottom..rim", "escaped", "(by top)", "(by base)",
+  "wall mm", "brightness", "evenness", "bottom..rim", "photons", "escaped", "(by top)", "(by base)",
   "absorbed", "cut off", "mean steps",
 ]
 
-// Where "(by base)" is. A globe has no base, so its table leaves that out.
-const by_base = 6
+// Where "photons" is. Only a table for --enough has that.
+const photons_launched = 4
 
-fn brightest_band(counts: Tally) -> Int { counts.glow.max() else panic("there are bands") }
-fn dimmest_band(counts: Tally) -> Int { counts.glow.min() else panic("there are bands") }
+// Where "(by base)" is. A globe has no base, so its table leaves that out.
+const by_base = 7
 
 fn percent(part: Int, whole: Int) -> Text { "{(100.0 * F64(part) / F64(whole)).to_fixed(1)}%" }
 
 // The share of the flame's light that comes out through the wall.
 fn brightness(counts: Tally) -> Text { percent(counts.through_wall(), counts.photons()) }
 
-fn is_evenness_rough(counts: Tally) -> Bool { 0 < brightest_band(counts) < enough_for_evenness }
+fn is_evenness_rough(counts: Tally) -> Bool { 0 < counts.brightest_band() < enough_for_evenness }
 
 // The dimmest band's light, as a share of the brightest's. A dark lantern has no evenness.
 fn evenness(counts: Tally) -> Text {
-  if brightest_band(counts) == 0 { return "-" }
+  if counts.brightest_band() == 0 { return "-" }
   mark = if is_evenness_rough(counts) { "~" } else { "" }
-  "{mark}{percent(dimmest_band(counts), brightest_band(counts))}"
+  "{mark}{percent(counts.dimmest_band(), counts.brightest_band())}"
 }
 
 // A bar for each band, scaled to the brightest. A band with no light at all is a dot.
 fn profile(counts: Tally) -> Text {
-  brightest = F64(brightest_band(counts))
+  brightest = F64(counts.brightest_band())
   var text = ""
   for glow in counts.glow {
     if glow == 0 {
@@ -60,6 +60,7 @@ fn cells(row: Row) -> List<Text> {
     brightness(counts),
     evenness(counts),
     profile(counts),
+    "{counts.photons()}",
     "{counts.escaped()}",
     "{counts.out_the_top}",
     "{counts.out_the_base}",
@@ -69,10 +70,14 @@ fn cells(row: Row) -> List<Text> {
   ]
 }
 
-pub fn text(shape: Shape, rows: [Row]) -> Text {
+pub fn text(shape: Shape, rows: [Row], enough: Int? = none) -> Text {
   var lines = [headings] + rows.map(row => cells(row))
   if shape is :globe {
     for edit line in lines { _ = line.remove(by_base) }
+  }
+
+  if enough is none {
+    for edit line in lines { _ = line.remove(photons_launched) }
   }
 
   var output = unicode.format_table(lines, List.filled(lines[0].size, unicode.Align.right))
@@ -82,6 +87,10 @@ pub fn text(shape: Shape, rows: [Row]) -> Text {
 
   if rows.any(row => row.counts.cut_off > 0) {
     output.add("Some photons were cut off, so the glow may be brighter. Raise --max-steps.\n")
+  }
+
+  if enough is some(wanted) and rows.any(row => row.counts.falls_short(wanted)) {
+    output.add("Eight doublings did not reach --enough. Raise --photons.\n")
   }
 
   output

@@ -39,3 +39,27 @@ test "photons that were cut off are pointed out, and don't add to the brightness
   expect brightness(cut) == "50.0%"
   expect text(:globe, [Row { wall: 1.0, counts: cut }]).ends_with("Raise --max-steps.\n")
 }
+
+test "with --enough, each row gives its own number of photons" {
+  rows = [
+    Row { wall: 2.5, counts: lit },
+    Row { wall: 3.0, counts: Tally { ..lit, absorbed: 54_000 } },
+  ]
+  expect text(:globe, rows, enough: 8000) == """
+    wall mm  brightness  evenness  bottom..rim  photons  escaped  (by top)  absorbed  cut off  mean steps
+        2.5       72.0%     12.5%     █▇▆▅▄▃▂▁    50000    46000     10000      4000        0        20.5
+          3       36.0%     12.5%     █▇▆▅▄▃▂▁   100000    46000     10000     54000        0        10.3
+
+    """
+}
+
+test "rows that fall short of --enough get one footnote, after the others" {
+  dim = Row { wall: 8.0, counts: Tally { glow: [5; 8], cut_off: 1 } }
+  bright = Row { wall: 1.0, counts: lit }
+  lines = text(each(Shape.all), [bright, dim, dim, bright], enough: 6).lines()
+  expect lines[5..] == [
+    "~ Too few photons got through to judge evenness well. Raise --photons.",
+    "Some photons were cut off, so the glow may be brighter. Raise --max-steps.",
+    "Eight doublings did not reach --enough. Raise --photons.",
+  ]
+}

@@ -24,6 +24,10 @@ pub data Tally {
 pub fn Tally.through_wall(self) -> Int { @glow.sum() }
 pub fn Tally.escaped(self) -> Int { @through_wall() + @out_the_top + @out_the_base }
 
+pub fn Tally.brightest_band(self) -> Int { @glow.max() else panic("there are bands") }
+pub fn Tally.dimmest_band(self) -> Int { @glow.min() else panic("there are bands") }
+pub fn Tally.falls_short(self, enough: Int) -> Bool { @brightest_band() < enough }
+
 pub fn Tally.photons(self) -> Int {
   claim result == counted(self)
 
