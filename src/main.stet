@@ -1,5 +1,6 @@
 import cli
 import io
+import ./doubling { Walk }
 import ./model
 import ./swarm
 import ./plain
@@ -26,6 +27,11 @@ type StepCount = Int where 1 <= it <= 4_294_967_295
 // and base grow inward. Only light that comes through its curved side is glow, and the table also
 // counts what leaves by the top and by the base. For example:
 //   lantern --shape cylinder --diameter 100 --height 150 --flame 30 --base 12 2 4
+//
+// A thick wall lets little light through, so its evenness is rough. --enough doubles each row's
+// photons, up to eight times, until its brightest band has that many. The table then has a photons
+// column, and giving that number as --photons repeats the row. For example:
+//   lantern --material porcelain --enough 1000
 data Options {
   walls: List<F64>,  // thicknesses to try, in mm (default: 1 to 8)
   shape: Shape = :globe,  // a sliced-off globe, or an open cup with a flat base
@@ -37,6 +43,7 @@ data Options {
   flame: F64?,  // the flame's height above the table (default: 1/3 of the diameter)
   base: F64?,  // the thickness of a cylinder's floor (default: the same as each wall)
   photons: PhotonCount = 100_000,  // photons to launch for each thickness
+  enough: PhotonCount?,  // double a row's photons until its brightest band has this many
   max_steps: StepCount = 100_000,  // cut a photon off after this many flights
   seed: u64 = 1,  // the same seed gives the same counts
   plain: Bool,  // follow photons one by one: slower, with the same counts
@@ -176,10 +183,11 @@ fn predict(options: Options, walls: [F64]) -> List<report.Row> fails Refusal | T
 
   if options.chosen_material().is_too_faint(options.batch().max_steps) { fail TooFaint {} }
 
-  counts = if options.plain {
-    plain.follow_each(scenes, options.batch())
+  walk: Walk = if options.plain { :one_by_one } else { :in_lanes }
+  counts = if options.enough is some(enough) {
+    walk.follow_until(scenes, options.batch(), enough)
   } else {
-    swarm.follow_each(scenes, options.batch())
+    walk.follow_each(scenes, options.batch())
   }
 
   List.filled_by(walls.size, at => report.Row { wall: walls[at], counts: counts[at] })
@@ -198,6 +206,6 @@ fn main() -> u8 {
     return 2
   }
 
-  Console.print(report.text(options.shape, rows).trim_end())
+  Console.print(report.text(options.shape, rows, options.enough).trim_end())
   0
 }

@@ -16,6 +16,7 @@ const escaped_column = 4
 const top_column = 5
 const absorbed_column = 6
 const cut_off_column = 7
+const photons_column = 4  // Only with --enough, which moves the later ones along.
 
 test "it tries eight walls, unless it's given some" with scenarios {
   with_tool(() => {
@@ -227,5 +228,138 @@ test "only a cylinder has a base" with scenarios {
   with_tool(() => {
     expect run_command("{each("", "--shape globe ")}--base 5 2")
       == refusal("--base needs --shape cylinder (see --help)")
+  })
+}
+
+test "--enough doubles the photons until the brightest band has that many" with scenarios {
+  with_tool(() => {
+    arguments = "--seed 1 --photons 10 --enough 12 2"
+    run = run_command("{arguments}{each("", " --plain")}")
+    expect run == rough_table("""
+      wall mm  brightness  evenness  bottom..rim  photons  escaped  (by top)  absorbed  cut off  mean steps
+            2       60.6%    ~35.0%     ▇█▅▃▄▄▅▃      160      151        54         9        0        16.6
+      """)
+  })
+}
+
+test "a row that's one short of --enough is doubled" with scenarios {
+  with_tool(() => {
+    arguments = "--seed 11 --photons 50 --enough 10 1"
+    run = run_command("{arguments}{each("", " --plain")}")
+    expect run == rough_table("""
+      wall mm  brightness  evenness  bottom..rim  photons  escaped  (by top)  absorbed  cut off  mean steps
+            1       77.0%    ~33.3%     █▃▇▅▃▆▃▆      100       97        20         3        0         7.5
+      """)
+  })
+}
+
+test "a row that has exactly enough isn't doubled" with scenarios {
+  with_tool(() => {
+    arguments = "--seed 11 --photons 50 --enough 9 1"
+    run = run_command("{arguments}{each("", " --plain")}")
+    expect run == rough_table("""
+      wall mm  brightness  evenness  bottom..rim  photons  escaped  (by top)  absorbed  cut off  mean steps
+            1       80.0%    ~11.1%     █▂▇▄▂▅▁▆       50       49         9         1        0         7.5
+      """)
+  })
+}
+
+test "--enough works for a cylinder" with scenarios {
+  with_tool(() => {
+    arguments = "--shape cylinder --base 3 --seed 7 --photons 15 --enough 9 1 1.5"
+    run = run_command("{arguments}{each("", " --plain")}")
+    expect run == rough_table("""
+      wall mm  brightness  evenness  bottom..rim  photons  escaped  (by top)  (by base)  absorbed  cut off  mean steps
+            1       53.3%    ~41.7%     █▄▅▅▇▇▃▅      120      118        47          7         2        0         9.7
+          1.5       43.3%    ~44.4%     ▇▄▄▆██▄▅      120      114        54          8         6        0        13.7
+      """)
+  })
+}
+
+test "a row that has enough after the eighth doubling gets no footnote for it" with scenarios {
+  with_tool(() => {
+    arguments = "--seed 5 --photons 1 --enough 25 1"
+    run = run_command("{arguments}{each("", " --plain")}")
+    expect run == rough_table("""
+      wall mm  brightness  evenness  bottom..rim  photons  escaped  (by top)  absorbed  cut off  mean steps
+            1       73.0%    ~34.1%     █▆▄▅▃▄▄▃      256      251        64         5        0         7.6
+      """)
+  })
+}
+
+test "a row that still falls short is printed, with a footnote after the others" with scenarios {
+  with_tool(() => {
+    arguments = "--max-steps 5 --seed 2 --photons 1 --enough 1000 1"
+    run = run_command("{arguments}{each("", " --plain")}")
+    expect run.exit_code == 0 and run.stdout == """
+      wall mm  brightness  evenness  bottom..rim  photons  escaped  (by top)  absorbed  cut off  mean steps
+            1       32.8%    ~18.2%     █▄▆▃▃▃▃▁      256      128        44         0      128         3.6
+      ~ Too few photons got through to judge evenness well. Raise --photons.
+      Some photons were cut off, so the glow may be brighter. Raise --max-steps.
+      Eight doublings did not reach --enough. Raise --photons.
+
+      """
+  })
+}
+
+test "dark rows are printed after eight doublings, with one footnote" with scenarios {
+  with_tool(() => {
+    arguments = "--scattering 0 --absorption 10 --height 120 --seed 1 --photons 3 --enough 1 4 5"
+    run = run_command("{arguments}{each("", " --plain")}")
+    expect run.exit_code == 0 and run.stdout == """
+      wall mm  brightness  evenness  bottom..rim  photons  escaped  (by top)  absorbed  cut off  mean steps
+            4        0.0%         -     ········      768        0         0       768        0         1.0
+            5        0.0%         -     ········      768        0         0       768        0         1.0
+      Eight doublings did not reach --enough. Raise --photons.
+
+      """
+  })
+}
+
+test "a row for --enough can be repeated by its photons, and doesn't depend on the other walls"
+    with scenarios {
+  with_tool(() => {
+    lantern = "--shape {each("globe", "cylinder")} --absorption 0.1 --seed 3"
+    lines = run_command("{lantern} --photons 25 --enough 6 5 0.2 2.5").stdout.lines()
+    var launched = Set<Text>()
+    for line in lines[1..4] {
+      var figures = line.words().list()
+      photons = figures.remove(photons_column)
+      wall = figures[wall_column]
+      repeated = run_command("{lantern} --photons {photons} {wall}")
+      expect repeated.stdout.lines()[1].words().list() == figures
+      expect run_command("{lantern} --photons 25 --enough 6 {wall}").stdout.lines()[1] == line
+      launched.add(photons)
+    }
+
+    expect launched.size == 3
+  })
+}
+
+test "--enough has to be a whole number, at least 1" with scenarios {
+  with_tool(() => {
+    (value, reason) = each(
+      ("0", "must be at least 1"),
+      ("-3", "must be at least 1"),
+      ("2.5", "has to be an integer"),
+      ("plenty", "has to be an integer"),
+      ("9223372036854775808", "is out of range"),
+      ("", "needs a value after it: N"),
+    )
+    expect run_command("2 --enough {value}") == refusal("--enough {reason} (see --help)")
+  })
+}
+
+// No run with this many photons would finish, so these are refused before any is followed.
+test "--enough doesn't change a lantern's refusal" with scenarios {
+  with_tool(() => {
+    lantern = each(
+      "1 60",
+      "--shape cylinder --flame 6 2 6",
+      "--base 5",
+      "--absorption 1e-7 --max-steps 1000001",
+    )
+    run = run_command("--photons {Int.max_value()} --enough 5 {lantern}")
+    expect run.exit_code == 2 and run == run_command(lantern)
   })
 }

@@ -60,3 +60,12 @@ check_cylinder --absorption 0
 awk '/^ / { if ($8 != 0) exit 1 }' lanes
 
 check_cylinder --scattering 0 --absorption 0
+
+# Only the 8 mm row of the usual porcelain run is rough, so --enough should double just that one.
+"$PROGRAM" --material porcelain --enough 1000 > lanes
+"$PROGRAM" --material porcelain --enough 1000 --plain | diff lanes -
+awk 'NR > 1 { if ($5 != ($1 == 8 ? 200000 : 100000) || /~/) bad = 1 } END { exit bad || NR != 9 }' lanes
+awk 'NR > 1 { $5 = ""; print }' lanes | tr -s ' ' > doubled
+"$PROGRAM" --material porcelain 1 2 3 4 5 6 7 > thin
+"$PROGRAM" --material porcelain --photons 200000 8 > thick
+awk 'FNR > 1 { $1 = $1; print }' thin thick | diff doubled -
