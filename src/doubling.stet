@@ -1,8 +1,9 @@
 // Doubles each wall's photons until enough light gets through it.
+import ./model
 import ./plain
 import ./scene { Scene }
 import ./swarm
-import ./tally { Batch, Tally }
+import ./tally { Batch, Tally, column_count, counted }
 
 const max_doublings = 8
 
@@ -10,6 +11,9 @@ pub type Walk = in_lanes | one_by_one
 
 // Returns the counts for each scene.
 pub fn Walk.follow_each(self, scenes: [Scene], batch: Batch) -> List<Tally> {
+  claim result.size == scenes.size
+  claim every at, counts in result { model.is_tally(counts, scenes[at], batch) }
+
   match self {
     :in_lanes => swarm.follow_each(scenes, batch)
     :one_by_one => plain.follow_each(scenes, batch)
@@ -19,18 +23,85 @@ pub fn Walk.follow_each(self, scenes: [Scene], batch: Batch) -> List<Tally> {
 // Returns the counts for each scene, once its brightest band has enough or the doublings run out.
 // Each scene stops by itself, so that its counts don't depend on which others are listed.
 pub fn Walk.follow_until(self, scenes: [Scene], batch: Batch, enough: Int) -> List<Tally> {
-  var counts = @follow_each(scenes, batch), launched = batch
-  for _ in 0..max_doublings {
-    dim = List.filled_by(scenes.size, at => at).filter(at => counts[at].falls_short(enough))
-    if dim.is_empty() { break }
+  claim result.size == scenes.size
+  claim every at, each in result {
+    model.is_tally(each, scenes[at], model.doubled(scenes[at], batch, enough, 8))
+  }
 
-    // A doubled batch begins with the photons that have been counted, so only the rest are
-    // followed.
-    rest = Batch { ..launched, first: launched.first + launched.count }
-    more = @follow_each(dim.map(at => scenes[at]), rest)
-    for place, at in dim { counts[at].add(more[place]) }
-    launched.count *= 2
+  // It never gives up early.
+  claim every at, each in result {
+    if each.falls_short(enough) {
+      model.doubled(scenes[at], batch, enough, 8).count == 256 * batch.count
+    }
+  }
+
+  var counts = @follow_each(scenes, batch), launched = batch
+  for done in 0..max_doublings {
+    invariant counts.size == scenes.size and launched.count == batch.count * (1 << done)
+    invariant every at, each in counts {
+      model.is_tally(each, scenes[at], model.doubled(scenes[at], batch, enough, done))
+        and (not each.falls_short(enough)
+          or model.doubled(scenes[at], batch, enough, done) == launched)
+    }
+
+    if not counts.any(each => each.falls_short(enough)) {
+      prove every scene in scenes {
+        model.doubled(scene, batch, enough, 8) == model.doubled(scene, batch, enough, done)
+      } by {
+        model.enough_is_final(scene, batch, enough, done, 8)
+      }
+
+      break
+    }
+
+    @double_dim(edit counts, edit launched, scenes, enough)
   }
 
   counts
+}
+
+// Doubles `launched`, and brings the counts that fall short up to date with it.
+fn Walk.double_dim(self, edit counts: [Tally], edit launched: Batch, scenes: [Scene], enough: Int) {
+  require counts.size == scenes.size
+  proved require every at, each in counts {
+    if each.falls_short(enough) { model.is_tally(each, scenes[at], launched) }
+  }
+
+  claim launched == Batch { ..old launched, count: 2 * (old launched).count }
+  claim every at, was in old counts {
+    if was.falls_short(enough) {
+      model.is_tally(counts[at], scenes[at], launched)
+    } else {
+      counts[at] == was
+    }
+  }
+
+  dim = List.filled_by(scenes.size, at => at).filter(at => counts[at].falls_short(enough))
+
+  // The first half of the doubled batch has been counted already.
+  early = launched
+  late = Batch { ..early, first: early.first + early.count }
+  launched.count *= 2
+  more = @follow_each(dim.map(at => scenes[at]), late)
+  prove every scene in scenes {
+    every column in 0..column_count {
+      model.total(scene, launched, launched.count, column)
+        == model.total(scene, early, early.count, column)
+          + model.total(scene, late, late.count, column)
+    }
+  } by {
+    model.parts_add_up(scene, launched, early, late, launched.count, column)
+  }
+
+  for place, at in dim {
+    invariant every wall, was in old counts {
+      if dim[..place].has(wall) {
+        model.is_tally(counts[wall], scenes[wall], launched)
+      } else {
+        counts[wall] == was
+      }
+    }
+
+    counts[at].add(more[place])
+  }
 }

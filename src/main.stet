@@ -123,6 +123,11 @@ fn Options.batch(self) -> Batch {
   Batch { seed: @seed, count: @photons, max_steps: u32(@max_steps) }
 }
 
+// The photons that a wall's row comes from. No other wall has a say in this.
+spec fn Options.batch_for(self, lantern: Scene) -> Batch {
+  if @enough is some(enough) { model.doubled(lantern, @batch(), enough, 8) } else { @batch() }
+}
+
 // Returns the table's row for each wall, unless any of them is refused.
 fn predict(options: Options, walls: [F64]) -> List<report.Row> fails Refusal | TooFaint {
   spec globe = options.globe()
@@ -139,9 +144,20 @@ fn predict(options: Options, walls: [F64]) -> List<report.Row> fails Refusal | T
   claim if succeeds {
     result.size == walls.size and every at, row in result {
       identical(row.wall, walls[at])
-        and model.is_tally(row.counts, options.lantern(walls[at]), options.batch())
-        and counted(row.counts) == options.photons
+        and model.is_tally(
+          row.counts,
+          options.lantern(walls[at]),
+          options.batch_for(options.lantern(walls[at])),
+        )
+        and counted(row.counts) == options.batch_for(options.lantern(walls[at])).count
         and (material.absorption != 0.0 or row.counts.absorbed == 0)
+    }
+  }
+
+  // No row is left short while it has a doubling to spare.
+  claim if succeeds and options.enough is some(enough) {
+    every row in result {
+      row.counts.glow.any(glow => glow >= enough) or counted(row.counts) == 256 * options.photons
     }
   }
 
@@ -190,7 +206,28 @@ fn predict(options: Options, walls: [F64]) -> List<report.Row> fails Refusal | T
     walk.follow_each(scenes, options.batch())
   }
 
+  prove every at, each in counts {
+    counted(each) == options.batch_for(scenes[at]).count
+      and (scenes[at].absorption_odds != 0 or each.absorbed == 0)
+      and (not scenes[at].is_closed() or each.out_the_top == 0)
+      and (scenes[at].shape is :cylinder or each.out_the_base == 0)
+  } by {
+    model.every_photon_is_counted(each, scenes[at], options.batch_for(scenes[at]))
+  }
+
   List.filled_by(walls.size, at => report.Row { wall: walls[at], counts: counts[at] })
+}
+
+// A wall that's run alone and without --enough, on the photons that its row gives, gets that row.
+pub proof fn a_row_can_be_repeated(options: Options, walls: [F64], at: Size, photons: PhotonCount) {
+  require at < walls.size
+
+  spec by_hand = Options { ..options, photons, enough: none }
+  claim if predict(options, walls) returns rows
+      and predict(by_hand, [walls[at]]) returns repeated
+      and counted(rows[at].counts) == photons {
+    repeated[0].counts == rows[at].counts
+  }
 }
 
 fn main() -> u8 {

@@ -92,3 +92,21 @@ pub spec fn is_tally(counts: Tally, scene: Scene, batch: Batch) -> Bool {
     counts.column(column) == total(scene, batch, batch.count, column)
   }
 }
+
+pub spec fn has_enough(scene: Scene, batch: Batch, enough: Int) -> Bool {
+  any column in 1..=band_count { total(scene, batch, batch.count, column) >= enough }
+}
+
+// The batch that a scene is left with after this many chances to double, each of which it takes
+// only if no band has enough.
+pub spec fn doubled(scene: Scene, batch: Batch, enough: Int, chances: Int) -> Batch {
+  claim result == Batch { ..batch, count: result.count } and result.count >= batch.count
+
+  if chances <= 0 { return batch }
+  last = doubled(scene, batch, enough, chances - 1)
+
+  // A run would take decades to use up the photons' numbers, and would then panic.
+  has_numbers = last.first + 2 * last.count <= Int.max_value()
+  if has_enough(scene, last, enough) or not has_numbers { return last }
+  Batch { ..last, count: 2 * last.count }
+}

@@ -100,3 +100,12 @@ pub proof fn totals_only_grow(scene: Scene, batch: Batch, fewer: Int, more: Int,
 
   if fewer < more { totals_only_grow(scene, batch, fewer, more - 1, column) }
 }
+
+// A scene that has enough takes no more of its chances to double.
+pub proof fn enough_is_final(scene: Scene, batch: Batch, enough: Int, fewer: Int, more: Int) {
+  require 0 <= fewer <= more, has_enough(scene, doubled(scene, batch, enough, fewer), enough)
+  decreases more
+  claim doubled(scene, batch, enough, more) == doubled(scene, batch, enough, fewer)
+
+  if fewer < more { enough_is_final(scene, batch, enough, fewer, more - 1) }
+}
