@@ -3,7 +3,7 @@ import ./model
 import ./plain
 import ./scene { Scene }
 import ./swarm
-import ./tally { Batch, Tally, column_count, counted }
+import ./tally { Batch, Tally, column_count }
 
 const max_doublings = 8
 
