@@ -37,6 +37,21 @@ The lantern is a globe, unless you ask for a cylinder, such as a wax hurricane o
 - **Escaped, absorbed and cut off** add up to the photons launched. Escaped includes those that left
   by the top or by a cylinder's base, which don't add to the glow.
 
+### Getting enough light through
+A thick wall lets little light through, and its evenness is marked `~` if the brightest band has fewer
+than 1,000 photons. `--enough N` starts with `--photons`, and doubles a row's photons, with the same
+seed, until its brightest band has at least N:
+
+    $ tmp/lantern --material porcelain --enough 1000 6 7 8
+    wall mm  brightness  evenness  bottom..rim  photons  escaped  (by top)  absorbed  cut off  mean steps
+          6       10.8%     71.0%     █▇▆▆▆▆▆▆   100000    65538     54699     34462        0       139.4
+          7        7.9%     66.1%     █▇▆▆▆▆▆▅   100000    61621     53730     38379        0       155.0
+          8        5.9%     68.1%     █▇▆▆▆▆▆▅   200000   115993    104114     84007        0       169.0
+
+Each row stops as soon as it has enough, whichever other walls are listed. To repeat a row without
+`--enough`, give the number in its `photons` column as `--photons`. A row that's still short after eight
+doublings, at 256 times `--photons`, is printed all the same, and a footnote says so.
+
 ## The model
 A globe is hollow, with its top sliced off. A cylinder is an open cup with a flat base of the same
 material, and may be taller than it's wide. The flame is a point on the axis, and heights are measured
@@ -87,7 +102,8 @@ or four times as long.
 The long runs take about 2 MB of memory, and slow/sweep.sh checks the two globes' tables. Walls that go
 side by side wait for the slowest, so one that's far thicker than the rest is quicker in a run of its
 own. `--plain` follows the photons one by one, and takes about 30 times as long for a globe, and 10 times
-for a cylinder.
+for a cylinder. A doubling for `--enough` follows only the new photons, and only through the walls that
+are still short.
 
 ## What's proved, and what's tested
 Proved for both shapes, for every lantern, seed, number of photons and step limit, in runs that finish:
@@ -95,7 +111,10 @@ Proved for both shapes, for every lantern, seed, number of photons and step limi
   same number of steps. That covers rounding, and how the walls and photons are shared among cores.
   A wall's counts don't depend on which other walls are listed.
 - In both walks, the photons that leave by the side, the top or the base, are absorbed or are cut off
-  add up to exactly the number asked for.
+  add up to exactly the number asked for, or the number that `--enough` doubled it to.
+- With `--enough`, a row is doubled just while none of its bands has enough, and at most eight times.
+  One that's left short has had 256 times `--photons`. Its counts are exactly those that its wall gets
+  without `--enough`, from the same number of photons.
 - In both walks, a material that absorbs nothing never records an absorption.
 - A refused wall is one that was listed, the problem that's picked for it is one that it has, and then
   no wall gets counts.
@@ -133,9 +152,10 @@ Only tested, for both shapes:
   the geometry, and the sampling against the library's math. The counts agree with the Beer-Lambert
   law, with solid angles and with a separately written model.
 - That 1/200,000 is coarse enough for rounding to skew the answer only a little.
-- Reading the options, which includes the default base and refusing `--base` for a globe.
-- Working out brightness and evenness from the side's counts alone, wording and printing the table or
-  the refusal, and the exit code.
+- Reading the options, which includes the default base, refusing `--base` for a globe and refusing a bad
+  `--enough`.
+- Working out brightness and evenness from the side's counts alone, wording and printing the table, its
+  `photons` column and its footnotes, or the refusal, and the exit code.
 - That nothing panics, and that the built program's vector instructions do what the source says.
 - That the SIMD walk does the work itself, and doesn't leave it to the plain one as described below.
 
