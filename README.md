@@ -113,14 +113,14 @@ Proved for both shapes, for every lantern, seed, number of photons and step limi
 - In both walks, the photons that leave by the side, the top or the base, are absorbed or are cut off
   add up to exactly the number asked for, or the number that `--enough` doubled it to.
 - With `--enough`, a row is doubled just while none of its bands has enough, and at most eight times.
-  One that's left short has had 256 times `--photons`. Its counts are exactly those that its wall gets
-  without `--enough`, from the same number of photons.
+  One that's left short has had 256 times `--photons`. Every row's counts are exactly those that its
+  wall gets without `--enough`, from the same number of photons.
 - In both walks, a material that absorbs nothing never records an absorption.
-- A refused wall is one that was listed, the problem that's picked for it is one that it has, and then
-  no wall gets counts.
+- If any wall is refused, no wall gets counts. The refusal picks a wall that you listed, and a problem
+  that it really has.
 - The chance of absorption is rounded by at most 0.03% of itself, or else by so little that it adds up
   to at most 0.03 points within the step limit. A run is refused if its absorption is too faint for
-  its step limit, and just where that starts is only tested.
+  its step limit, even if the rules below accept its lantern. What counts as too faint is only tested.
 
 For a globe:
 - No light leaves by a base, and none leaves a closed globe by the top.
@@ -130,7 +130,8 @@ For a globe:
   the diameter, give or take the rounding of those figures.
 - For a diameter from a nanometer to a kilometer, the lantern that's simulated is the one that was
   asked for. In 32-bit numbers, its wall, height, cap and mean free path are each within 1%, unless
-  that path is over 1e30 diameters, and its flame is within a ten-millionth of the radius.
+  that path is over 1e30 diameters, as in a clear material. Its flame is within a ten-millionth of the
+  radius of where you put it.
 
 For a cylinder, whose size is the larger of its diameter and height:
 - It's accepted just when its wall leaves a hollow, its flame is strictly above the base and below the
@@ -138,22 +139,23 @@ For a cylinder, whose size is the larger of its diameter and height:
   its size, give or take the rounding of those figures.
 - For a size from a nanometer to a kilometer, the cylinder that's simulated is the one that was asked
   for. In 32-bit numbers, its radius, wall, base, height and mean free path are each within 1%, unless
-  that path is over 1e30 times its size, and its flame is within a ten-millionth of its size.
+  that path is over 1e30 times its size. Its flame is within a ten-millionth of that size of where you
+  put it.
 
 It's also proved that the SIMD loop always ends, and that `--plain` decides which walk is called.
 
-The proofs stop at the counts that are handed to the table. They show that the two walks agree, and
-not that they follow the physics, since both use the same random sequences, sampling and choice of
-band, and both are tied to the same single flight. In a cylinder, both make that flight by the same
-function.
+The proofs start once your options have been turned into measurements, rates, a seed and limits, and
+"asked for" means those. They stop at the counts that are handed to the table. They show that the two
+walks agree, and not that they follow the physics. The walks share their random numbers, their rule for
+a single flight and their choice of band, so a mistake in one of those would be in both.
 
 Only tested, for both shapes:
 - The physics, including which way out a photon is counted under. Single flights are measured against
   the geometry, and the sampling against the library's math. The counts agree with the Beer-Lambert
   law, with solid angles and with a separately written model.
 - That 1/200,000 is coarse enough for rounding to skew the answer only a little.
-- Reading the options, which includes the default base, refusing `--base` for a globe and refusing a bad
-  `--enough`.
+- Reading the options: that each sets the figure that it names, the defaults, the two materials' rates,
+  refusing `--base` for a globe and refusing a bad `--enough`.
 - Working out brightness and evenness from the side's counts alone, wording and printing the table, its
   `photons` column and its footnotes, or the refusal, and the exit code.
 - That nothing panics, and that the built program's vector instructions do what the source says.
