@@ -363,3 +363,24 @@ test "--enough doesn't change a lantern's refusal" with scenarios {
     expect run.exit_code == 2 and run == run_command(lantern)
   })
 }
+
+test "a wall that seals a globe's top is marked, and keeps its figures" with scenarios {
+  with_tool(() => {
+    globe = "--diameter 40 --height 33.3 --flame 14 --scattering 0.5"
+    run = run_command("{globe}{each("", " --plain")} --seed 1 --photons 60 6.6 6.7 8")
+    expect run == rough_table("""
+      wall mm  brightness  evenness  bottom..rim  escaped  (by top)  absorbed  cut off  mean steps
+          6.6       63.3%    ~28.6%     ▇▆▂▆▃█▆▆       55        17         5        0        13.7
+         *6.7       63.3%    ~25.0%     ▆▅▂▅▂█▅▅       55        17         5        0        13.9
+           *8       61.7%    ~10.0%     ▃▆▂▁▅█▃▂       53        16         7        0        17.6
+      * This wall seals the top, so no candle could burn inside. Lower --height.
+      """)
+  })
+}
+
+test "the default walls seal a small globe from 7 mm on" with scenarios {
+  with_tool(() => {
+    expect column("--photons 20 --diameter 40 --absorption 0.001", wall_column)
+      == ["1", "2", "3", "4", "5", "6", "*7", "*8"]
+  })
+}
