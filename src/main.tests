@@ -384,3 +384,37 @@ test "the default walls seal a small globe from 7 mm on" with scenarios {
       == ["1", "2", "3", "4", "5", "6", "*7", "*8"]
   })
 }
+
+// Tests of ties type each length as a whole number of some power of ten, so that Ints can say
+// what's right.
+type Units = Int where 1 <= it <= 30_000
+type Exponent = Int where -12 <= it <= 6
+
+// A length of up to 15 digits, with `nudge` added to the last.
+fn nudged(units: Int, exponent: Int, nudge: Int) -> Text {
+  "{units * 1_000_000_000 + nudge}e{exponent - 9}"
+}
+
+const one_clear_photon = "--scattering 0 --absorption 0 --photons 1"
+
+test "a row is marked just when its wall closes a top that was asked to be open" (
+  sixth: Units,
+  other: Units,
+  exponent: Exponent,
+) with scenarios {
+  with_tool(() => {
+    (shape, diameter, cap) = (each(Shape.all), 6 * sixth, min(sixth, other))
+    (height, wall, is_open) = each(
+      ("", sixth, true),
+      (" --height {diameter - cap}e{exponent}", cap, true),
+      (" --height {diameter}e{exponent}", cap, false),
+    )
+
+    lantern = "{one_clear_photon} --shape {shape} --diameter {diameter}e{exponent}{height}"
+    walls = [1, -1, 0].map(nudge => nudged(wall, exponent, nudge)).join(" ")
+    lines = run_command("{lantern} {walls}").stdout.lines()
+    can_seal = shape is :globe and is_open
+    expect lines[1..4].map(line => line.trim().starts_with("*")) == [can_seal, false, can_seal]
+    expect lines[4..].count(line => line.starts_with("* ")) == if can_seal { 1 } else { 0 }
+  })
+}
