@@ -19,6 +19,7 @@ These cover globes and cylinders alike.
    get numbers for it.
 6. With `--enough`, a row's figures are exactly those that I get without it, by giving the number in
    its `photons` column as `--photons`.
+7. A globe's row is marked `*` exactly when its wall closes a top that I asked to have open.
 
 ## Other rules
 - A globe's wall must be at least 1/200,000 of the diameter. So must the mean distance between
@@ -38,9 +39,11 @@ These cover globes and cylinders alike.
   every wall and in either shape.
 - A fresh photon takes over once the last has finished in all of its walls, of which there are up to
   eight.
-- A height equal to the diameter makes a closed globe, and no light leaves that by the top. A wall
-  that's thicker than the sliced-off cap makes a flat lid, and light that comes through the lid does
-  count as leaving by the top. A cylinder is always open.
+- A height equal to the diameter makes a closed globe, and no light leaves that by the top. A
+  cylinder is always open.
+- The `*` goes by the figures as typed, with no rounding, and by a default height of exactly 5/6 of the
+  diameter. A figure of more than 15 digits counts as the nearest 64-bit number prints. The mark's
+  footnote is printed once, before any other.
 - Light that comes through a cylinder's flat upper edge leaves by the top, and light that comes through
   the outer edge of its base is glow.
 - Evenness is marked `~` if the brightest band has fewer than 1,000 photons, and is `-` if no light

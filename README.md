@@ -36,6 +36,11 @@ The lantern is a globe, unless you ask for a cylinder, such as a wax hurricane o
   brightness is 15%. So raise `--photons` to compare close figures.
 - **Escaped, absorbed and cut off** add up to the photons launched. Escaped includes those that left
   by the top or by a cylinder's base, which don't add to the glow.
+- **A `*` before a thickness** means that the wall seals a globe's top, so no candle could burn inside.
+  The wall grows inward, and closes the opening once it's as thick as the diameter minus the height.
+  The row's figures are for that sealed globe, and light that comes through its lid counts as leaving by
+  the top. Lower `--height` to open it again. A cylinder is never marked, and nor is a globe that you
+  closed yourself, by a height equal to its diameter.
 
 ### Getting enough light through
 A thick wall lets little light through, and its evenness is marked `~` if the brightest band has fewer

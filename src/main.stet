@@ -2,6 +2,7 @@ import cli
 import io
 import ./doubling { Walk }
 import ./model
+import ./outline { Outline }
 import ./swarm
 import ./plain
 import ./report
@@ -61,8 +62,11 @@ Options is cli.Cli {
   base as "--base MM"
 }
 
+// `Outline.new` works out the same two defaults without rounding.
 fn Options.rim_height(self) -> F64 { @height else (@diameter / 6.0 * 5.0) }
 fn Options.flame_height(self) -> F64 { @flame else (@diameter / 3.0) }
+
+fn Options.outline(self) -> Outline { Outline(@shape, @diameter, @height) }
 
 fn Options.globe(self) -> Globe {
   Globe { diameter: @diameter, height: @rim_height(), flame: @flame_height() }
@@ -215,7 +219,10 @@ fn predict(options: Options, walls: [F64]) -> List<report.Row> fails Refusal | T
     model.every_photon_is_counted(each, scenes[at], options.batch_for(scenes[at]))
   }
 
-  List.filled_by(walls.size, at => report.Row { wall: walls[at], counts: counts[at] })
+  typed = options.outline()
+  List.filled_by(walls.size, at => {
+    report.Row { wall: walls[at], is_sealed: typed.is_sealed_by(walls[at]), counts: counts[at] }
+  })
 }
 
 // A wall that's run alone and without --enough, on the photons that its row gives, gets that row.

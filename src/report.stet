@@ -3,7 +3,7 @@ import unicode
 import ./scene { Shape }
 import ./tally { Tally }
 
-pub data Row { wall: F64, counts: Tally }
+pub data Row { wall: F64, is_sealed: Bool = false, counts: Tally }
 
 // With fewer photons than this in the brightest band, chance alone can cost about ten points of
 // evenness.
@@ -56,7 +56,7 @@ fn profile(counts: Tally) -> Text {
 fn cells(row: Row) -> List<Text> {
   counts = row.counts
   [
-    "{row.wall}",
+    if row.is_sealed { "*{row.wall}" } else { "{row.wall}" },
     brightness(counts),
     evenness(counts),
     profile(counts),
@@ -81,6 +81,10 @@ pub fn text(shape: Shape, rows: [Row], enough: Int? = none) -> Text {
   }
 
   var output = unicode.format_table(lines, List.filled(lines[0].size, unicode.Align.right))
+  if rows.any(row => row.is_sealed) {
+    output.add("* This wall seals the top, so no candle could burn inside. Lower --height.\n")
+  }
+
   if rows.any(row => is_evenness_rough(row.counts)) {
     output.add("~ Too few photons got through to judge evenness well. Raise --photons.\n")
   }

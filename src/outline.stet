@@ -1,0 +1,30 @@
+// A lantern's measurements exactly as they were typed, for the rules that have to settle a tie.
+// Floats can't do that: in them, 40 - 33.3 is more than 6.7.
+import big
+import ./scene { Shape }
+
+// Lengths are in sixths of 1e-400 mm. Any float's digits are a whole number of those, and so are
+// the defaults.
+pub data Outline { shape: Shape, diameter: big.Integer, height: big.Integer }
+
+// This goes by the digits that the float prints as. Up to 15 of them, those are what was typed.
+fn sixths_of(mm: F64, sixths: Int) -> big.Integer {
+  (digits, exponent) = mm.decimal_digits() else panic("an option's number is finite")
+  big.Integer.from_int(10).pow(exponent + 400).mul_int(sixths * digits)
+}
+
+fn exact(mm: F64) -> big.Integer { sixths_of(mm, 6) }
+
+pub fn Outline.new(shape: Shape, diameter: F64, height: F64?) -> Outline {
+  Outline {
+    shape,
+    diameter: exact(diameter),
+    height: if height is some(typed) { exact(typed) } else { sixths_of(diameter, 5) },
+  }
+}
+
+// Whether this wall closes a top that was meant to be open.
+pub fn Outline.is_sealed_by(self, wall: F64) -> Bool {
+  cap = @diameter.sub(@height)
+  @shape is :globe and not cap.is_zero() and exact(wall).compare(cap) >= 0
+}
