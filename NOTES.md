@@ -1,10 +1,7 @@
 # Notes
 
 ## Open questions
-- With `--enough`, should a row that has enough go on doubling while another falls short? "Until every
-  row has at least N" could mean that, but then a wall's counts would depend on which other walls are
-  listed, against rule 2. So each row stops as soon as it has enough, and the rows of one table may
-  come from different numbers of photons.
+None.
 
 ## Rules that must always hold
 These cover globes and cylinders alike.
@@ -50,5 +47,6 @@ These cover globes and cylinders alike.
   comes through the wall.
 - With `--enough N`, a row's photons are the first of 1, 2, 4, ... 256 times `--photons` that puts at
   least N in its brightest band. If none does, it's printed at 256 times, the exit code is still 0, and
-  one last footnote says so. A row that gets there on the eighth doubling needs no footnote.
+  one last footnote says so. A row that gets there on the eighth doubling needs no footnote. Each
+  row stops by itself, so the rows of one table may come from different numbers of photons.
 - `--enough` is a whole number of at least 1. Like `--photons`, it's refused if it's above 2^63 - 1.
