@@ -418,3 +418,13 @@ test "a row is marked just when its wall closes a top that was asked to be open"
     expect lines[4..].count(line => line.starts_with("* ")) == if can_seal { 1 } else { 0 }
   })
 }
+
+// Only a few of the headings lead to each of its bands, and none to two of them.
+test "a very flat dish gets no numbers" with scenarios {
+  with_tool(() => {
+    dish = "--shape cylinder --diameter 10000 --height 1 --flame 0.5 --base 0.1"
+    reason = "the diameter can't be more than 100 times the height"
+    expect run_command("{dish} --scattering 0 --absorption 0 --photons 200 1")
+      == refusal("can't try a wall of 1 mm: {reason}")
+  })
+}
