@@ -1,5 +1,6 @@
 // These tests run the real main on a simulated machine.
 import server/scenarios { CommandResult, run_command }
+import ./chance
 
 fn with_tool(scene: fn()) { scenarios.run(main, autostart: false, scene) }
 
@@ -427,4 +428,56 @@ test "a very flat dish gets no numbers" with scenarios {
     expect run_command("{dish} --scattering 0 --absorption 0 --photons 200 1")
       == refusal("can't try a wall of 1 mm: {reason}")
   })
+}
+
+// Sends one photon from the flame at each of the headings' heights, so there's no noise.
+fn clear_glow(lantern: Scene) -> [Int; scene.band_count] {
+  var glow = [0; scene.band_count]
+  flame = scene.Point { x: 0.0, y: 0.0, z: lantern.flame }
+  for height in 0..65_536 {
+    at = plain.fly_in(lantern, flame, chance.direction(u32(height) << 16), F32.infinity()).at
+    if 0.0 <= at.z <= lantern.rim { glow[lantern.band_at(at.z)] += 1 }
+  }
+
+  glow
+}
+
+type Flatness = Int where 1 <= it <= 20_000
+type Percent = Int where 1 <= it <= 99
+
+// README.md gives this error.
+test "a clear cylinder that gets numbers has an evenness within 1.5 points of the true one" (
+  flatness: Flatness,
+  flame: Percent,
+) {
+  diameter = 100.0 * each(F64(flatness), F64(flatness) / 200.0)
+  options = Options {
+    walls: [],
+    shape: :cylinder,
+    scattering: 0.0,
+    absorption: 0.0,
+    diameter,
+    height: 100.0,
+    flame: F64(flame),
+    base: 0.5,
+    photons: 1,
+    enough: none,
+    plain: false,
+  }
+
+  wall = diameter / 10.0
+  _ = predict(options, [wall]) catch _ { return }
+  glow = clear_glow(options.lantern(wall)).map(count => F64(count))
+
+  // A band's solid angle goes by the sines of the slopes to its edges.
+  sines = List
+    .filled_by(9, edge => 12.5 * F64(edge) - F64(flame))
+    .map(rise => rise / rise.hypot(diameter / 2.0))
+  angles = List.filled_by(8, band => sines[band + 1] - sines[band])
+  expect (evenness(glow) - evenness(angles)).abs() <= 1.5
+}
+
+fn evenness(bands: [F64]) -> F64 {
+  sorted = bands.sorted_by(light => light)
+  100.0 * sorted[0] / sorted[sorted.size - 1]
 }
