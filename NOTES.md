@@ -26,6 +26,7 @@ These cover globes and cylinders alike.
 - A cylinder's wall, base and mean distance between collisions must each be at least 1/200,000 of the
   larger of its diameter and height, and again the limit itself is accepted. Its flame must be strictly
   above the base and below the rim, and its wall must leave a hollow.
+- A cylinder that's too flat is refused for that before anything else, unless its height isn't above 0.
 - `--base` is refused for a globe. Without it, each row of a cylinder has a base as thick as its wall.
 - The chance that a collision absorbs a photon is rounded to a multiple of 2^-31, so one that's
   under about 2e-10 counts as none. To keep that from adding up, `--max-steps` can't be above
@@ -38,7 +39,7 @@ These cover globes and cylinders alike.
   eight.
 - A height equal to the diameter makes a closed globe, and no light leaves that by the top. A
   cylinder is always open.
-- The `*` goes by the figures as typed, with no rounding, and by a default height of exactly 5/6 of the
+- The `*` and the limit on flatness go by the figures as typed, with no rounding, and by a default height of exactly 5/6 of the
   diameter. A figure of more than 15 digits counts as the nearest 64-bit number prints. The mark's
   footnote is printed once, before any other.
 - Light that comes through a cylinder's flat upper edge leaves by the top, and light that comes through

@@ -69,6 +69,9 @@ fairly. A cylinder's glow is what comes through its curved side, including the b
 leaves by the top through the opening or the wall's flat upper edge, and by the base through the
 underside. None of it returns.
 
+A cylinder's diameter can't be more than 100 times its height, since a flatter dish's evenness would be
+false. One that's exactly on that limit, as you typed it, is accepted.
+
 There's no refraction or surface reflection, there's no candle, and the table reflects nothing. The two
 materials are made up. For a real one, give its *reduced* scattering coefficient.
 
@@ -84,9 +87,8 @@ Rounding and sampling leave small errors that more photons won't remove. These w
 A cylinder has three of its own:
 - If the flame all but touches both the rim and the wall, being within about 1/20,000 of the
   cylinder's size of each, a count can be out by about 3% of the photons in the densest materials.
-- In a very flat dish, few of the headings' heights lead straight to each band, so evenness can read
-  low. In a clear one, it's about 4 points low if the diameter is 300 times the height, 10 points at
-  1,000 times, and 0% at 10,000 times.
+- In a flat dish, few of the headings' heights lead straight to each band, so evenness can read low.
+  In the flattest that's allowed, it's up to about 1.5 points low.
 - No heading is within 0.3 degrees of upright, so in a long tube no light goes straight to an end that's
   over 90 diameters from the flame. That's under one photon in 100,000.
 

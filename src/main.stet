@@ -2,7 +2,7 @@ import cli
 import io
 import ./doubling { Walk }
 import ./model
-import ./outline { Outline }
+import ./outline { Outline, as_typed }
 import ./swarm
 import ./plain
 import ./report
@@ -103,14 +103,22 @@ fn Options.lantern(self, wall: F64) -> Scene {
   }
 }
 
+// These are exact, and in an Outline's units.
+spec fn Options.typed_height(self) -> Int {
+  if @height is some(height) { as_typed(height) } else { as_typed(@diameter) / 6 * 5 }
+}
+
+spec fn Options.is_too_flat(self) -> Bool { as_typed(@diameter) > 100 * @typed_height() }
+
 spec fn Options.allows(self, wall: F64) -> Bool {
   match @shape {
     :globe => scene.is_allowed(@globe(), @chosen_material(), wall)
-    :cylinder => @cylinder(wall).is_allowed(@chosen_material(), wall)
+    :cylinder => @cylinder(wall).is_allowed(@chosen_material(), wall) and not @is_too_flat()
   }
 }
 
 spec fn Options.has_problem(self, problem: Problem, wall: F64) -> Bool {
+  if problem is :too_flat { return @shape is :cylinder and @is_too_flat() }
   match @shape {
     :globe => scene.is_true_of(problem, @globe(), @chosen_material(), wall)
     :cylinder => @cylinder(wall).has_problem(problem, @chosen_material(), wall)
@@ -184,6 +192,7 @@ fn predict(options: Options, walls: [F64]) -> List<report.Row> fails Refusal | T
   claim if options.plain { swarm.follow_each never called } else { plain.follow_each never called }
 
   // Check every thickness first, so that a mistake in the last doesn't wait for the others.
+  typed = options.outline()
   var scenes = List<Scene>()
   for done, wall in walls {
     invariant scenes.size == done and every at, each in scenes {
@@ -196,6 +205,7 @@ fn predict(options: Options, walls: [F64]) -> List<report.Row> fails Refusal | T
         and (options.shape is :cylinder or globe.height != globe.diameter or each.is_closed())
     }
 
+    if typed.is_too_flat() { fail Refusal { wall, problem: :too_flat } }
     lantern = options.lantern(wall) catch problem { fail Refusal { wall, problem } }
 
     scenes.push(lantern)
@@ -219,7 +229,6 @@ fn predict(options: Options, walls: [F64]) -> List<report.Row> fails Refusal | T
     model.every_photon_is_counted(each, scenes[at], options.batch_for(scenes[at]))
   }
 
-  typed = options.outline()
   List.filled_by(walls.size, at => {
     report.Row { wall: walls[at], is_sealed: typed.is_sealed_by(walls[at]), counts: counts[at] }
   })

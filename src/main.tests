@@ -481,3 +481,37 @@ fn evenness(bands: [F64]) -> F64 {
   sorted = bands.sorted_by(light => light)
   100.0 * sorted[0] / sorted[sorted.size - 1]
 }
+
+test "a dish that's just 100 times as wide as it's high is accepted" with scenarios {
+  with_tool(() => {
+    dish = "--shape cylinder --diameter 29 --height 0.29 --flame 0.15 --base 0.05"
+    run = run_command("{dish} --scattering 0 --absorption 0 --seed 1 --photons 600 1")
+    expect run == rough_table("""
+      wall mm  brightness  evenness  bottom..rim  escaped  (by top)  (by base)  absorbed  cut off  mean steps
+            1        1.0%     ~0.0%     ·▄▄█··█·      600       293        301         0        0         1.0
+      """)
+  })
+}
+
+test "only a cylinder is too flat, and just when it's past the limit as typed" (
+  height: Units,
+  exponent: Exponent,
+) with scenarios {
+  with_tool(() => {
+    (shape, nudge) = (each(Shape.all), each(-1, 0, 1))
+    size = "--diameter {nudged(height, exponent + 2, nudge)} --height {height}e{exponent}"
+    (flame, wall) = ("{5 * height}e{exponent - 1}", "{height}e{exponent - 1}")
+    run = run_command("{one_clear_photon} --shape {shape} {size} --flame {flame} {wall}")
+    is_too_flat = shape is :cylinder and nudge > 0
+    expect run.exit_code == (if is_too_flat { 2 } else { 0 })
+    expect run.stderr.contains("100 times") == is_too_flat
+  })
+}
+
+test "a dish is refused for being flat before it's refused for its flame" with scenarios {
+  with_tool(() => {
+    flame = each("", " --flame 0", " --flame 0.9999", " --flame 1")
+    expect run_command("--shape cylinder --height 1{flame} 0.1")
+      == refusal("can't try a wall of 0.1 mm: the diameter can't be more than 100 times the height")
+  })
+}

@@ -8,7 +8,14 @@ import ./scene { Shape }
 pub data Outline { shape: Shape, diameter: big.Integer, height: big.Integer }
 
 // This goes by the digits that the float prints as. Up to 15 of them, those are what was typed.
+pub spec fn as_typed(mm: F64) -> Int {
+  (digits, exponent) = mm.decimal_digits() else return 0
+  6 * digits * big.power(10, exponent + 400)
+}
+
 fn sixths_of(mm: F64, sixths: Int) -> big.Integer {
+  claim 6 * result.value() == sixths * as_typed(mm)
+
   (digits, exponent) = mm.decimal_digits() else panic("an option's number is finite")
   big.Integer.from_int(10).pow(exponent + 400).mul_int(sixths * digits)
 }
@@ -27,4 +34,10 @@ pub fn Outline.new(shape: Shape, diameter: F64, height: F64?) -> Outline {
 pub fn Outline.is_sealed_by(self, wall: F64) -> Bool {
   cap = @diameter.sub(@height)
   @shape is :globe and not cap.is_zero() and exact(wall).compare(cap) >= 0
+}
+
+// In a flatter dish, too few of the headings lead to each band to judge evenness. A height of 0 or
+// less has a refusal of its own.
+pub fn Outline.is_too_flat(self) -> Bool {
+  @shape is :cylinder and @height.sign() > 0 and @diameter.compare(@height.mul_int(100)) > 0
 }

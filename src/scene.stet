@@ -35,6 +35,7 @@ pub table Problem  | message: Str {
   side_too_thin    | "the wall must be at least 1/200,000 of both the diameter and the height"
   base_too_thin    | "the base must be at least 1/200,000 of both the diameter and the height"
   flame_not_in_cup | "the flame must be above the base and below the rim"
+  too_flat         | "the diameter can't be more than 100 times the height"
 }
 
 // In the same units as a Scene. z points up.
@@ -96,6 +97,7 @@ pub spec fn is_true_of(problem: Problem, globe: Globe, material: Material, wall:
     :no_hollow => not (wall < globe.diameter - wall)
     :flame_outside => not (wall < globe.flame < min(globe.diameter - wall, globe.height))
     :no_height | :cup_too_dense | :side_too_thin | :base_too_thin | :flame_not_in_cup => false
+    :too_flat => false  // An Outline decides this.
   }
 }
 
@@ -215,6 +217,7 @@ pub spec fn Cylinder.has_problem(self, problem: Problem, material: Material, wal
     :no_hollow => not (wall < @diameter - wall)
     :flame_not_in_cup => not (@base < @flame < @height)
     :bad_height | :cap_too_thin | :too_dense | :wall_too_thin | :flame_outside => false
+    :too_flat => false  // An Outline decides this.
   }
 }
 

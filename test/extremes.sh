@@ -28,7 +28,7 @@ awk 'FNR == 2 { brightness[++n] = $2 + 0 }
   END { gap = brightness[1] - brightness[2]; exit n != 2 || gap > 0.25 || gap < -0.25 }' coarse fine
 
 # A cup, a needle and a saucer, in each layout of the lanes.
-for size in "--height 120" "--diameter 0.01 --height 120 --flame 60" "--height 0.01 --flame 0.005"; do
+for size in "--height 120" "--diameter 0.01 --height 120 --flame 60" "--height 1.2 --flame 0.6"; do
   for walls in "0.0006" "0.0006 0.002" "0.001 0.002 0.003" "0.0006 0.001 0.002 0.003 0.004"; do
     fine="--shape cylinder --photons 20000 --max-steps 300 --scattering 1650 --absorption 10"
     "$PROGRAM" $fine $size $walls > lanes
