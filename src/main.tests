@@ -178,7 +178,7 @@ test "a cylinder's photons can be cut off" with scenarios {
       wall mm  brightness  evenness  bottom..rim  escaped  (by top)  (by base)  absorbed  cut off  mean steps
             3        7.8%    ~25.0%     ▄▂▃█▃▆▂▃      254       133         90         0      146        11.2
       ~ Too few photons got through to judge evenness well. Raise --photons.
-      Some photons were cut off, so the glow may be brighter. Raise --max-steps.
+      Some photons were cut off, so the glow may be brighter, and evenness may be wrong. Raise --max-steps.
 
       """
   })
@@ -296,7 +296,7 @@ test "a row that still falls short is printed, with a footnote after the others"
       wall mm  brightness  evenness  bottom..rim  photons  escaped  (by top)  absorbed  cut off  mean steps
             1       32.8%    ~18.2%     █▄▆▃▃▃▃▁      256      128        44         0      128         3.6
       ~ Too few photons got through to judge evenness well. Raise --photons.
-      Some photons were cut off, so the glow may be brighter. Raise --max-steps.
+      Some photons were cut off, so the glow may be brighter, and evenness may be wrong. Raise --max-steps.
       Eight doublings did not reach --enough. Raise --photons.
 
       """
@@ -513,5 +513,22 @@ test "a dish is refused for being flat before it's refused for its flame" with s
     flame = each("", " --flame 0", " --flame 0.9999", " --flame 1")
     expect run_command("--shape cylinder --height 1{flame} 0.1")
       == refusal("can't try a wall of 0.1 mm: the diameter can't be more than 100 times the height")
+  })
+}
+
+test "a run that's cut off warns of evenness too, and the footnotes keep their order"
+    with scenarios {
+  with_tool(() => {
+    arguments = "--diameter 24 --max-steps 30 --enough 100 --seed 10 --photons 1 4"
+    run = run_command("{arguments}{each("", " --plain")}")
+    expect run.exit_code == 0 and run.stdout == """
+      wall mm  brightness  evenness  bottom..rim  photons  escaped  (by top)  absorbed  cut off  mean steps
+           *4       14.1%    ~22.2%     █▄▄▄▂▄▄▂      256       62        26        20      174        25.5
+      * This wall seals the top, so no candle could burn inside. Lower --height.
+      ~ Too few photons got through to judge evenness well. Raise --photons.
+      Some photons were cut off, so the glow may be brighter, and evenness may be wrong. Raise --max-steps.
+      Eight doublings did not reach --enough. Raise --photons.
+
+      """
   })
 }

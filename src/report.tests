@@ -59,7 +59,7 @@ test "rows that fall short of --enough get one footnote, after the others" {
   lines = text(each(Shape.all), [bright, dim, dim, bright], enough: 6).lines()
   expect lines[5..] == [
     "~ Too few photons got through to judge evenness well. Raise --photons.",
-    "Some photons were cut off, so the glow may be brighter. Raise --max-steps.",
+    "Some photons were cut off, so the glow may be brighter, and evenness may be wrong. Raise --max-steps.",
     "Eight doublings did not reach --enough. Raise --photons.",
   ]
 }
