@@ -13,6 +13,7 @@ fn column(arguments: Str, at: Int) -> List<Text> {
 
 const wall_column = 0
 const brightness_column = 1
+const evenness_column = 2
 const escaped_column = 4
 const top_column = 5
 const absorbed_column = 6
@@ -530,5 +531,20 @@ test "a run that's cut off warns of evenness too, and the footnotes keep their o
       Eight doublings did not reach --enough. Raise --photons.
 
       """
+  })
+}
+
+test "a figure that the step limit has changed is named in the footnote on --max-steps" (
+  max_steps: Percent,
+  seed: u64,
+) with scenarios {
+  with_tool(() => {
+    lantern = "--shape {each(Shape.all)} --photons 40 --seed {seed} 2"
+    limited = "{lantern} --max-steps {max_steps}"
+    (at, figure) = each((brightness_column, "glow"), (evenness_column, "evenness"))
+    if column(limited, at) == column(lantern, at) { return }
+
+    lines = run_command(limited).stdout.lines()
+    expect lines.any(line => line.contains("--max-steps") and line.contains(figure))
   })
 }
