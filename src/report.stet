@@ -90,7 +90,8 @@ pub fn text(shape: Shape, rows: [Row], enough: Int? = none) -> Text {
   }
 
   if rows.any(row => row.counts.cut_off > 0) {
-    output.add("Some photons were cut off, so the glow may be brighter. Raise --max-steps.\n")
+    output.add("Some photons were cut off, so the glow may be brighter, and evenness may be wrong.")
+    output.add(" Raise --max-steps.\n")
   }
 
   if enough is some(wanted) and rows.any(row => row.counts.falls_short(wanted)) {
