@@ -548,3 +548,15 @@ test "a figure that the step limit has changed is named in the footnote on --max
     expect lines.any(line => line.contains("--max-steps") and line.contains(figure))
   })
 }
+
+const near_top =
+  "the flame must be at least 1/1,000 of the diameter below the rim and the hollow's top"
+
+// The light that left by these tops was 1.4 and 0.2 points short.
+test "a flame just under the top gets no numbers" with scenarios {
+  with_tool(() => {
+    (globe, wall) = each(("--height 112 --flame 111.999997", 8), ("--height 119 --flame 118.95", 1))
+    expect run_command("{globe} --scattering 0 --absorption 1666 --photons 200 {wall}")
+      == refusal("can't try a wall of {wall} mm: {near_top}")
+  })
+}
