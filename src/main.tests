@@ -443,6 +443,19 @@ fn clear_glow(lantern: Scene) -> [Int; scene.band_count] {
   glow
 }
 
+const clear_cup = Options {
+  walls: [],
+  shape: :cylinder,
+  scattering: 0.0,
+  absorption: 0.0,
+  height: 100.0,
+  flame: none,
+  base: 0.5,
+  photons: 1,
+  enough: none,
+  plain: false,
+}
+
 type Flatness = Int where 1 <= it <= 20_000
 type Percent = Int where 1 <= it <= 99
 
@@ -452,20 +465,7 @@ test "a clear cylinder that gets numbers has an evenness within 1.5 points of th
   flame: Percent,
 ) {
   diameter = 100.0 * each(F64(flatness), F64(flatness) / 200.0)
-  options = Options {
-    walls: [],
-    shape: :cylinder,
-    scattering: 0.0,
-    absorption: 0.0,
-    diameter,
-    height: 100.0,
-    flame: F64(flame),
-    base: 0.5,
-    photons: 1,
-    enough: none,
-    plain: false,
-  }
-
+  options = Options { ..clear_cup, diameter, flame: F64(flame) }
   wall = diameter / 10.0
   _ = predict(options, [wall]) catch _ { return }
   glow = clear_glow(options.lantern(wall)).map(count => F64(count))
@@ -559,4 +559,51 @@ test "a flame just under the top gets no numbers" with scenarios {
     expect run_command("{globe} --scattering 0 --absorption 1666 --photons 200 {wall}")
       == refusal("can't try a wall of {wall} mm: {near_top}")
   })
+}
+
+// How far a flight from the flame goes before it's at this radius, in millimeters.
+fn Options.distance_to(self, radius: F64, up: F64) -> F64 {
+  across_squared = 1.0 - up * up
+  if @shape is :cylinder { return radius / across_squared.sqrt() }
+
+  off_center = @flame_height() - @diameter / 2.0
+  (radius * radius - off_center * off_center * across_squared).sqrt() - off_center * up
+}
+
+type Closeness = Int where 0 <= it <= 70
+
+// README.md gives this error. The flame is from 1 mm to 1e-7 mm under the rim, where a globe's wall
+// just closes, or a cylinder's is about as near. Both counts use the same draws, so there's no
+// noise.
+test "a flame that gets numbers sends light by the top to within 0.25 points of Beer-Lambert" (
+  closeness: Closeness,
+  thickness: Percent,
+) {
+  gap = F64(10.0).pow(-F64(closeness) / 10.0)
+  dense_cup = Options { ..clear_cup, absorption: 1666.0, flame: 100.0 - gap }
+  globe_wall = F64(thickness) / 2.0
+  height = 120.0 - globe_wall
+  (options, wall) = each(
+    (Options { ..dense_cup, shape: :globe, base: none, height, flame: height - gap }, globe_wall),
+    (dense_cup, 60.0 - gap * F64(thickness) / 50.0),
+  )
+
+  _ = predict(options, [wall]) catch _ { return }
+  lantern = options.lantern(wall)
+  flame = scene.Point { x: 0.0, y: 0.0, z: lantern.flame }
+  var surplus = 0
+  for rising in 32_768..65_536 {
+    heading = chance.direction(u32(rising) << 16)
+    free_paths = chance.free_paths(u32(rising) *% 0x9e37_79b9)
+    landing = plain.fly_in(lantern, flame, heading, free_paths * lantern.mean_free_path)
+    if landing.at.z > lantern.rim { surplus += 1 }
+
+    to_rim = gap / heading.z
+    in_wall = to_rim - options.distance_to(60.0 - wall, heading.z)
+    if to_rim < options.distance_to(60.0, heading.z) and in_wall * 1666.0 < free_paths {
+      surplus -= 1
+    }
+  }
+
+  expect 100.0 * F64(surplus.abs()) / 65_536.0 <= 0.25
 }
