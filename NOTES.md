@@ -39,9 +39,12 @@ These cover globes and cylinders alike.
   eight.
 - A height equal to the diameter makes a closed globe, and no light leaves that by the top. A
   cylinder is always open.
-- The `*` and the limit on flatness go by the figures as typed, with no rounding, and by a default height of exactly 5/6 of the
-  diameter. A figure of more than 15 digits counts as the nearest 64-bit number prints. The mark's
-  footnote is printed once, before any other.
+- The `*`, the limit on flatness and the flame's limit of 1/1,000 go by the figures as typed, with no
+  rounding, and by a default height and flame of exactly 5/6 and 1/3 of the diameter. A figure of more
+  than 15 digits is first rounded to a 64-bit number, and counts as that number prints.
+- The footnote for `*` is printed once, before any other.
+- A flame that's outside the hollow, or at or above the rim, is refused for that, and not for the limit
+  of 1/1,000. That limit holds in a closed globe too.
 - Light that comes through a cylinder's flat upper edge leaves by the top, and light that comes through
   the outer edge of its base is glow.
 - Evenness is marked `~` if the brightest band has fewer than 1,000 photons, and is `-` if no light

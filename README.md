@@ -69,24 +69,35 @@ fairly. A cylinder's glow is what comes through its curved side, including the b
 leaves by the top through the opening or the wall's flat upper edge, and by the base through the
 underside. None of it returns.
 
-A cylinder's diameter can't be more than 100 times its height, since a flatter dish's evenness would be
-false. One that's exactly on that limit, as you typed it, is accepted.
-
 There's no refraction or surface reflection, there's no candle, and the table reflects nothing. The two
 materials are made up. For a real one, give its *reduced* scattering coefficient.
 
+### Limits on the shape
+Past these two limits the answers would be wrong, so the run is refused, with a reason, exit code 2 and
+no table, even if only one wall is at fault. A figure that's exactly on a limit, as you typed it, is
+accepted.
+- A cylinder's diameter can't be more than 100 times its height.
+- The flame must be at least 1/1,000 of the lantern's size below the rim, and as far below the top of a
+  globe's hollow, which is at the diameter minus the wall. The size is the larger of the diameter and
+  the height.
+
 ### How exact it is
-Rounding and sampling leave small errors that more photons won't remove. These were measured:
-- A wall or a base near the thinnest that's allowed can put brightness, or another count, 0.2 points
-  out. If the flame all but touches a globe's wall of a few times that or less, a count can be out by
-  about 1% of the photons.
+Rounding and sampling leave small errors that more photons won't remove. These were measured
+within the limits above, and a point is 1% of the photons or of evenness:
+- A wall or a base near the thinnest that's allowed can put brightness, or another count, about 0.2
+  points out.
+- In the densest materials, a flame near the highest that's allowed can put the light by the top, and
+  what's absorbed, about 0.2 points out. That's in a globe whose wall just closes over the top, or
+  nearly does.
+- If the flame all but touches the bottom of a globe's hollow, being within a millionth of the diameter,
+  those counts can be about 0.7 points out in the densest materials. It's worst in a shallow bowl.
 - Headings have 65,536 heights, so the light that goes straight from the flame to an opening or a band
   can be out by about one photon in 100,000. For a pinhole, that may be all of its light.
 - No flight uses up more than 16.6 mean free paths, which about one in 17 million should.
+- Flights have 8 million lengths, so what a nearly clear wall absorbs can be out by about one photon in
+  17 million. That may be all of it.
 
-A cylinder has three of its own:
-- If the flame all but touches both the rim and the wall, being within about 1/20,000 of the
-  cylinder's size of each, a count can be out by about 3% of the photons in the densest materials.
+A cylinder has two of its own:
 - In a flat dish, few of the headings' heights lead straight to each band, so evenness can read low.
   In the flattest that's allowed, it's up to about 1.5 points low.
 - No heading is within 0.3 degrees of upright, so in a long tube no light goes straight to an end that's

@@ -66,7 +66,7 @@ Options is cli.Cli {
 fn Options.rim_height(self) -> F64 { @height else (@diameter / 6.0 * 5.0) }
 fn Options.flame_height(self) -> F64 { @flame else (@diameter / 3.0) }
 
-fn Options.outline(self) -> Outline { Outline(@shape, @diameter, @height) }
+fn Options.outline(self) -> Outline { Outline(@shape, @diameter, @height, @flame) }
 
 fn Options.globe(self) -> Globe {
   Globe { diameter: @diameter, height: @rim_height(), flame: @flame_height() }
@@ -108,20 +108,34 @@ spec fn Options.typed_height(self) -> Int {
   if @height is some(height) { as_typed(height) } else { as_typed(@diameter) / 6 * 5 }
 }
 
+spec fn Options.typed_flame(self) -> Int {
+  if @flame is some(flame) { as_typed(flame) } else { as_typed(@diameter) / 3 }
+}
+
 spec fn Options.is_too_flat(self) -> Bool { as_typed(@diameter) > 100 * @typed_height() }
 
+spec fn Options.is_flame_clear_of(self, top: Int) -> Bool {
+  1000 * (top - @typed_flame()) >= max(as_typed(@diameter), @typed_height())
+}
+
+spec fn Options.is_flame_clear(self, wall: F64) -> Bool {
+  @is_flame_clear_of(@typed_height())
+    and (@shape is :cylinder or @is_flame_clear_of(as_typed(@diameter) - as_typed(wall)))
+}
+
 spec fn Options.allows(self, wall: F64) -> Bool {
-  match @shape {
+  @is_flame_clear(wall) and match @shape {
     :globe => scene.is_allowed(@globe(), @chosen_material(), wall)
     :cylinder => @cylinder(wall).is_allowed(@chosen_material(), wall) and not @is_too_flat()
   }
 }
 
 spec fn Options.has_problem(self, problem: Problem, wall: F64) -> Bool {
-  if problem is :too_flat { return @shape is :cylinder and @is_too_flat() }
-  match @shape {
-    :globe => scene.is_true_of(problem, @globe(), @chosen_material(), wall)
-    :cylinder => @cylinder(wall).has_problem(problem, @chosen_material(), wall)
+  match (@shape, problem) {
+    (:cylinder, :too_flat) => @is_too_flat()
+    (:globe, :flame_near_top) | (:cylinder, :flame_near_rim) => not @is_flame_clear(wall)
+    (:globe, _) => scene.is_true_of(problem, @globe(), @chosen_material(), wall)
+    (:cylinder, _) => @cylinder(wall).has_problem(problem, @chosen_material(), wall)
   }
 }
 
@@ -207,6 +221,10 @@ fn predict(options: Options, walls: [F64]) -> List<report.Row> fails Refusal | T
 
     if typed.is_too_flat() { fail Refusal { wall, problem: :too_flat } }
     lantern = options.lantern(wall) catch problem { fail Refusal { wall, problem } }
+    if typed.is_flame_too_high(wall) {
+      problem: Problem = if options.shape is :globe { :flame_near_top } else { :flame_near_rim }
+      fail Refusal { wall, problem }
+    }
 
     scenes.push(lantern)
   }

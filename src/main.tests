@@ -53,10 +53,9 @@ test "the shape and the step limit can be chosen" with scenarios {
   })
 }
 
-// With this seed, rounding puts one photon a hair above the globe as it leaves.
 test "no light leaves a closed globe by the top" with scenarios {
   with_tool(() => {
-    closed = "--height 120 --flame 119.9649 --scattering 100 --absorption 0 0.035"
+    closed = "--height 120 --flame 119.845 --scattering 100 --absorption 0 0.035"
     walk = each("", " --plain")
     expect column("--photons 200 --seed 13941 {closed}{walk}", top_column) == ["0"]
   })
@@ -606,4 +605,63 @@ test "a flame that gets numbers sends light by the top to within 0.25 points of 
   }
 
   expect 100.0 * F64(surplus.abs()) / 65_536.0 <= 0.25
+}
+
+test "a flame that's too near the hollow's top in just one wall gets no table" with scenarios {
+  with_tool(() => {
+    expect run_command("--height 118 --flame 111.9 2 8")
+      == refusal("can't try a wall of 8 mm: {near_top}")
+  })
+}
+
+test "a flame that's just 1/1,000 of the size under the rim is accepted" with scenarios {
+  with_tool(() => {
+    run = run_command("--diameter 100 --height 80 --flame 79.9 --seed 3 --photons 100 2")
+    expect run == rough_table("""
+      wall mm  brightness  evenness  bottom..rim  escaped  (by top)  absorbed  cut off  mean steps
+            2       35.0%    ~11.1%     ▄▅▃▁▁▄▆█       99        64         1        0        12.3
+      """)
+  })
+}
+
+// The length of one part of a lantern, in units.
+type Scale = Int where 1 <= it <= 300
+
+test "a flame is too near the top just when it's past the limit as typed" (
+  scale: Scale,
+  exponent: Exponent,
+) with scenarios {
+  with_tool(() => {
+    // Each lantern's size is 3000 parts, so a flame may come within 3 of its top.
+    (shape, diameter, height, wall, top) = each<(Shape, Int, Int?, Int, Int)>(
+      (:globe, 3000, 2100, 800, 2100),
+      (:globe, 3000, 2900, 700, 2300),
+      (:globe, 3000, 3000, 1, 2999),
+      (:globe, 3000, none, 10, 2500),
+      (:cylinder, 3000, 70, 10, 70),
+      (:cylinder, 3000, none, 1400, 2500),
+      (:cylinder, 700, 3000, 300, 3000),
+    )
+
+    nudge = each(-1, 0, 1)
+    var lantern = "--shape {shape} --diameter {diameter * scale}e{exponent}"
+    if height is some(parts) { lantern.add(" --height {parts * scale}e{exponent}") }
+    lantern.add(" --flame {nudged((top - 3) * scale, exponent, nudge)}")
+    run = run_command("{one_clear_photon} {lantern} {wall * scale}e{exponent}")
+    expect run.exit_code == (if nudge > 0 { 2 } else { 0 })
+    expect run.stderr.contains("1/1,000") == (nudge > 0)
+  })
+}
+
+test "the default flame is exactly a third of the diameter, for the limit on it" (
+  scale: Scale,
+  exponent: Exponent,
+) with scenarios {
+  with_tool(() => {
+    nudge = each(-1, 0, 1)
+    size = "--diameter {3000 * scale}e{exponent} --height {nudged(1003 * scale, exponent, nudge)}"
+    run = run_command("{one_clear_photon} --shape {each(Shape.all)} {size} {scale}e{exponent}")
+    expect run.exit_code == (if nudge < 0 { 2 } else { 0 })
+    expect run.stderr.contains("1/1,000") == (nudge < 0)
+  })
 }

@@ -5,7 +5,7 @@ import ./scene { Shape }
 
 // Lengths are in sixths of 1e-400 mm. Any float's digits are a whole number of those, and so are
 // the defaults.
-pub data Outline { shape: Shape, diameter: big.Integer, height: big.Integer }
+pub data Outline { shape: Shape, diameter: big.Integer, height: big.Integer, flame: big.Integer }
 
 // This goes by the digits that the float prints as. Up to 15 of them, those are what was typed.
 pub spec fn as_typed(mm: F64) -> Int {
@@ -22,11 +22,12 @@ fn sixths_of(mm: F64, sixths: Int) -> big.Integer {
 
 fn exact(mm: F64) -> big.Integer { sixths_of(mm, 6) }
 
-pub fn Outline.new(shape: Shape, diameter: F64, height: F64?) -> Outline {
+pub fn Outline.new(shape: Shape, diameter: F64, height: F64?, flame: F64?) -> Outline {
   Outline {
     shape,
     diameter: exact(diameter),
     height: if height is some(typed) { exact(typed) } else { sixths_of(diameter, 5) },
+    flame: if flame is some(typed) { exact(typed) } else { sixths_of(diameter, 2) },
   }
 }
 
@@ -40,4 +41,22 @@ pub fn Outline.is_sealed_by(self, wall: F64) -> Bool {
 // less has a refusal of its own.
 pub fn Outline.is_too_flat(self) -> Bool {
   @shape is :cylinder and @height.sign() > 0 and @diameter.compare(@height.mul_int(100)) > 0
+}
+
+// From any nearer the top, so much light grazes the wall there that rounding would skew the counts.
+pub fn Outline.is_flame_too_high(self, wall: F64) -> Bool {
+  top = match @shape {
+    :globe => lesser(@height, @diameter.sub(exact(wall)))
+    :cylinder => @height
+  }
+
+  top.sub(@flame).mul_int(1000).compare(greater(@diameter, @height)) < 0
+}
+
+fn lesser(a: big.Integer, b: big.Integer) -> big.Integer {
+  if a.compare(b) < 0 { a } else { b }
+}
+
+fn greater(a: big.Integer, b: big.Integer) -> big.Integer {
+  if a.compare(b) > 0 { a } else { b }
 }

@@ -36,6 +36,8 @@ pub table Problem  | message: Str {
   base_too_thin    | "the base must be at least 1/200,000 of both the diameter and the height"
   flame_not_in_cup | "the flame must be above the base and below the rim"
   too_flat         | "the diameter can't be more than 100 times the height"
+  flame_near_top   | "the flame must be at least 1/1,000 of the diameter below the rim and the hollow's top"
+  flame_near_rim   | "the flame must be below the rim by at least 1/1,000 of both the diameter and the height"
 }
 
 // In the same units as a Scene. z points up.
@@ -97,7 +99,7 @@ pub spec fn is_true_of(problem: Problem, globe: Globe, material: Material, wall:
     :no_hollow => not (wall < globe.diameter - wall)
     :flame_outside => not (wall < globe.flame < min(globe.diameter - wall, globe.height))
     :no_height | :cup_too_dense | :side_too_thin | :base_too_thin | :flame_not_in_cup => false
-    :too_flat => false  // An Outline decides this.
+    :too_flat | :flame_near_top | :flame_near_rim => false  // An Outline decides these.
   }
 }
 
@@ -217,7 +219,7 @@ pub spec fn Cylinder.has_problem(self, problem: Problem, material: Material, wal
     :no_hollow => not (wall < @diameter - wall)
     :flame_not_in_cup => not (@base < @flame < @height)
     :bad_height | :cap_too_thin | :too_dense | :wall_too_thin | :flame_outside => false
-    :too_flat => false  // An Outline decides this.
+    :too_flat | :flame_near_top | :flame_near_rim => false  // An Outline decides these.
   }
 }
 

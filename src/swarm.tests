@@ -76,6 +76,13 @@ test "lanes give the plain counts where rounding decides which side of a surface
   _ = check(lanterns, Batch { seed: 11, count: 3000, max_steps: 1000 })
 }
 
+// With this seed, rounding puts one photon a hair above the globe as it leaves.
+test "no light leaves a closed globe by the top, even from a flame that all but touches it" {
+  closed = Globe { diameter: 120.0, height: 120.0, flame: 119.9649 }
+  lanterns = sweep(closed, Material { scattering: 100.0, absorption: 0.0 }, [0.035])
+  expect check(lanterns, Batch { seed: 13_941, count: 200, max_steps: 100_000 })[0].out_the_top == 0
+}
+
 // The plain walk would give the same counts, so no other test would notice the time that it took.
 test "the lanes don't leave an ordinary or a very thin wall to the plain walk" {
   (material, wall) = each((wax, 3.0), (Material { scattering: 2000.0, absorption: 0.0 }, 0.0005))
