@@ -665,3 +665,12 @@ test "the default flame is exactly a third of the diameter, for the limit on it"
     expect run.stderr.contains("1/1,000") == (nudge < 0)
   })
 }
+
+test "a refusal about the default flame says where it is, and names --flame" with scenarios {
+  with_tool(() => {
+    reason = "the flame must be above the base and below the rim"
+    advice = "Without --flame, it's a third of the diameter above the table, at about 66.7 mm"
+    expect run_command("--shape cylinder --diameter 200 --height 60 2")
+      == refusal("can't try a wall of 2 mm: {reason}. {advice}")
+  })
+}
