@@ -674,3 +674,26 @@ test "a refusal about the default flame says where it is, and names --flame" wit
       == refusal("can't try a wall of 2 mm: {reason}. {advice}")
   })
 }
+
+type Length = Int where 0 <= it <= 12
+
+// The default flame is at 3.333 in these units, so a rim at 3.34 is above it, but too near.
+test "any refusal about the flame gives its height and --flame, just when that wasn't given" (
+  height: Length,
+  wall: Length,
+  exponent: Exponent,
+) with scenarios {
+  with_tool(() => {
+    size = "--diameter 10e{exponent} --height {each("{height}", "3.34")}e{exponent}"
+    flame = each("", " --flame 3.335e{exponent}")
+    lantern = "{one_clear_photon} --shape {each(Shape.all)} {size}{flame} {wall}e{exponent}"
+    reason = run_command(lantern).stderr
+    needs_advice = flame == "" and reason.contains("flame")
+    expect reason.contains("--flame") == needs_advice
+    if not needs_advice { return }
+
+    third = F64.from_decimal(10, exponent) / 3.0
+    numbers = reason.words().filter_map(word => word.to_float())
+    expect numbers.any(mm => (mm - third).abs() <= third / 200.0)
+  })
+}
