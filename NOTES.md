@@ -17,6 +17,7 @@ These cover globes and cylinders alike.
 6. With `--enough`, a row's figures are exactly those that I get without it, by giving the number in
    its `photons` column as `--photons`.
 7. A globe's row is marked `*` exactly when its wall closes a top that I asked to have open.
+8. A refusal's reason is true of the lantern that I asked for.
 
 ## Other rules
 - A globe's wall must be at least 1/200,000 of the diameter. So must the mean distance between
@@ -27,6 +28,8 @@ These cover globes and cylinders alike.
   larger of its diameter and height, and again the limit itself is accepted. Its flame must be strictly
   above the base and below the rim, and its wall must leave a hollow.
 - A cylinder that's too flat is refused for that before anything else, unless its height isn't above 0.
+- A refusal gives the default flame's height to a tenth of a millimeter, or to three digits if it's under
+  10 mm.
 - `--base` is refused for a globe. Without it, each row of a cylinder has a base as thick as its wall.
 - The chance that a collision absorbs a photon is rounded to a multiple of 2^-31, so one that's
   under about 2e-10 counts as none. To keep that from adding up, `--max-steps` can't be above

@@ -81,6 +81,9 @@ accepted.
   globe's hollow, which is at the diameter minus the wall. The size is the larger of the diameter and
   the height.
 
+Without `--flame`, the flame is a third of the diameter above the table, which is too high for a low
+cup. A refusal about it then gives its height, and names `--flame`.
+
 ### How exact it is
 Rounding and sampling leave small errors that more photons won't remove. These were measured
 within the limits above, and a point is 1% of the photons or of evenness:

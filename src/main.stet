@@ -1,5 +1,6 @@
 import cli
 import io
+import printf
 import ./doubling { Walk }
 import ./model
 import ./outline { Outline, as_typed }
@@ -264,12 +265,25 @@ pub proof fn a_row_can_be_repeated(options: Options, walls: [F64], at: Size, pho
   }
 }
 
+fn Options.explain(self, refusal: Refusal) -> Text {
+  reason = "can't try a wall of {refusal.wall} mm: {refusal.problem.message}"
+  if @flame is not none or not refusal.problem.is_about_flame() { return reason }
+
+  place = "a third of the diameter above the table, at about {roughly(@flame_height())} mm"
+  "{reason}. Without --flame, it's {place}"
+}
+
+// Gives a tenth of a millimeter, or three digits of a length that's too small for that.
+fn roughly(mm: F64) -> Text {
+  if mm >= 10.0 { "{mm.round_to(1)}" } else { printf.format_double(mm, 'g', 3) }
+}
+
 fn main() -> u8 {
   options = cli.read<Options>("lantern") catch e { return cli.report(e) }
   walls = if options.walls.is_empty() { default_walls } else { options.walls }
   rows = predict(options, walls) catch e {
     reason = match e {
-      Refusal(refusal) => "can't try a wall of {refusal.wall} mm: {refusal.problem.message}"
+      Refusal(refusal) => options.explain(refusal)
       TooFaint(_) => too_faint_reason
     }
 

@@ -202,10 +202,11 @@ test "a cylinder's row doesn't depend on the other walls" with scenarios {
 test "a cylinder's mistake gets a reason and no numbers, even in just one wall" with scenarios {
   with_tool(() => {
     too_fine = "must be at least 1/200,000 of both the diameter and the height"
+    default_flame = "Without --flame, it's a third of the diameter above the table, at about 40 mm"
     (arguments, reason) = each(
       ("--flame 6 2 6", "6 mm: the flame must be above the base and below the rim"),
       ("--flame 100 2", "2 mm: the flame must be above the base and below the rim"),
-      ("--base 40 2", "2 mm: the flame must be above the base and below the rim"),
+      ("--base 40 2", "2 mm: the flame must be above the base and below the rim. {default_flame}"),
       ("--diameter 50 --height 400 0.0019", "0.0019 mm: the wall {too_fine}"),
       ("--base 0 2", "2 mm: the base {too_fine}"),
       ("--height 100000 2", "2 mm: the mean free path {too_fine}"),

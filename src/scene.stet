@@ -40,6 +40,10 @@ pub table Problem  | message: Str {
   flame_near_rim   | "the flame must be below the rim by at least 1/1,000 of both the diameter and the height"
 }
 
+pub fn Problem.is_about_flame(self) -> Bool {
+  self is :flame_outside | :flame_not_in_cup | :flame_near_top | :flame_near_rim
+}
+
 // In the same units as a Scene. z points up.
 pub data Point { x: F32, y: F32, z: F32 }
 
