@@ -139,6 +139,8 @@ Proved for both shapes, for every lantern, seed, number of photons and step limi
 - In both walks, a material that absorbs nothing never records an absorption.
 - If any wall is refused, no wall gets counts. The refusal picks a wall that you listed, and a problem
   that it really has.
+- A row is flagged for the `*` just when it's a globe's, the height isn't the diameter, and the wall is at
+  least the diameter minus the height, with no rounding.
 - The chance of absorption is rounded by at most 0.03% of itself, or else by so little that it adds up
   to at most 0.03 points within the step limit. A run is refused if its absorption is too faint for
   its step limit, even if the rules below accept its lantern. What counts as too faint is only tested.
@@ -148,7 +150,8 @@ For a globe:
 - It's accepted just when it can be built and is within the limits on detail. That means
   that the flame is in the hollow and below the rim, the rim is no higher than the globe, no rate is
   negative, and the wall, the mean free path and any sliced-off cap are each at least 1/200,000 of
-  the diameter, give or take the rounding of those figures.
+  the diameter, give or take the rounding of those figures. The flame must also be at least 1/1,000 of
+  the diameter below the rim and the top of the hollow, with no rounding.
 - For a diameter from a nanometer to a kilometer, the lantern that's simulated is the one that was
   asked for. In 32-bit numbers, its wall, height, cap and mean free path are each within 1%, unless
   that path is over 1e30 diameters, as in a clear material. Its flame is within a ten-millionth of the
@@ -157,7 +160,8 @@ For a globe:
 For a cylinder, whose size is the larger of its diameter and height:
 - It's accepted just when its wall leaves a hollow, its flame is strictly above the base and below the
   rim, no rate is negative, and the wall, the base and the mean free path are each at least 1/200,000 of
-  its size, give or take the rounding of those figures.
+  its size, give or take the rounding of those figures. Its diameter must also be at most 100 times its
+  height, and its flame at least 1/1,000 of its size below the rim, with no rounding.
 - For a size from a nanometer to a kilometer, the cylinder that's simulated is the one that was asked
   for. In 32-bit numbers, its radius, wall, base, height and mean free path are each within 1%, unless
   that path is over 1e30 times its size. Its flame is within a ten-millionth of that size of where you
@@ -166,19 +170,22 @@ For a cylinder, whose size is the larger of its diameter and height:
 It's also proved that the SIMD loop always ends, and that `--plain` decides which walk is called.
 
 The proofs start once your options have been turned into measurements, rates, a seed and limits, and
-"asked for" means those. They stop at the counts that are handed to the table. They show that the two
-walks agree, and not that they follow the physics. The walks share their random numbers, their rule for
-a single flight and their choice of band, so a mistake in one of those would be in both.
+"asked for" means those. "With no rounding" means on the decimal digits that those measurements print as.
+The proofs stop at the counts and flags that are handed to the table. They show that the two walks agree,
+and not that they follow the physics. The walks share their random numbers, their rule for a single
+flight and their choice of band, so a mistake in one of those would be in both.
 
 Only tested, for both shapes:
 - The physics, including which way out a photon is counted under. Single flights are measured against
   the geometry, and the sampling against the library's math. The counts agree with the Beer-Lambert
   law, with solid angles and with a separately written model.
-- That 1/200,000 is coarse enough for rounding to skew the answer only a little.
+- That the limits of 1/200,000, 1/1,000 and 100 times leave only small errors.
+- That a measurement of up to 15 digits prints as you typed it, so that a tie is settled as typed.
 - Reading the options: that each sets the figure that it names, the defaults, the two materials' rates,
   refusing `--base` for a globe and refusing a bad `--enough`.
 - Working out brightness and evenness from the side's counts alone, wording and printing the table, its
-  `photons` column and its footnotes, or the refusal, and the exit code.
+  marks, its `photons` column and its footnotes, or the refusal, and the exit code. That includes which
+  of several true reasons is given, and what a refusal says about the default flame.
 - That nothing panics, and that the built program's vector instructions do what the source says.
 - That the SIMD walk does the work itself, and doesn't leave it to the plain one as described below.
 

@@ -67,7 +67,12 @@ Options is cli.Cli {
 fn Options.rim_height(self) -> F64 { @height else (@diameter / 6.0 * 5.0) }
 fn Options.flame_height(self) -> F64 { @flame else (@diameter / 3.0) }
 
-fn Options.outline(self) -> Outline { Outline(@shape, @diameter, @height, @flame) }
+fn Options.outline(self) -> Outline {
+  claim result.shape == @shape and result.diameter.value() == as_typed(@diameter)
+  claim result.height.value() == @typed_height() and result.flame.value() == @typed_flame()
+
+  Outline(@shape, @diameter, @height, @flame)
+}
 
 fn Options.globe(self) -> Globe {
   Globe { diameter: @diameter, height: @rim_height(), flame: @flame_height() }
@@ -113,7 +118,7 @@ spec fn Options.typed_flame(self) -> Int {
   if @flame is some(flame) { as_typed(flame) } else { as_typed(@diameter) / 3 }
 }
 
-spec fn Options.is_too_flat(self) -> Bool { as_typed(@diameter) > 100 * @typed_height() }
+spec fn Options.is_too_flat(self) -> Bool { 0 < 100 * @typed_height() < as_typed(@diameter) }
 
 spec fn Options.is_flame_clear_of(self, top: Int) -> Bool {
   1000 * (top - @typed_flame()) >= max(as_typed(@diameter), @typed_height())
@@ -122,6 +127,13 @@ spec fn Options.is_flame_clear_of(self, top: Int) -> Bool {
 spec fn Options.is_flame_clear(self, wall: F64) -> Bool {
   @is_flame_clear_of(@typed_height())
     and (@shape is :cylinder or @is_flame_clear_of(as_typed(@diameter) - as_typed(wall)))
+}
+
+// The top was asked to be open, and the hollow doesn't reach it.
+spec fn Options.is_sealed_by(self, wall: F64) -> Bool {
+  @shape is :globe
+    and @typed_height() != as_typed(@diameter)
+    and as_typed(@diameter) - as_typed(wall) <= @typed_height()
 }
 
 spec fn Options.allows(self, wall: F64) -> Bool {
@@ -181,6 +193,10 @@ fn predict(options: Options, walls: [F64]) -> List<report.Row> fails Refusal | T
     }
   }
 
+  claim if succeeds {
+    every at, row in result { row.is_sealed == options.is_sealed_by(walls[at]) }
+  }
+
   // No row is left short while it has a doubling to spare.
   claim if succeeds and options.enough is some(enough) {
     every row in result {
@@ -219,6 +235,8 @@ fn predict(options: Options, walls: [F64]) -> List<report.Row> fails Refusal | T
         and each.shape == options.shape
         and (options.shape is :cylinder or globe.height != globe.diameter or each.is_closed())
     }
+
+    invariant every at in 0..done { options.allows(walls[at]) }
 
     if typed.is_too_flat() { fail Refusal { wall, problem: :too_flat } }
     lantern = options.lantern(wall) catch problem { fail Refusal { wall, problem } }
