@@ -1,7 +1,8 @@
 # Notes
 
 ## Open questions
-None.
+- Is a limit of 100 times the height tight enough? A clear dish that's just within it can still read
+  2.5 points low in evenness. The limit is as the owner gave it, and README.md lists that error.
 
 ## Rules that must always hold
 These cover globes and cylinders alike.
@@ -28,8 +29,8 @@ These cover globes and cylinders alike.
   larger of its diameter and height, and again the limit itself is accepted. Its flame must be strictly
   above the base and below the rim, and its wall must leave a hollow.
 - A cylinder that's too flat is refused for that before anything else, unless its height isn't above 0.
-- A refusal gives the default flame's height to a tenth of a millimeter, or to three digits if it's under
-  10 mm.
+- A refusal gives the default flame's height to a tenth of a millimeter, or to three digits if it's
+  under 10 mm.
 - `--base` is refused for a globe. Without it, each row of a cylinder has a base as thick as its wall.
 - The chance that a collision absorbs a photon is rounded to a multiple of 2^-31, so one that's
   under about 2e-10 counts as none. To keep that from adding up, `--max-steps` can't be above

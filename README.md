@@ -102,7 +102,7 @@ within the limits above, and a point is 1% of the photons or of evenness:
 
 A cylinder has two of its own:
 - In a flat dish, few of the headings' heights lead straight to each band, so evenness can read low.
-  In the flattest that's allowed, it's up to about 1.5 points low.
+  In the flattest that's allowed, it's up to 2.5 points low.
 - No heading is within 0.3 degrees of upright, so in a long tube no light goes straight to an end that's
   over 90 diameters from the flame. That's under one photon in 100,000.
 

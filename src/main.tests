@@ -459,8 +459,9 @@ const clear_cup = Options {
 type Flatness = Int where 1 <= it <= 20_000
 type Percent = Int where 1 <= it <= 99
 
-// README.md gives this error.
-test "a clear cylinder that gets numbers has an evenness within 1.5 points of the true one" (
+// README.md gives this error. In the flattest dish, 82 headings should lead to each band, but one
+// band may get 81 and another 83.
+test "a clear cylinder that gets numbers has an evenness within 2.5 points of the true one" (
   flatness: Flatness,
   flame: Percent,
 ) {
@@ -475,7 +476,13 @@ test "a clear cylinder that gets numbers has an evenness within 1.5 points of th
     .filled_by(9, edge => 12.5 * F64(edge) - F64(flame))
     .map(rise => rise / rise.hypot(diameter / 2.0))
   angles = List.filled_by(8, band => sines[band + 1] - sines[band])
-  expect (evenness(glow) - evenness(angles)).abs() <= 1.5
+  expect (evenness(glow) - evenness(angles)).abs() <= 2.5
+}
+
+// By their solid angles, these bands should each get from 103.96 to 104.04.
+test "a flat dish's bands can be one heading out in both directions" {
+  dish = Options { ..clear_cup, diameter: 7873.5, flame: 2.0 }
+  expect clear_glow(dish.lantern(787.35)) == [104, 104, 104, 105, 104, 104, 104, 103]
 }
 
 fn evenness(bands: [F64]) -> F64 {
@@ -575,7 +582,7 @@ type Closeness = Int where 0 <= it <= 70
 // README.md gives this error. The flame is from 1 mm to 1e-7 mm under the rim, where a globe's wall
 // just closes, or a cylinder's is about as near. Both counts use the same draws, so there's no
 // noise.
-test "a flame that gets numbers sends light by the top to within 0.25 points of Beer-Lambert" (
+test "a flame that gets numbers sends light by the top to within 0.2 points of Beer-Lambert" (
   closeness: Closeness,
   thickness: Percent,
 ) {
@@ -605,7 +612,7 @@ test "a flame that gets numbers sends light by the top to within 0.25 points of 
     }
   }
 
-  expect 100.0 * F64(surplus.abs()) / 65_536.0 <= 0.25
+  expect 100.0 * F64(surplus.abs()) / 65_536.0 <= 0.2
 }
 
 test "a flame that's too near the hollow's top in just one wall gets no table" with scenarios {
