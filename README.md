@@ -123,8 +123,8 @@ or four times as long.
 The long runs take about 2 MB of memory, and slow/sweep.sh checks the two globes' tables. Walls that go
 side by side wait for the slowest, so one that's far thicker than the rest is quicker in a run of its
 own. `--plain` follows the photons one by one, and takes about 30 times as long for a globe, and 10 times
-for a cylinder. A doubling for `--enough` follows only the new photons, and only through the walls that
-are still short.
+for a cylinder, though it can be faster for a few photons with very long walks. A doubling for `--enough`
+follows only the new photons, and only through the walls that are still short.
 
 ## What's proved, and what's tested
 Proved for both shapes, for every lantern, seed, number of photons and step limit, in runs that finish:
