@@ -296,7 +296,7 @@ fn roughly(mm: F64) -> Text {
   if mm >= 10.0 { "{mm.round_to(1)}" } else { printf.format_double(mm, 'g', 3) }
 }
 
-fn main() -> u8 {
+pub fn main() -> u8 {
   options = cli.read<Options>("lantern") catch e { return cli.report(e) }
   walls = if options.walls.is_empty() { default_walls } else { options.walls }
   rows = predict(options, walls) catch e {

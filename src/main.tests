@@ -1,30 +1,14 @@
 // These tests run the real main on a simulated machine.
 import server/scenarios { CommandResult, run_command }
 import ./chance
-
-fn with_tool(scene: fn()) { scenarios.run(main, autostart: false, scene) }
-
-// One column of the table that a run prints, without its heading.
-fn column(arguments: Str, at: Int) -> List<Text> {
-  run = run_command(arguments)
-  expect run.exit_code == 0 and run.stderr == ""
-  run.stdout.lines().filter(line => line.starts_with(" ")).map(line => line.words().list()[at])
-}
-
-const wall_column = 0
-const brightness_column = 1
-const evenness_column = 2
-const escaped_column = 4
-const top_column = 5
-const absorbed_column = 6
-const cut_off_column = 7
-const photons_column = 4  // Only with --enough, which moves the later ones along.
+import ./command { cells, column, expect_rough_table, expect_table, refusal, with_tool }
 
 test "it tries eight walls, unless it's given some" with scenarios {
   with_tool(() => {
-    expect column("--photons 20", wall_column) == ["1", "2", "3", "4", "5", "6", "7", "8"]
-    expect column("--photons 20 3 0.5 3", wall_column) == ["3", "0.5", "3"]
-    expect column("--photons 20 0.0006", wall_column) == ["0.0006"]
+    expect column("--photons 20", "wall mm") == ["1", "2", "3", "4", "5", "6", "7", "8"]
+    expect column("--photons 20 3 0.5 3", "wall mm") == ["3", "0.5", "3"]
+    expect column("--photons 20 0.0006", "wall mm") == ["0.0006"]
+    expect column("--photons 20 0.000625 1", "wall mm") == ["0.000625", "1"]
   })
 }
 
@@ -40,16 +24,16 @@ test "a material's rates can be replaced" with scenarios {
   with_tool(() => {
     expect run_command("--photons 200 --material porcelain 1")
       == run_command("--photons 200 --scattering 4 --absorption 0.01 1")
-    expect column("--photons 200 --absorption 0 1 8", absorbed_column) == ["0", "0"]
-    expect column("--photons 200 --scattering 0 --absorption 0 1", escaped_column) == ["200"]
+    expect column("--photons 200 --absorption 0 1 8", "absorbed") == ["0", "0"]
+    expect column("--photons 200 --scattering 0 --absorption 0 1", "escaped") == ["200"]
   })
 }
 
 test "the shape and the step limit can be chosen" with scenarios {
   with_tool(() => {
     closed = "--photons 200 --absorption 0 --diameter 50 --height 50 --flame 25"
-    expect column("{closed} 2", brightness_column) == ["100.0%"]
-    expect column("{closed} --max-steps 1 20", cut_off_column) == ["200"]
+    expect column("{closed} 2", "brightness") == ["100.0%"]
+    expect column("{closed} --max-steps 1 20", "cut off") == ["200"]
   })
 }
 
@@ -57,12 +41,8 @@ test "no light leaves a closed globe by the top" with scenarios {
   with_tool(() => {
     closed = "--height 120 --flame 119.845 --scattering 100 --absorption 0 0.035"
     walk = each("", " --plain")
-    expect column("--photons 200 --seed 13941 {closed}{walk}", top_column) == ["0"]
+    expect column("--photons 200 --seed 13941 {closed}{walk}", "(by top)") == ["0"]
   })
-}
-
-fn refusal(message: Str) -> CommandResult {
-  CommandResult { exit_code: 2, stderr: "lantern: {message}\n" }
 }
 
 // About a quarter of the light leaves by this top.
@@ -82,7 +62,7 @@ test "an absorption that's too faint for the step limit gets no numbers" with sc
     faint = "--photons 20 --scattering 1666 --absorption 3.8e-7 0.001"
     expect run_command("{faint} --max-steps {each(1_000_001, 4_294_967_295)}")
       == refusal(too_faint_reason)
-    expect column("{faint} --max-steps 1000000", escaped_column) == ["20"]
+    expect column("{faint} --max-steps 1000000", "escaped") == ["20"]
   })
 }
 
@@ -90,7 +70,7 @@ test "any step limit goes with no absorption, or with a millionth of the scatter
     with scenarios {
   with_tool(() => {
     rates = "--scattering 3 --absorption {each("0", "0.000003")}"
-    expect column("--photons 20 {rates} --max-steps 4294967295 1", escaped_column) == ["20"]
+    expect column("--photons 20 {rates} --max-steps 4294967295 1", "escaped") == ["20"]
     expect run_command("--scattering 3 --absorption 0.00000299 --max-steps 2000000").exit_code == 2
   })
 }
@@ -127,61 +107,46 @@ test "a mistake gets a reason, and no numbers" with scenarios {
   })
 }
 
-// A run with too few photons to judge evenness.
-fn rough_table(lines: Str) -> CommandResult {
-  note = "~ Too few photons got through to judge evenness well. Raise --photons."
-  CommandResult { stdout: "{lines}\n{note}\n" }
-}
-
 test "a clear cylinder's light leaves by the side, the top and the base" with scenarios {
-  with_tool(() => {
-    cup = "--shape cylinder --scattering 0 --absorption 0"
-    run = run_command("{cup}{each("", " --plain")} --photons 5000 --seed 1 2")
-    expect run == rough_table("""
-      wall mm  brightness  evenness  bottom..rim  escaped  (by top)  (by base)  absorbed  cut off  mean steps
-            2       62.4%    ~46.7%     ▆▇███▆▅▄     5000       719       1162         0        0         1.0
-      """)
-  })
+  cup = "--shape cylinder --scattering 0 --absorption 0"
+  arguments = "{cup} --photons 5000 --seed 1 2"
+  expect_rough_table(arguments, """
+    wall mm  brightness  evenness  bottom..rim  escaped  (by top)  (by base)  absorbed  cut off  mean steps
+          2       62.4%    ~46.7%     ▆▇███▆▅▄     5000       719       1162         0        0         1.0
+    """)
 }
 
 test "a cylinder may be taller than it's wide, and each row's base is as thick as its wall"
     with scenarios {
-  with_tool(() => {
-    cup = "--shape cylinder --material porcelain --diameter 70 --height 80 --flame 25"
-    run = run_command("{cup}{each("", " --plain")} --photons 150 --seed 273 1 1.5 2")
-    expect run == rough_table("""
-      wall mm  brightness  evenness  bottom..rim  escaped  (by top)  (by base)  absorbed  cut off  mean steps
-            1       50.0%    ~21.1%     ▄▅█▄▃▄▃▂      143        46         22         7        0        19.5
-          1.5       39.3%    ~25.0%     ▆▅▇█▅▄▂▃      138        57         22        12        0        36.5
-            2       32.7%    ~11.1%     ▇▄███▆▁▂      133        62         22        17        0        54.3
-      """)
-  })
+  cup = "--shape cylinder --material porcelain --diameter 70 --height 80 --flame 25"
+  arguments = "{cup} --photons 150 --seed 273 1 1.5 2"
+  expect_rough_table(arguments, """
+    wall mm  brightness  evenness  bottom..rim  escaped  (by top)  (by base)  absorbed  cut off  mean steps
+          1       50.0%    ~21.1%     ▄▅█▄▃▄▃▂      143        46         22         7        0        19.5
+        1.5       39.3%    ~25.0%     ▆▅▇█▅▄▂▃      138        57         22        12        0        36.5
+          2       32.7%    ~11.1%     ▇▄███▆▁▂      133        62         22        17        0        54.3
+    """)
 }
 
 test "--base gives every row the same base" with scenarios {
-  with_tool(() => {
-    cup = "--shape cylinder --diameter 100 --height 150 --flame 30 --base 12"
-    run = run_command("{cup}{each("", " --plain")} --photons 150 --seed 44 2 4")
-    expect run == rough_table("""
-      wall mm  brightness  evenness  bottom..rim  escaped  (by top)  (by base)  absorbed  cut off  mean steps
-            2       60.0%    ~12.0%     ▂█▆▄▄▃▁▁      137        46          1        13        0        32.3
-            4       42.0%    ~11.1%     ▂█▇▄▃▂▁▁      121        57          1        29        0        65.6
-      """)
-  })
+  cup = "--shape cylinder --diameter 100 --height 150 --flame 30 --base 12"
+  arguments = "{cup} --photons 150 --seed 44 2 4"
+  expect_rough_table(arguments, """
+    wall mm  brightness  evenness  bottom..rim  escaped  (by top)  (by base)  absorbed  cut off  mean steps
+          2       60.0%    ~12.0%     ▂█▆▄▄▃▁▁      137        46          1        13        0        32.3
+          4       42.0%    ~11.1%     ▂█▇▄▃▂▁▁      121        57          1        29        0        65.6
+    """)
 }
 
 test "a cylinder's photons can be cut off" with scenarios {
-  with_tool(() => {
-    cup = "--shape cylinder --absorption 0 --base 0.5 --max-steps 20"
-    run = run_command("{cup}{each("", " --plain")} --photons 400 --seed 1 3")
-    expect run.exit_code == 0 and run.stdout == """
-      wall mm  brightness  evenness  bottom..rim  escaped  (by top)  (by base)  absorbed  cut off  mean steps
-            3        7.8%    ~25.0%     ▄▂▃█▃▆▂▃      254       133         90         0      146        11.2
-      ~ Too few photons got through to judge evenness well. Raise --photons.
-      Some photons were cut off, so the glow may be brighter, and evenness may be wrong. Raise --max-steps.
-
-      """
-  })
+  cup = "--shape cylinder --absorption 0 --base 0.5 --max-steps 20"
+  arguments = "{cup} --photons 400 --seed 1 3"
+  expect_table(arguments, """
+    wall mm  brightness  evenness  bottom..rim  escaped  (by top)  (by base)  absorbed  cut off  mean steps
+          3        7.8%    ~25.0%     ▄▂▃█▃▆▂▃      254       133         90         0      146        11.2
+    ~ Too few photons got through to judge evenness well. Raise --photons.
+    Some photons were cut off, so the glow may be brighter, and evenness may be wrong. Raise --max-steps.
+    """)
 }
 
 test "a globe is the default shape, and its table has no column for a base" with scenarios {
@@ -234,88 +199,65 @@ test "only a cylinder has a base" with scenarios {
 }
 
 test "--enough doubles the photons until the brightest band has that many" with scenarios {
-  with_tool(() => {
-    arguments = "--seed 1 --photons 10 --enough 12 2"
-    run = run_command("{arguments}{each("", " --plain")}")
-    expect run == rough_table("""
-      wall mm  brightness  evenness  bottom..rim  photons  escaped  (by top)  absorbed  cut off  mean steps
-            2       60.6%    ~35.0%     ▇█▅▃▄▄▅▃      160      151        54         9        0        16.6
-      """)
-  })
+  arguments = "--seed 1 --photons 10 --enough 12 2"
+  expect_rough_table(arguments, """
+    wall mm  brightness  evenness  bottom..rim  photons  escaped  (by top)  absorbed  cut off  mean steps
+          2       60.6%    ~35.0%     ▇█▅▃▄▄▅▃      160      151        54         9        0        16.6
+    """)
 }
 
 test "a row that's one short of --enough is doubled" with scenarios {
-  with_tool(() => {
-    arguments = "--seed 11 --photons 50 --enough 10 1"
-    run = run_command("{arguments}{each("", " --plain")}")
-    expect run == rough_table("""
-      wall mm  brightness  evenness  bottom..rim  photons  escaped  (by top)  absorbed  cut off  mean steps
-            1       77.0%    ~33.3%     █▃▇▅▃▆▃▆      100       97        20         3        0         7.5
-      """)
-  })
+  arguments = "--seed 11 --photons 50 --enough 10 1"
+  expect_rough_table(arguments, """
+    wall mm  brightness  evenness  bottom..rim  photons  escaped  (by top)  absorbed  cut off  mean steps
+          1       77.0%    ~33.3%     █▃▇▅▃▆▃▆      100       97        20         3        0         7.5
+    """)
 }
 
 test "a row that has exactly enough isn't doubled" with scenarios {
-  with_tool(() => {
-    arguments = "--seed 11 --photons 50 --enough 9 1"
-    run = run_command("{arguments}{each("", " --plain")}")
-    expect run == rough_table("""
-      wall mm  brightness  evenness  bottom..rim  photons  escaped  (by top)  absorbed  cut off  mean steps
-            1       80.0%    ~11.1%     █▂▇▄▂▅▁▆       50       49         9         1        0         7.5
-      """)
-  })
+  arguments = "--seed 11 --photons 50 --enough 9 1"
+  expect_rough_table(arguments, """
+    wall mm  brightness  evenness  bottom..rim  photons  escaped  (by top)  absorbed  cut off  mean steps
+          1       80.0%    ~11.1%     █▂▇▄▂▅▁▆       50       49         9         1        0         7.5
+    """)
 }
 
 test "--enough works for a cylinder" with scenarios {
-  with_tool(() => {
-    arguments = "--shape cylinder --base 3 --seed 7 --photons 15 --enough 9 1 1.5"
-    run = run_command("{arguments}{each("", " --plain")}")
-    expect run == rough_table("""
-      wall mm  brightness  evenness  bottom..rim  photons  escaped  (by top)  (by base)  absorbed  cut off  mean steps
-            1       53.3%    ~41.7%     █▄▅▅▇▇▃▅      120      118        47          7         2        0         9.7
-          1.5       43.3%    ~44.4%     ▇▄▄▆██▄▅      120      114        54          8         6        0        13.7
-      """)
-  })
+  arguments = "--shape cylinder --base 3 --seed 7 --photons 15 --enough 9 1 1.5"
+  expect_rough_table(arguments, """
+    wall mm  brightness  evenness  bottom..rim  photons  escaped  (by top)  (by base)  absorbed  cut off  mean steps
+          1       53.3%    ~41.7%     █▄▅▅▇▇▃▅      120      118        47          7         2        0         9.7
+        1.5       43.3%    ~44.4%     ▇▄▄▆██▄▅      120      114        54          8         6        0        13.7
+    """)
 }
 
 test "a row that has enough after the eighth doubling gets no footnote for it" with scenarios {
-  with_tool(() => {
-    arguments = "--seed 5 --photons 1 --enough 25 1"
-    run = run_command("{arguments}{each("", " --plain")}")
-    expect run == rough_table("""
-      wall mm  brightness  evenness  bottom..rim  photons  escaped  (by top)  absorbed  cut off  mean steps
-            1       73.0%    ~34.1%     █▆▄▅▃▄▄▃      256      251        64         5        0         7.6
-      """)
-  })
+  arguments = "--seed 5 --photons 1 --enough 25 1"
+  expect_rough_table(arguments, """
+    wall mm  brightness  evenness  bottom..rim  photons  escaped  (by top)  absorbed  cut off  mean steps
+          1       73.0%    ~34.1%     █▆▄▅▃▄▄▃      256      251        64         5        0         7.6
+    """)
 }
 
 test "a row that still falls short is printed, with a footnote after the others" with scenarios {
-  with_tool(() => {
-    arguments = "--max-steps 5 --seed 2 --photons 1 --enough 1000 1"
-    run = run_command("{arguments}{each("", " --plain")}")
-    expect run.exit_code == 0 and run.stdout == """
-      wall mm  brightness  evenness  bottom..rim  photons  escaped  (by top)  absorbed  cut off  mean steps
-            1       32.8%    ~18.2%     █▄▆▃▃▃▃▁      256      128        44         0      128         3.6
-      ~ Too few photons got through to judge evenness well. Raise --photons.
-      Some photons were cut off, so the glow may be brighter, and evenness may be wrong. Raise --max-steps.
-      Eight doublings did not reach --enough. Raise --photons.
-
-      """
-  })
+  arguments = "--max-steps 5 --seed 2 --photons 1 --enough 1000 1"
+  expect_table(arguments, """
+    wall mm  brightness  evenness  bottom..rim  photons  escaped  (by top)  absorbed  cut off  mean steps
+          1       32.8%    ~18.2%     █▄▆▃▃▃▃▁      256      128        44         0      128         3.6
+    ~ Too few photons got through to judge evenness well. Raise --photons.
+    Some photons were cut off, so the glow may be brighter, and evenness may be wrong. Raise --max-steps.
+    Eight doublings did not reach --enough. Raise --photons.
+    """)
 }
 
 test "dark rows are printed after eight doublings, with one footnote" with scenarios {
-  with_tool(() => {
-    arguments = "--scattering 0 --absorption 10 --height 120 --seed 1 --photons 3 --enough 1 4 5"
-    run = run_command("{arguments}{each("", " --plain")}")
-    expect run.exit_code == 0 and run.stdout == """
-      wall mm  brightness  evenness  bottom..rim  photons  escaped  (by top)  absorbed  cut off  mean steps
-            4        0.0%         -     ········      768        0         0       768        0         1.0
-            5        0.0%         -     ········      768        0         0       768        0         1.0
-      Eight doublings did not reach --enough. Raise --photons.
-
-      """
-  })
+  arguments = "--scattering 0 --absorption 10 --height 120 --seed 1 --photons 3 --enough 1 4 5"
+  expect_table(arguments, """
+    wall mm  brightness  evenness  bottom..rim  photons  escaped  (by top)  absorbed  cut off  mean steps
+          4        0.0%         -     ········      768        0         0       768        0         1.0
+          5        0.0%         -     ········      768        0         0       768        0         1.0
+    Eight doublings did not reach --enough. Raise --photons.
+    """)
 }
 
 test "a row for --enough can be repeated by its photons, and doesn't depend on the other walls"
@@ -324,12 +266,13 @@ test "a row for --enough can be repeated by its photons, and doesn't depend on t
     lantern = "--shape {each("globe", "cylinder")} --absorption 0.1 --seed 3"
     lines = run_command("{lantern} --photons 25 --enough 6 5 0.2 2.5").stdout.lines()
     var launched = Set<Text>()
+    photons_column = cells(lines[0]).find("photons") else panic("--enough adds that column")
     for line in lines[1..4] {
-      var figures = line.words().list()
+      var figures = cells(line)
       photons = figures.remove(photons_column)
-      wall = figures[wall_column]
+      wall = figures[0]
       repeated = run_command("{lantern} --photons {photons} {wall}")
-      expect repeated.stdout.lines()[1].words().list() == figures
+      expect cells(repeated.stdout.lines()[1]) == figures
       expect run_command("{lantern} --photons 25 --enough 6 {wall}").stdout.lines()[1] == line
       launched.add(photons)
     }
@@ -367,22 +310,20 @@ test "--enough doesn't change a lantern's refusal" with scenarios {
 }
 
 test "a wall that seals a globe's top is marked, and keeps its figures" with scenarios {
-  with_tool(() => {
-    globe = "--diameter 40 --height 33.3 --flame 14 --scattering 0.5"
-    run = run_command("{globe}{each("", " --plain")} --seed 1 --photons 60 6.6 6.7 8")
-    expect run == rough_table("""
-      wall mm  brightness  evenness  bottom..rim  escaped  (by top)  absorbed  cut off  mean steps
-          6.6       63.3%    ~28.6%     ▇▆▂▆▃█▆▆       55        17         5        0        13.7
-         *6.7       63.3%    ~25.0%     ▆▅▂▅▂█▅▅       55        17         5        0        13.9
-           *8       61.7%    ~10.0%     ▃▆▂▁▅█▃▂       53        16         7        0        17.6
-      * This wall seals the top, so no candle could burn inside. Lower --height.
-      """)
-  })
+  globe = "--diameter 40 --height 33.3 --flame 14 --scattering 0.5"
+  arguments = "{globe} --seed 1 --photons 60 6.6 6.7 8"
+  expect_rough_table(arguments, """
+    wall mm  brightness  evenness  bottom..rim  escaped  (by top)  absorbed  cut off  mean steps
+        6.6       63.3%    ~28.6%     ▇▆▂▆▃█▆▆       55        17         5        0        13.7
+       *6.7       63.3%    ~25.0%     ▆▅▂▅▂█▅▅       55        17         5        0        13.9
+         *8       61.7%    ~10.0%     ▃▆▂▁▅█▃▂       53        16         7        0        17.6
+    * This wall seals the top, so no candle could burn inside. Lower --height.
+    """)
 }
 
 test "the default walls seal a small globe from 7 mm on" with scenarios {
   with_tool(() => {
-    expect column("--photons 20 --diameter 40 --absorption 0.001", wall_column)
+    expect column("--photons 20 --diameter 40 --absorption 0.001", "wall mm")
       == ["1", "2", "3", "4", "5", "6", "*7", "*8"]
   })
 }
@@ -491,14 +432,12 @@ fn evenness(bands: [F64]) -> F64 {
 }
 
 test "a dish that's just 100 times as wide as it's high is accepted" with scenarios {
-  with_tool(() => {
-    dish = "--shape cylinder --diameter 29 --height 0.29 --flame 0.15 --base 0.05"
-    run = run_command("{dish} --scattering 0 --absorption 0 --seed 1 --photons 600 1")
-    expect run == rough_table("""
-      wall mm  brightness  evenness  bottom..rim  escaped  (by top)  (by base)  absorbed  cut off  mean steps
-            1        1.0%     ~0.0%     ·▄▄█··█·      600       293        301         0        0         1.0
-      """)
-  })
+  dish = "--shape cylinder --diameter 29 --height 0.29 --flame 0.15 --base 0.05"
+  arguments = "{dish} --scattering 0 --absorption 0 --seed 1 --photons 600 1"
+  expect_rough_table(arguments, """
+    wall mm  brightness  evenness  bottom..rim  escaped  (by top)  (by base)  absorbed  cut off  mean steps
+          1        1.0%     ~0.0%     ·▄▄█··█·      600       293        301         0        0         1.0
+    """)
 }
 
 test "only a cylinder is too flat, and just when it's past the limit as typed" (
@@ -526,19 +465,15 @@ test "a dish is refused for being flat before it's refused for its flame" with s
 
 test "a run that's cut off warns of evenness too, and the footnotes keep their order"
     with scenarios {
-  with_tool(() => {
-    arguments = "--diameter 24 --max-steps 30 --enough 100 --seed 10 --photons 1 4"
-    run = run_command("{arguments}{each("", " --plain")}")
-    expect run.exit_code == 0 and run.stdout == """
-      wall mm  brightness  evenness  bottom..rim  photons  escaped  (by top)  absorbed  cut off  mean steps
-           *4       14.1%    ~22.2%     █▄▄▄▂▄▄▂      256       62        26        20      174        25.5
-      * This wall seals the top, so no candle could burn inside. Lower --height.
-      ~ Too few photons got through to judge evenness well. Raise --photons.
-      Some photons were cut off, so the glow may be brighter, and evenness may be wrong. Raise --max-steps.
-      Eight doublings did not reach --enough. Raise --photons.
-
-      """
-  })
+  arguments = "--diameter 24 --max-steps 30 --enough 100 --seed 10 --photons 1 4"
+  expect_table(arguments, """
+    wall mm  brightness  evenness  bottom..rim  photons  escaped  (by top)  absorbed  cut off  mean steps
+         *4       14.1%    ~22.2%     █▄▄▄▂▄▄▂      256       62        26        20      174        25.5
+    * This wall seals the top, so no candle could burn inside. Lower --height.
+    ~ Too few photons got through to judge evenness well. Raise --photons.
+    Some photons were cut off, so the glow may be brighter, and evenness may be wrong. Raise --max-steps.
+    Eight doublings did not reach --enough. Raise --photons.
+    """)
 }
 
 test "a figure that the step limit has changed is named in the footnote on --max-steps" (
@@ -548,8 +483,8 @@ test "a figure that the step limit has changed is named in the footnote on --max
   with_tool(() => {
     lantern = "--shape {each(Shape.all)} --photons 40 --seed {seed} 2"
     limited = "{lantern} --max-steps {max_steps}"
-    (at, figure) = each((brightness_column, "glow"), (evenness_column, "evenness"))
-    if column(limited, at) == column(lantern, at) { return }
+    (heading, figure) = each(("brightness", "glow"), ("evenness", "evenness"))
+    if column(limited, heading) == column(lantern, heading) { return }
 
     lines = run_command(limited).stdout.lines()
     expect lines.any(line => line.contains("--max-steps") and line.contains(figure))
@@ -623,13 +558,11 @@ test "a flame that's too near the hollow's top in just one wall gets no table" w
 }
 
 test "a flame that's just 1/1,000 of the size under the rim is accepted" with scenarios {
-  with_tool(() => {
-    run = run_command("--diameter 100 --height 80 --flame 79.9 --seed 3 --photons 100 2")
-    expect run == rough_table("""
-      wall mm  brightness  evenness  bottom..rim  escaped  (by top)  absorbed  cut off  mean steps
-            2       35.0%    ~11.1%     ▄▅▃▁▁▄▆█       99        64         1        0        12.3
-      """)
-  })
+  arguments = "--diameter 100 --height 80 --flame 79.9 --seed 3 --photons 100 2"
+  expect_rough_table(arguments, """
+    wall mm  brightness  evenness  bottom..rim  escaped  (by top)  absorbed  cut off  mean steps
+          2       35.0%    ~11.1%     ▄▅▃▁▁▄▆█       99        64         1        0        12.3
+    """)
 }
 
 // The length of one part of a lantern, in units.
