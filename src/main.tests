@@ -610,9 +610,11 @@ test "the default flame is exactly a third of the diameter, for the limit on it"
 test "a refusal about the default flame says where it is, and names --flame" with scenarios {
   with_tool(() => {
     reason = "the flame must be above the base and below the rim"
-    advice = "Without --flame, it's a third of the diameter above the table, at about 66.7 mm"
-    expect run_command("--shape cylinder --diameter 200 --height 60 2")
-      == refusal("can't try a wall of 2 mm: {reason}. {advice}")
+    (size, wall, flame) =
+      each(("--diameter 200 --height 60", 2, "66.7"), ("--diameter 20 --height 5", 1, "6.67"))
+    advice = "Without --flame, it's a third of the diameter above the table, at about {flame} mm"
+    expect run_command("--shape cylinder {size} {wall}")
+      == refusal("can't try a wall of {wall} mm: {reason}. {advice}")
   })
 }
 
@@ -636,5 +638,102 @@ test "any refusal about the flame gives its height and --flame, just when that w
     third = F64.from_decimal(10, exponent) / 3.0
     numbers = reason.words().filter_map(word => word.to_float())
     expect numbers.any(mm => (mm - third).abs() <= third / 200.0)
+  })
+}
+
+test "a closed globe that absorbs nothing is fully bright, and isn't marked" with scenarios {
+  arguments = "--diameter 60 --height 60 --absorption 0 --scattering 0.5 --seed 2 --photons 80 1 5"
+  expect_rough_table(arguments, """
+    wall mm  brightness  evenness  bottom..rim  escaped  (by top)  absorbed  cut off  mean steps
+          1      100.0%    ~26.3%     █▅▄▃▄▃▄▂       80         0         0        0         2.2
+          5      100.0%    ~13.3%     ▇▇█▃▁▇▄▅       80         0         0        0        13.4
+    """)
+}
+
+test "more than eight walls keep their order, and one may be listed twice" with scenarios {
+  arguments = "--scattering 0.3 --absorption 0.05 --seed 1 --photons 40 3 0.5 8 3 1 6 2 4.5 10"
+  expect_rough_table(arguments, """
+    wall mm  brightness  evenness  bottom..rim  escaped  (by top)  absorbed  cut off  mean steps
+          3       70.0%    ~60.0%     ▆▅▅█▆▅▅▅       31         3         9        0         2.4
+        0.5       95.0%    ~42.9%     ▆▇█▇▃▃▆▃       40         2         0        0         1.1
+          8       32.5%     ~0.0%     ▂▄·▆▄▂·█       18         5        22        0         5.0
+          3       70.0%    ~60.0%     ▆▅▅█▆▅▅▅       31         3         9        0         2.4
+          1       90.0%    ~50.0%     ▇▅█▇▇▄▇▄       38         2         2        0         1.4
+          6       37.5%     ~0.0%     ▂▃▃▅▂▂·█       20         5        20        0         4.1
+          2       80.0%    ~60.0%     █▆▅█▆▆▆▅       35         3         5        0         2.1
+        4.5       57.5%    ~25.0%     ▆█▆█▂▄▄█       27         4        13        0         3.3
+         10       10.0%     ~0.0%     ·▄····▄█       10         6        30        0         6.0
+    """)
+}
+
+test "each of a cylinder's rows stops doubling by itself" with scenarios {
+  lantern = "--shape cylinder --scattering 0.2 --absorption 0.3"
+  arguments = "{lantern} --enough 8 --seed 1 --photons 20 4 0.2 2"
+  expect_rough_table(arguments, """
+    wall mm  brightness  evenness  bottom..rim  photons  escaped  (by top)  (by base)  absorbed  cut off  mean steps
+          4       10.3%    ~22.2%     ▃▅▂▄▄█▃▂      320       92        51          8       228        0         1.5
+        0.2       67.5%    ~22.2%     ▅▅██▅▆█▂       80       77        12         11         3        0         1.0
+          2       30.0%    ~20.0%     ▃█▄▆▅▆▄▂      160       90        28         14        70        0         1.3
+    """)
+}
+
+test "when several reasons are true, the first wall's first reason is given" with scenarios {
+  with_tool(() => {
+    (arguments, reason) = each(
+      ("--absorption 1e-7 --max-steps 1000001 2 60", "60 mm: the wall leaves no hollow inside"),
+      ("--height 118 --flame 111.9 2 8 60", "8 mm: {near_top}"),
+      (
+        "--shape cylinder --height 1 --scattering -1 0.1",
+        "0.1 mm: the diameter can't be more than 100 times the height",
+      ),
+    )
+    expect run_command(arguments) == refusal("can't try a wall of {reason}")
+  })
+}
+
+test "a faint absorption is refused without naming a wall" with scenarios {
+  with_tool(() => {
+    rates = "absorption is under a millionth of scattering, but not 0"
+    expect run_command("--absorption 1e-7 --max-steps 1000001 2")
+      == refusal("--max-steps can't be above 1,000,000 if {rates}")
+  })
+}
+
+// Each line mends the fault that the one before it was refused for, and keeps the later faults.
+test "a globe's reasons come in order" with scenarios {
+  with_tool(() => {
+    (size, scattering, wall, reason) = each(
+      ("--diameter 0 --height 0 --flame 0", "-1", "0", "the diameter must be above 0"),
+      ("--height 121 --flame 0", "-1", "0", "the height must be above 0, and no more than"),
+      ("--height 119.9999 --flame 0", "-1", "0", "the height must equal the diameter"),
+      ("--flame 0 --absorption 9999", "-1", "0", "can't be negative"),
+      ("--flame 0", "9999", "0", "(scattering + absorption) * diameter can't be above 200,000"),
+      ("--flame 0", "2", "0", "the wall must be at least 1/200,000 of the diameter\n"),
+      ("--flame 100", "2", "60", "the wall leaves no hollow inside"),
+      ("--flame 100", "2", "1", "the flame must be in the hollow, clear of the wall and below"),
+      ("--flame 99.99 --absorption 1e-7", "2", "1", near_top),
+    )
+    run = run_command("{size} --scattering {scattering} --max-steps 1000001 {wall}")
+    expect run.exit_code == 2 and run.stderr.contains(reason)
+  })
+}
+
+test "a cylinder's reasons come in order" with scenarios {
+  with_tool(() => {
+    (size, scattering, wall, reason) = each(
+      ("--height 1 --flame 0", "-1", "0", "100 times"),
+      ("--diameter 0 --height 0 --flame 0", "-1", "0", "the diameter must be above 0"),
+      ("--height 0 --flame 0", "-1", "0", "the height must be above 0\n"),
+      ("--flame 0 --absorption 9999", "-1", "0", "can't be negative"),
+      ("--flame 0", "9999", "0", "the mean free path must be"),
+      ("--flame 0", "2", "0", "the wall must be"),
+      ("--flame 0 --base 0", "2", "60", "the base must be"),
+      ("--flame 100", "2", "60", "the wall leaves no hollow inside"),
+      ("--flame 100", "2", "1", "the flame must be above the base and below the rim"),
+      ("--flame 99.99 --absorption 1e-7", "2", "1", "below the rim by at least 1/1,000 of both"),
+    )
+    cup = "--shape cylinder {size} --scattering {scattering}"
+    run = run_command("{cup} --max-steps 1000001 {wall}")
+    expect run.exit_code == 2 and run.stderr.contains(reason)
   })
 }
