@@ -1,18 +1,19 @@
-import ./scene { Cylinder, Globe, Material, Shape }
+import ./lantern { Lantern, Material, Shape }
 
 // Absorbs enough that these walls need very different numbers of photons.
 const smoky = Material { scattering: 0.2, absorption: 0.6 }
 const walls: List<F64> = [4.0, 0.1, 25.0, 2.0, 4.0, 1.0, 6.0, 0.5, 3.0, 5.0]
 
 fn lanterns(shape: Shape) -> List<Scene> {
-  walls.map(wall => match shape {
-    :globe => Scene(Globe { diameter: 100.0, height: 80.0, flame: 30.0 }, smoky, wall)
-    :cylinder => Scene.of_cylinder(
-      Cylinder { diameter: 100.0, height: 80.0, flame: 30.0, base: wall },
-      smoky,
-      wall,
-    )
-  })
+  walls.map(wall => Scene(Lantern {
+    shape,
+    diameter: 100.0,
+    height: 80.0,
+    flame: 30.0,
+    wall,
+    base: wall,
+    material: smoky,
+  }))
 }
 
 // What a person would do without --enough: run one wall afresh, with twice the photons each time.

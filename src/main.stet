@@ -2,12 +2,13 @@ import cli
 import io
 import printf
 import ./doubling { Walk }
+import ./lantern { Lantern, Material, Shape }
 import ./model
 import ./outline { Outline, as_typed }
 import ./swarm
 import ./plain
 import ./report
-import ./scene { Cylinder, Globe, Material, Problem, Scene, Shape }
+import ./scene { Problem, Scene }
 import ./tally { Batch, counted }
 
 // These materials are made up. Their rates are per millimeter.
@@ -74,19 +75,6 @@ fn Options.outline(self) -> Outline {
   Outline(@shape, @diameter, @height, @flame)
 }
 
-fn Options.globe(self) -> Globe {
-  Globe { diameter: @diameter, height: @rim_height(), flame: @flame_height() }
-}
-
-fn Options.cylinder(self, wall: F64) -> Cylinder {
-  Cylinder {
-    diameter: @diameter,
-    height: @rim_height(),
-    flame: @flame_height(),
-    base: @base else wall,
-  }
-}
-
 fn Options.chosen_material(self) -> Material {
   Material {
     scattering: @scattering else @material.scattering,
@@ -94,20 +82,19 @@ fn Options.chosen_material(self) -> Material {
   }
 }
 
-fn Options.lantern(self, wall: F64) -> Scene {
-  claim if succeeds and @shape is :globe {
-    identical(result, Scene(@globe(), @chosen_material(), wall))
-  }
-
-  claim if succeeds and @shape is :cylinder {
-    identical(result, Scene.of_cylinder(@cylinder(wall), @chosen_material(), wall))
-  }
-
-  match @shape {
-    :globe => Scene(@globe(), @chosen_material(), wall)
-    :cylinder => Scene.of_cylinder(@cylinder(wall), @chosen_material(), wall)
+fn Options.lantern(self, wall: F64) -> Lantern {
+  Lantern {
+    shape: @shape,
+    diameter: @diameter,
+    height: @rim_height(),
+    flame: @flame_height(),
+    wall,
+    base: @base else wall,
+    material: @chosen_material(),
   }
 }
+
+fn Options.scene(self, wall: F64) -> Scene { Scene(@lantern(wall)) }
 
 // These are exact, and in an Outline's units.
 spec fn Options.typed_height(self) -> Int {
@@ -137,18 +124,16 @@ spec fn Options.is_sealed_by(self, wall: F64) -> Bool {
 }
 
 spec fn Options.allows(self, wall: F64) -> Bool {
-  @is_flame_clear(wall) and match @shape {
-    :globe => scene.is_allowed(@globe(), @chosen_material(), wall)
-    :cylinder => @cylinder(wall).is_allowed(@chosen_material(), wall) and not @is_too_flat()
-  }
+  @lantern(wall).is_allowed()
+    and @is_flame_clear(wall)
+    and not (@shape is :cylinder and @is_too_flat())
 }
 
 spec fn Options.has_problem(self, problem: Problem, wall: F64) -> Bool {
-  match (@shape, problem) {
-    (:cylinder, :too_flat) => @is_too_flat()
-    (:globe, :flame_near_top) | (:cylinder, :flame_near_rim) => not @is_flame_clear(wall)
-    (:globe, _) => scene.is_true_of(problem, @globe(), @chosen_material(), wall)
-    (:cylinder, _) => @cylinder(wall).has_problem(problem, @chosen_material(), wall)
+  match problem {
+    :too_flat => @shape is :cylinder and @is_too_flat()
+    :flame_too_high => not @is_flame_clear(wall)
+    else => scene.has_problem(@lantern(wall), problem)
   }
 }
 
@@ -163,13 +148,12 @@ fn Options.batch(self) -> Batch {
 }
 
 // The photons that a wall's row comes from. No other wall has a say in this.
-spec fn Options.batch_for(self, lantern: Scene) -> Batch {
-  if @enough is some(enough) { model.doubled(lantern, @batch(), enough, 8) } else { @batch() }
+spec fn Options.batch_for(self, scene: Scene) -> Batch {
+  if @enough is some(enough) { model.doubled(scene, @batch(), enough, 8) } else { @batch() }
 }
 
 // Returns the table's row for each wall, unless any of them is refused.
 fn predict(options: Options, walls: [F64]) -> List<report.Row> fails Refusal | TooFaint {
-  spec globe = options.globe()
   spec material = options.chosen_material()
   spec is_too_faint = material.is_too_faint(options.batch().max_steps)
   claim succeeds == (not is_too_faint and every wall in walls { options.allows(wall) })
@@ -185,10 +169,10 @@ fn predict(options: Options, walls: [F64]) -> List<report.Row> fails Refusal | T
       identical(row.wall, walls[at])
         and model.is_tally(
           row.counts,
-          options.lantern(walls[at]),
-          options.batch_for(options.lantern(walls[at])),
+          options.scene(walls[at]),
+          options.batch_for(options.scene(walls[at])),
         )
-        and counted(row.counts) == options.batch_for(options.lantern(walls[at])).count
+        and counted(row.counts) == options.batch_for(options.scene(walls[at])).count
         and (material.absorption != 0.0 or row.counts.absorbed == 0)
     }
   }
@@ -204,7 +188,7 @@ fn predict(options: Options, walls: [F64]) -> List<report.Row> fails Refusal | T
     }
   }
 
-  claim if succeeds and options.shape is :globe and globe.height == globe.diameter {
+  claim if succeeds and options.shape is :globe and options.rim_height() == options.diameter {
     every row in result { row.counts.out_the_top == 0 }
   }
 
@@ -215,7 +199,7 @@ fn predict(options: Options, walls: [F64]) -> List<report.Row> fails Refusal | T
 
   claim if succeeds {
     every wall in walls {
-      options.lantern(wall).absorbs_like(material, options.batch().max_steps)
+      options.scene(wall).absorbs_like(material, options.batch().max_steps)
     }
   }
 
@@ -227,25 +211,23 @@ fn predict(options: Options, walls: [F64]) -> List<report.Row> fails Refusal | T
   var scenes = List<Scene>()
   for done, wall in walls {
     invariant scenes.size == done and every at, each in scenes {
-      options.lantern(walls[at]) returns asked and identical(each, asked)
+      options.scene(walls[at]) returns asked and identical(each, asked)
     }
 
     invariant every each in scenes {
       (material.absorption != 0.0 or each.absorption_odds == 0)
         and each.shape == options.shape
-        and (options.shape is :cylinder or globe.height != globe.diameter or each.is_closed())
+        and (options.shape is :cylinder
+          or options.rim_height() != options.diameter
+          or each.is_closed())
     }
 
     invariant every at in 0..done { options.allows(walls[at]) }
 
     if typed.is_too_flat() { fail Refusal { wall, problem: :too_flat } }
-    lantern = options.lantern(wall) catch problem { fail Refusal { wall, problem } }
-    if typed.is_flame_too_high(wall) {
-      problem: Problem = if options.shape is :globe { :flame_near_top } else { :flame_near_rim }
-      fail Refusal { wall, problem }
-    }
-
-    scenes.push(lantern)
+    scene = options.scene(wall) catch problem { fail Refusal { wall, problem } }
+    if typed.is_flame_too_high(wall) { fail Refusal { wall, problem: :flame_too_high } }
+    scenes.push(scene)
   }
 
   if options.chosen_material().is_too_faint(options.batch().max_steps) { fail TooFaint {} }
@@ -284,7 +266,7 @@ pub proof fn a_row_can_be_repeated(options: Options, walls: [F64], at: Size, pho
 }
 
 fn Options.explain(self, refusal: Refusal) -> Text {
-  reason = "can't try a wall of {refusal.wall} mm: {refusal.problem.message}"
+  reason = "can't try a wall of {refusal.wall} mm: {scene.message(refusal.problem, @shape)}"
   if @flame is not none or not refusal.problem.is_about_flame() { return reason }
 
   place = "a third of the diameter above the table, at about {roughly(@flame_height())} mm"

@@ -410,7 +410,7 @@ test "a clear cylinder that gets numbers has an evenness within 2.5 points of th
   options = Options { ..clear_cup, diameter, flame: F64(flame) }
   wall = diameter / 10.0
   _ = predict(options, [wall]) catch _ { return }
-  glow = clear_glow(options.lantern(wall)).map(count => F64(count))
+  glow = clear_glow(options.scene(wall)).map(count => F64(count))
 
   // A band's solid angle goes by the sines of the slopes to its edges.
   sines = List
@@ -423,7 +423,7 @@ test "a clear cylinder that gets numbers has an evenness within 2.5 points of th
 // By their solid angles, these bands should each get from 103.96 to 104.04.
 test "a flat dish's bands can be one heading out in both directions" {
   dish = Options { ..clear_cup, diameter: 7873.5, flame: 2.0 }
-  expect clear_glow(dish.lantern(787.35)) == [104, 104, 104, 105, 104, 104, 104, 103]
+  expect clear_glow(dish.scene(787.35)) == [104, 104, 104, 105, 104, 104, 104, 103]
 }
 
 fn evenness(bands: [F64]) -> F64 {
@@ -531,7 +531,7 @@ test "a flame that gets numbers sends light by the top to within 0.2 points of B
   )
 
   _ = predict(options, [wall]) catch _ { return }
-  lantern = options.lantern(wall)
+  lantern = options.scene(wall)
   flame = scene.Point { x: 0.0, y: 0.0, z: lantern.flame }
   var surplus = 0
   for rising in 32_768..65_536 {

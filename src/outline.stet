@@ -1,7 +1,7 @@
 // A lantern's measurements exactly as they were typed, for the rules that have to settle a tie.
 // Floats can't do that: in them, 40 - 33.3 is more than 6.7.
 import big
-import ./scene { Shape }
+import ./lantern { Shape }
 
 // Lengths are in sixths of 1e-400 mm. Any float's digits are a whole number of those, and so are
 // the defaults.

@@ -1,13 +1,24 @@
 // These tests hold the plain walk to answers that are known from physics.
 import math { tau }
 import random
-import ./scene { Cylinder, Globe, Material, band_count }
+import ./lantern { Lantern, Material }
+import ./scene { band_count }
 
 const photons = 20_000
 const batch = Batch { seed: 1, count: photons, max_steps: 100_000 }
-const closed_globe = Globe { diameter: 100.0, height: 100.0, flame: 50.0 }
-const open_globe = Globe { diameter: 100.0, height: 80.0, flame: 25.0 }
 const clear = Material { scattering: 0.0, absorption: 0.0 }
+const tinted = Material { scattering: 0.0, absorption: 0.1 }
+
+const open_globe = Lantern {
+  shape: :globe,
+  diameter: 100.0,
+  height: 80.0,
+  flame: 25.0,
+  wall: 5.0,
+  material: clear,
+}
+
+const closed_globe = Lantern { ..open_globe, height: 100.0, flame: 50.0 }
 
 // Allows four standard errors.
 fn is_share(count: Int, probability: F64) -> Bool {
@@ -17,7 +28,7 @@ fn is_share(count: Int, probability: F64) -> Bool {
 
 test "a tinted wall dims the light by the Beer-Lambert law" {
   wall = each(1.0, 8.0, 30.0)
-  counts = follow(Scene(closed_globe, Material { scattering: 0.0, absorption: 0.1 }, wall), batch)
+  counts = follow(Scene(Lantern { ..closed_globe, wall, material: tinted }), batch)
   expect is_share(counts.through_wall(), (-0.1 * wall).exp())
   expect counts.absorbed == photons - counts.through_wall()
   expect counts.steps == photons
@@ -31,7 +42,7 @@ fn share_below(height: F64) -> F64 {
 }
 
 test "through a clear wall, each band gets light by its solid angle" {
-  counts = follow(Scene(open_globe, clear, 5.0), batch)
+  counts = follow(Scene(open_globe), batch)
   for band, glow in counts.glow {
     expect is_share(glow, share_below(10.0 * F64(band + 1)) - share_below(10.0 * F64(band)))
   }
@@ -41,14 +52,16 @@ test "through a clear wall, each band gets light by its solid angle" {
 }
 
 test "a flame at the center of a closed globe lights it evenly" {
-  counts = follow(Scene(closed_globe, Material { scattering: 0.5, absorption: 0.0 }, 4.0), batch)
+  hazy = Material { scattering: 0.5, absorption: 0.0 }
+  counts = follow(Scene(Lantern { ..closed_globe, wall: 4.0, material: hazy }), batch)
   for glow in counts.glow { expect is_share(glow, 1.0 / F64(band_count)) }
   expect counts.through_wall() == photons
 }
 
 test "a limit of one step cuts off just the photons that scatter" {
   wax = Material { scattering: 0.3, absorption: 0.1 }
-  counts = follow(Scene(closed_globe, wax, 2.0), Batch { ..batch, max_steps: 1 })
+  scene = Scene(Lantern { ..closed_globe, wall: 2.0, material: wax })
+  counts = follow(scene, Batch { ..batch, max_steps: 1 })
   collides = 1.0 - F64(-0.8).exp()
   expect is_share(counts.cut_off, 0.75 * collides)
   expect is_share(counts.absorbed, 0.25 * collides)
@@ -98,7 +111,7 @@ test "a wall that scatters and absorbs agrees with a separate model" {
   var rng = random.new(7), model = Tally {}
   for _ in 0..photons { model.record(creep(wax, 5.0, edit rng), 0) }
 
-  counts = follow(Scene(open_globe, wax, 5.0), batch)
+  counts = follow(Scene(Lantern { ..open_globe, wall: 5.0, material: wax }), batch)
   for band in 0..band_count { expect agree(counts.glow[band], model.glow[band]) }
   expect agree(counts.through_wall(), model.through_wall())
   expect agree(counts.out_the_top, model.out_the_top)
@@ -146,11 +159,11 @@ test "a flight uses up its free path in the material, unless it gets out first" 
   }
 }
 
-const tall_cup = Cylinder { diameter: 60.0, height: 80.0, flame: 25.0, base: 15.0 }
-const wide_cup = Cylinder { ..tall_cup, diameter: 150.0 }
+const tall_cup = Lantern { ..open_globe, shape: :cylinder, diameter: 60.0, wall: 20.0, base: 15.0 }
+const wide_cup = Lantern { ..tall_cup, diameter: 150.0 }
 
 // The share of the flame's light that heads for the table, or for the cup's side below this height.
-fn share_under(cup: Cylinder, height: F64) -> F64 {
+fn share_under(cup: Lantern, height: F64) -> F64 {
   (rise, radius) = (height - cup.flame, cup.diameter / 2.0)
   (1.0 + rise / (rise * rise + radius * radius).sqrt()) / 2.0
 }
@@ -158,7 +171,7 @@ fn share_under(cup: Cylinder, height: F64) -> F64 {
 // The lowest band is all base, and the top's share includes the wall's upper edge.
 test "through a clear cylinder, the bands, the top and the base get light by their solid angles" {
   cup = each(tall_cup, wide_cup)
-  counts = follow(Scene.of_cylinder(cup, clear, 20.0), batch)
+  counts = follow(Scene(cup), batch)
   for band, glow in counts.glow {
     low = 10.0 * F64(band)
     expect is_share(glow, share_under(cup, low + 10.0) - share_under(cup, low))
@@ -170,7 +183,6 @@ test "through a clear cylinder, the bands, the top and the base get light by the
 }
 
 test "a tinted cylinder's wall and base each dim the light by the Beer-Lambert law" {
-  tinted = Material { scattering: 0.0, absorption: 0.1 }
   thickness = each(1.0, 8.0)
 
   // These add up the light at each slope, through an endless tube and through an endless slab.
@@ -178,28 +190,26 @@ test "a tinted cylinder's wall and base each dim the light by the Beer-Lambert l
   through_tube = slopes.sum(up => (-0.1 * thickness / (1.0 - up * up).sqrt()).exp()) / 1000.0
   through_slab = slopes.sum(down => (-0.1 * thickness / down).exp()) / 2000.0
 
-  tube = Cylinder { diameter: 20.0, height: 2000.0, flame: 1000.0, base: 3.0 }
-  expect is_share(
-    follow(Scene.of_cylinder(tube, tinted, thickness), batch).through_wall(),
-    through_tube,
-  )
-  dish = Cylinder { diameter: 2000.0, height: 20.0, flame: 10.0, base: thickness }
-  expect is_share(follow(Scene.of_cylinder(dish, tinted, 3.0), batch).out_the_base, through_slab)
+  cup = Lantern { ..tall_cup, wall: 3.0, base: 3.0, material: tinted }
+  tube = Lantern { ..cup, diameter: 20.0, height: 2000.0, flame: 1000.0, wall: thickness }
+  dish = Lantern { ..cup, diameter: 2000.0, height: 20.0, flame: 10.0, base: thickness }
+  expect is_share(follow(Scene(tube), batch).through_wall(), through_tube)
+  expect is_share(follow(Scene(dish), batch).out_the_base, through_slab)
 }
 
 // In a lantern that's nearly all material, and too large to leave, only the draws decide a walk.
 test "a photon is absorbed at the same step in a cylinder as in a globe" {
   murky = Material { scattering: 10.0, absorption: 1.0 }
-  solid_cup = Cylinder { diameter: 100.0, height: 100.0, flame: 50.0, base: 49.99 }
-  in_globe = Scene(closed_globe, murky, 49.99)
-  in_cup = Scene.of_cylinder(solid_cup, murky, 49.999_99)
+  solid_cup = Lantern { ..tall_cup, diameter: 100.0, height: 100.0, flame: 50.0, base: 49.99 }
+  in_globe = Scene(Lantern { ..closed_globe, wall: 49.99, material: murky })
+  in_cup = Scene(Lantern { ..solid_cup, wall: 49.999_99, material: murky })
   for photon in 0..200 {
     expect follow_photon(in_cup, 3, photon, 20) == follow_photon(in_globe, 3, photon, 20)
   }
 }
 
 // This is `creep` for a cup that's 80 mm high. It asks at each point whether it has left the cup.
-fn creep_in_cup(cup: Cylinder, material: Material, wall: F64, edit rng: random.Rng) -> Fate {
+fn creep_in_cup(cup: Lantern, material: Material, wall: F64, edit rng: random.Rng) -> Fate {
   radius = cup.diameter / 2.0
   rate = material.scattering + material.absorption
   var x = 0.0, y = 0.0, z = cup.flame
@@ -233,12 +243,12 @@ fn creep_in_cup(cup: Cylinder, material: Material, wall: F64, edit rng: random.R
 
 test "a cylinder that scatters and absorbs agrees with a separate model" {
   set_time_limit(120s)
-  (cup, wall) = each((Cylinder { ..tall_cup, base: 2.0 }, 8.0), (wide_cup, 3.0))
+  (cup, wall) = each((Lantern { ..tall_cup, base: 2.0 }, 8.0), (wide_cup, 3.0))
   wax = Material { scattering: 0.4, absorption: 0.01 }
   var rng = random.new(7), model = Tally {}
   for _ in 0..photons { model.record(creep_in_cup(cup, wax, wall, edit rng), 0) }
 
-  counts = follow(Scene.of_cylinder(cup, wax, wall), batch)
+  counts = follow(Scene(Lantern { ..cup, wall, material: wax }), batch)
   for band in 0..band_count { expect agree(counts.glow[band], model.glow[band]) }
   expect agree(counts.through_wall(), model.through_wall())
   expect agree(counts.out_the_top, model.out_the_top)

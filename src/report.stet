@@ -1,6 +1,6 @@
 // Turns the counts into brightness and evenness, and lays them out as a table.
 import unicode
-import ./scene { Shape }
+import ./lantern { Shape }
 import ./tally { Tally }
 
 pub data Row { wall: F64, is_sealed: Bool = false, counts: Tally }

@@ -1,48 +1,51 @@
-// The lantern: a hollow globe with its top sliced off, or an open cup, with a flame on its axis.
+// A lantern in the units and the 32-bit numbers that its photons are followed in.
 part proofs/scene
 
 import ./chance { Odds }
-
-pub type Shape = globe | cylinder
-
-// In millimeters. `diameter` is the outside's, and heights are measured from the table.
-pub data Globe { diameter: F64, height: F64, flame: F64 }
-pub data Cylinder { diameter: F64, height: F64, flame: F64, base: F64 }
-
-// How often light is scattered and absorbed, per millimeter that it travels.
-pub data Material { scattering: F64, absorption: F64 }
+import ./lantern { Lantern, Material, Shape }
 
 // Positions are 32-bit floats, good to about 1e-7 of the radius. A wall or a mean free path has to
-// be much longer than that, or rounding would decide where the photons go. So the diameter may be
-// at most 200,000 of either. The fraction lets in a figure that's on the limit as it was typed.
-// In a cylinder, this goes for the base and the height too.
+// be much longer than that, or rounding would decide where the photons go. So a lantern's size may
+// be at most 200,000 of either, or of a cylinder's base. The fraction lets in a figure that's on
+// the limit as it was typed.
 const finest_detail = 200_000.000_000_001
 
 // The same goes for the cap that's sliced off, so a rim may be up to this share of the diameter.
 const highest_rim = 0.999_995_000_000_001
 
-pub table Problem  | message: Str {
-  no_size          | "the diameter must be above 0"
-  bad_height       | "the height must be above 0, and no more than the diameter"
-  cap_too_thin     | "the height must equal the diameter, or be at least 1/200,000 of it lower"
-  negative_rate    | "scattering and absorption can't be negative"
-  too_dense        | "(scattering + absorption) * diameter can't be above 200,000"
-  wall_too_thin    | "the wall must be at least 1/200,000 of the diameter"
-  no_hollow        | "the wall leaves no hollow inside"
-  flame_outside    | "the flame must be in the hollow, clear of the wall and below the rim"
-  no_height        | "the height must be above 0"
-  cup_too_dense    | "the mean free path must be at least 1/200,000 of both the diameter and the height"
-  side_too_thin    | "the wall must be at least 1/200,000 of both the diameter and the height"
-  base_too_thin    | "the base must be at least 1/200,000 of both the diameter and the height"
-  flame_not_in_cup | "the flame must be above the base and below the rim"
-  too_flat         | "the diameter can't be more than 100 times the height"
-  flame_near_top   | "the flame must be at least 1/1,000 of the diameter below the rim and the hollow's top"
-  flame_near_rim   | "the flame must be below the rim by at least 1/1,000 of both the diameter and the height"
+pub type Problem =
+  | too_flat
+  | no_size
+  | bad_height
+  | cap_too_thin
+  | negative_rate
+  | too_dense
+  | wall_too_thin
+  | base_too_thin
+  | no_hollow
+  | flame_outside
+  | flame_too_high
+
+pub table message(problem: Problem, shape: Shape) -> Str {
+  :too_flat       | _         => "the diameter can't be more than 100 times the height"
+  :no_size        | _         => "the diameter must be above 0"
+  :bad_height     | :globe    => "the height must be above 0, and no more than the diameter"
+  :bad_height     | :cylinder => "the height must be above 0"
+  :cap_too_thin   | _         => "the height must equal the diameter, or be at least 1/200,000 of it lower"
+  :negative_rate  | _         => "scattering and absorption can't be negative"
+  :too_dense      | :globe    => "(scattering + absorption) * diameter can't be above 200,000"
+  :too_dense      | :cylinder => "the mean free path must be at least 1/200,000 of both the diameter and the height"
+  :wall_too_thin  | :globe    => "the wall must be at least 1/200,000 of the diameter"
+  :wall_too_thin  | :cylinder => "the wall must be at least 1/200,000 of both the diameter and the height"
+  :base_too_thin  | _         => "the base must be at least 1/200,000 of both the diameter and the height"
+  :no_hollow      | _         => "the wall leaves no hollow inside"
+  :flame_outside  | :globe    => "the flame must be in the hollow, clear of the wall and below the rim"
+  :flame_outside  | :cylinder => "the flame must be above the base and below the rim"
+  :flame_too_high | :globe    => "the flame must be at least 1/1,000 of the diameter below the rim and the hollow's top"
+  :flame_too_high | :cylinder => "the flame must be below the rim by at least 1/1,000 of both the diameter and the height"
 }
 
-pub fn Problem.is_about_flame(self) -> Bool {
-  self is :flame_outside | :flame_not_in_cup | :flame_near_top | :flame_near_rim
-}
+pub fn Problem.is_about_flame(self) -> Bool { self is :flame_outside | :flame_too_high }
 
 // In the same units as a Scene. z points up.
 pub data Point { x: F32, y: F32, z: F32 }
@@ -56,8 +59,8 @@ pub type Scene {
   pub readonly floor: F32,            // The top of a cylinder's base. A globe doesn't use this.
   pub readonly rim: F32,              // This is infinite in a closed globe, so nothing is above it.
   pub readonly flame: F32,
-  pub readonly mean_free_path: F32,    // This is infinite in a clear material.
-  pub readonly absorption_odds: Odds,  // The chance that a collision absorbs the photon.
+  pub readonly mean_free_path: F32 = F32.infinity(),  // This is infinite in a clear material.
+  pub readonly absorption_odds: Odds = 0,  // The chance that a collision absorbs the photon.
 }
   where 0.0 <= hollow_squared < 1.0
     and -1.0 <= flame <= 1.0
@@ -66,116 +69,121 @@ pub type Scene {
     and outside_squared > 0.0
     and (shape is :globe or rim <= 1.0)
 
-// The flame has room inside the wall and below the rim, and the material doesn't make light.
-pub spec fn can_be_built(globe: Globe, material: Material, wall: F64) -> Bool {
-  0.0 < wall < globe.flame < globe.height <= globe.diameter
-    and globe.flame < globe.diameter - wall
-    and material.scattering >= 0.0
-    and material.absorption >= 0.0
-}
-
-spec fn is_too_thin(globe: Globe, wall: F64) -> Bool {
-  not (wall / globe.diameter * 200_000.000_000_001 >= 1.0)
-}
-
-spec fn is_cap_too_thin(globe: Globe) -> Bool {
-  globe.height != globe.diameter and not (globe.height / globe.diameter <= 0.999_995_000_000_001)
-}
-
-spec fn is_too_dense(globe: Globe, material: Material) -> Bool {
-  not ((material.scattering + material.absorption) * globe.diameter <= 200_000.000_000_001)
-}
-
-pub spec fn is_allowed(globe: Globe, material: Material, wall: F64) -> Bool {
-  can_be_built(globe, material, wall)
-    and not (is_too_thin(globe, wall) or is_cap_too_thin(globe) or is_too_dense(globe, material))
-}
-
 // What each refusal tells the user.
-pub spec fn is_true_of(problem: Problem, globe: Globe, material: Material, wall: F64) -> Bool {
-  match problem {
-    :no_size => not (globe.diameter > 0.0)
-    :bad_height => not (0.0 < globe.height <= globe.diameter)
-    :cap_too_thin => is_cap_too_thin(globe)
-    :negative_rate => not (material.scattering >= 0.0 and material.absorption >= 0.0)
-    :too_dense => is_too_dense(globe, material)
-    :wall_too_thin => is_too_thin(globe, wall)
-    :no_hollow => not (wall < globe.diameter - wall)
-    :flame_outside => not (wall < globe.flame < min(globe.diameter - wall, globe.height))
-    :no_height | :cup_too_dense | :side_too_thin | :base_too_thin | :flame_not_in_cup => false
-    :too_flat | :flame_near_top | :flame_near_rim => false  // An Outline decides these.
+pub spec fn has_problem(lantern: Lantern, problem: Problem) -> Bool {
+  Lantern { shape, diameter, height, flame, wall, base, material } = lantern
+  match (problem, shape) {
+    (:no_size, _) => not (diameter > 0.0)
+    (:bad_height, :globe) => not (0.0 < height <= diameter)
+    (:bad_height, :cylinder) => not (height > 0.0)
+    (:cap_too_thin, _) => shape is :globe and lantern.is_cap_too_thin()
+    (:negative_rate, _) => not (material.scattering >= 0.0 and material.absorption >= 0.0)
+    (:too_dense, _) => lantern.is_too_dense()
+    (:wall_too_thin, _) => lantern.is_too_thin(wall)
+    (:base_too_thin, _) => shape is :cylinder and lantern.is_too_thin(base)
+    (:no_hollow, _) => not (wall < diameter - wall)
+    (:flame_outside, :globe) => not (wall < flame < min(diameter - wall, height))
+    (:flame_outside, :cylinder) => not (base < flame < height)
+    (:too_flat | :flame_too_high, _) => false  // An Outline decides these.
   }
 }
 
-spec fn is_within_one_percent(kept: F64, asked: F64) -> Bool {
-  (kept - asked).abs() <= asked / 100.0
-}
-
-// The scene is the lantern that was asked for, and rounding has spoiled none of its thin parts.
-spec fn Scene.is_true_to(self, globe: Globe, material: Material, wall: F64) -> Bool {
-  height = globe.height / globe.diameter * 2.0
-  paths_across = (material.scattering + material.absorption) * globe.diameter
-  is_within_one_percent(1.0 - F64(@hollow_squared).sqrt(), wall / globe.diameter * 2.0)
-    and (F64(@flame) - (globe.flame / globe.diameter * 2.0 - 1.0)).abs() <= 1e-7
-    and (globe.height == globe.diameter or is_within_one_percent(1.0 + F64(@rim), height))
-    and (globe.height == globe.diameter or is_within_one_percent(1.0 - F64(@rim), 2.0 - height))
-    and (paths_across < 1e-30 or is_within_one_percent(F64(@mean_free_path), 2.0 / paths_across))
-}
-
-pub fn Scene.new(globe: Globe, material: Material, wall: F64) -> Scene {
-  claim succeeds == is_allowed(globe, material, wall)
+// Each test is written so that a NaN fails it.
+fn check(lantern: Lantern) {
+  claim succeeds == lantern.is_allowed()
   claim every problem: Problem {
-    if fails problem { is_true_of(problem, globe, material, wall) }
+    if fails problem { has_problem(lantern, problem) }
+  }
+
+  Lantern { shape, diameter, height, wall, base, material, .. } = lantern
+  if not (diameter > 0.0) { fail Problem.no_size }
+  if not (height > 0.0) or (shape is :globe and height > diameter) { fail Problem.bad_height }
+  if shape is :globe and not (lantern.is_closed() or height / diameter <= highest_rim) {
+    fail Problem.cap_too_thin
+  }
+
+  if not (material.scattering >= 0.0 and material.absorption >= 0.0) { fail Problem.negative_rate }
+  if not (lantern.paths_across() <= finest_detail) { fail Problem.too_dense }
+  if not is_thick_enough(wall, lantern) { fail Problem.wall_too_thin }
+  if shape is :cylinder and not is_thick_enough(base, lantern) { fail Problem.base_too_thin }
+  if not (wall < diameter - wall) { fail Problem.no_hollow }
+  if not is_flame_inside(lantern) { fail Problem.flame_outside }
+}
+
+fn is_thick_enough(length: F64, lantern: Lantern) -> Bool {
+  length / lantern.size() * finest_detail >= 1.0
+}
+
+fn is_flame_inside(lantern: Lantern) -> Bool {
+  lantern.flame < lantern.height and match lantern.shape {
+    :globe => lantern.wall < lantern.flame < lantern.diameter - lantern.wall
+    :cylinder => lantern.base < lantern.flame
+  }
+}
+
+pub fn Scene.new(lantern: Lantern) -> Scene {
+  claim succeeds == lantern.is_allowed()
+  claim every problem: Problem {
+    if fails problem { has_problem(lantern, problem) }
   }
 
   tested claim never panics
-  claim if succeeds { result.shape is :globe }
-  claim if succeeds and material.absorption == 0.0 { result.absorption_odds == 0 }
-  claim if succeeds and globe.height == globe.diameter { result.is_closed() }
+  claim if succeeds { result.shape == lantern.shape }
+  claim if succeeds and lantern.material.absorption == 0.0 { result.absorption_odds == 0 }
+  claim if succeeds and lantern.shape is :globe and lantern.height == lantern.diameter {
+    result.is_closed()
+  }
 
   claim every max_steps: u32 {
-    if succeeds and not material.is_too_faint(max_steps) {
-      result.absorbs_like(material, max_steps)
+    if succeeds and not lantern.material.is_too_faint(max_steps) {
+      result.absorbs_like(lantern.material, max_steps)
     }
   }
 
   // No wall or mean free path is under 80 roundings of a position, and no flame is in the wall.
-  claim if succeeds and 1e-6 <= globe.diameter <= 1e6 {
+  claim if succeeds and lantern.shape is :globe and 1e-6 <= lantern.diameter <= 1e6 {
     result.hollow_squared <= 0.999_981
       and result.mean_free_path >= 0.99e-5
       and result.flame * result.flame <= result.hollow_squared + 1e-6
   }
 
-  claim if succeeds and 1e-6 <= globe.diameter <= 1e6 { result.is_true_to(globe, material, wall) }
+  claim if succeeds and 1e-6 <= lantern.longest_side() <= 1e6 { result.is_true_to(lantern) }
 
-  // Each test is written so that a NaN fails it.
-  if not (globe.diameter > 0.0) { fail Problem.no_size }
-  if not (0.0 < globe.height <= globe.diameter) { fail Problem.bad_height }
-  if not (globe.is_closed() or globe.height / globe.diameter <= highest_rim) {
-    fail Problem.cap_too_thin
+  check(lantern)
+
+  // `size` is the lantern's, in the scene's units.
+  (clear, size) = match lantern.shape {
+    :globe => (Scene.clear_globe(lantern), 2.0)
+    :cylinder => (Scene.clear_cylinder(lantern), 1.0)
   }
 
-  if not (material.scattering >= 0.0 and material.absorption >= 0.0) { fail Problem.negative_rate }
+  paths_across = lantern.paths_across()
+  prove if paths_across > 0.0 { size / paths_across >= size / 200_000.000_000_001 }
+  Scene {
+    ..clear,
+    mean_free_path: if paths_across == 0.0 { F32.infinity() } else { F32(size / paths_across) },
+    absorption_odds: absorption_odds(lantern.material),
+  }
+}
 
-  paths_across = (material.scattering + material.absorption) * globe.diameter
-  if not (paths_across <= finest_detail) { fail Problem.too_dense }
-  if not (wall / globe.diameter * finest_detail >= 1.0) { fail Problem.wall_too_thin }
-  if not (wall < globe.diameter - wall) { fail Problem.no_hollow }
-  if not (wall < globe.flame < globe.diameter - wall and globe.flame < globe.height) {
-    fail Problem.flame_outside
+fn Scene.clear_globe(globe: Lantern) -> Scene {
+  proved require globe.shape is :globe and globe.is_allowed()
+  claim if 1e-6 <= globe.diameter <= 1e6 {
+    result.is_true_to_globe(globe)
+      and result.hollow_squared <= 0.999_981
+      and result.flame * result.flame <= result.hollow_squared + 1e-6
   }
 
-  hollow = 1.0 - globe.in_radii(wall)
-  prove if paths_across > 0.0 { 2.0 / paths_across >= 2.0 / finest_detail }
+  wall = in_radii(globe.wall, globe)
+  flame = in_radii(globe.flame, globe)
+  height = in_radii(globe.height, globe)
+  hollow = 1.0 - wall
   prove if 1e-6 <= globe.diameter <= 1e6 { -1e-9 <= hollow <= 0.999_990_1 }
-  prove if 1e-6 <= globe.diameter <= 1e6 {
-    (globe.in_radii(globe.flame) - 1.0).abs() <= hollow + 1e-9
-  }
-
+  prove if 1e-6 <= globe.diameter <= 1e6 { (flame - 1.0).abs() <= hollow + 1e-9 }
   proof if 1e-6 <= globe.diameter <= 1e6 {
-    wall_is_kept(globe.in_radii(wall))
-    height_is_kept(globe.in_radii(globe.flame))
-    height_is_kept(globe.in_radii(globe.height))
+    wall_is_kept(wall)
+    height_is_kept(flame)
+    height_is_kept(height)
   }
 
   Scene {
@@ -183,101 +191,22 @@ pub fn Scene.new(globe: Globe, material: Material, wall: F64) -> Scene {
     hollow_squared: F32(hollow * hollow),
     outside_squared: 1.0,
     floor: 0.0,
-    rim: if globe.is_closed() { F32.infinity() } else { F32(globe.in_radii(globe.height) - 1.0) },
-    flame: F32(globe.in_radii(globe.flame) - 1.0),
-    mean_free_path: if paths_across == 0.0 { F32.infinity() } else { F32(2.0 / paths_across) },
-    absorption_odds: absorption_odds(material),
+    rim: if globe.is_closed() { F32.infinity() } else { F32(height - 1.0) },
+    flame: F32(flame - 1.0),
   }
 }
 
-fn Globe.in_radii(self, length: F64) -> F64 { length / @diameter * 2.0 }
-fn Globe.is_closed(self) -> Bool { @height == @diameter }
+fn in_radii(length: F64, globe: Lantern) -> F64 { length / globe.diameter * 2.0 }
 
-// The flame has room inside the wall, above the base and below the rim, the material doesn't make
-// light, and nothing is too fine to simulate.
-pub spec fn Cylinder.is_allowed(self, material: Material, wall: F64) -> Bool {
-  0.0 < wall < @diameter - wall
-    and 0.0 < @base < @flame < @height
-    and material.scattering >= 0.0
-    and material.absorption >= 0.0
-    and not (@is_too_thin(wall) or @is_too_thin(@base) or @is_too_dense(material))
-}
+fn Scene.clear_cylinder(cup: Lantern) -> Scene {
+  proved require cup.shape is :cylinder and cup.is_allowed()
+  claim if 1e-6 <= cup.longest_side() <= 1e6 { result.is_true_to_cylinder(cup) }
 
-spec fn Cylinder.is_too_thin(self, length: F64) -> Bool {
-  not (length / max(@diameter, @height) * 200_000.000_000_001 >= 1.0)
-}
-
-spec fn Cylinder.is_too_dense(self, material: Material) -> Bool {
-  not ((material.scattering + material.absorption) * max(@diameter, @height) <= 200_000.000_000_001)
-}
-
-// What each refusal tells the user.
-pub spec fn Cylinder.has_problem(self, problem: Problem, material: Material, wall: F64) -> Bool {
-  match problem {
-    :no_size => not (@diameter > 0.0)
-    :no_height => not (@height > 0.0)
-    :negative_rate => not (material.scattering >= 0.0 and material.absorption >= 0.0)
-    :cup_too_dense => @is_too_dense(material)
-    :side_too_thin => @is_too_thin(wall)
-    :base_too_thin => @is_too_thin(@base)
-    :no_hollow => not (wall < @diameter - wall)
-    :flame_not_in_cup => not (@base < @flame < @height)
-    :bad_height | :cap_too_thin | :too_dense | :wall_too_thin | :flame_outside => false
-    :too_flat | :flame_near_top | :flame_near_rim => false  // An Outline decides these.
-  }
-}
-
-// The scene is the cylinder that was asked for, and rounding has spoiled none of its thin parts.
-spec fn Scene.is_true_to_cup(self, cup: Cylinder, material: Material, wall: F64) -> Bool {
-  size = max(cup.diameter, cup.height)
-  radius = F64(@outside_squared).sqrt()
-  paths_across = (material.scattering + material.absorption) * size
-  is_within_one_percent(radius, cup.diameter / size / 2.0)
-    and is_within_one_percent(radius - F64(@hollow_squared).sqrt(), wall / size)
-    and is_within_one_percent(F64(@floor), cup.base / size)
-    and is_within_one_percent(F64(@rim), cup.height / size)
-    and (F64(@flame) - cup.flame / size).abs() <= 1e-7
-    and @floor <= @flame <= @rim
-    and (paths_across < 1e-30 or is_within_one_percent(F64(@mean_free_path), 1.0 / paths_across))
-}
-
-pub fn Scene.of_cylinder(cup: Cylinder, material: Material, wall: F64) -> Scene {
-  claim succeeds == cup.is_allowed(material, wall)
-  claim every problem: Problem {
-    if fails problem { cup.has_problem(problem, material, wall) }
-  }
-
-  tested claim never panics
-  claim if succeeds { result.shape is :cylinder }
-  claim if succeeds and material.absorption == 0.0 { result.absorption_odds == 0 }
-  claim every max_steps: u32 {
-    if succeeds and not material.is_too_faint(max_steps) {
-      result.absorbs_like(material, max_steps)
-    }
-  }
-
-  claim if succeeds and 1e-6 <= max(cup.diameter, cup.height) <= 1e6 {
-    result.is_true_to_cup(cup, material, wall)
-  }
-
-  // Each test is written so that a NaN fails it.
-  if not (cup.diameter > 0.0) { fail Problem.no_size }
-  if not (cup.height > 0.0) { fail Problem.no_height }
-  if not (material.scattering >= 0.0 and material.absorption >= 0.0) { fail Problem.negative_rate }
-
-  size = max(cup.diameter, cup.height)
-  paths_across = (material.scattering + material.absorption) * size
-  if not (paths_across <= finest_detail) { fail Problem.cup_too_dense }
-  if not (wall / size * finest_detail >= 1.0) { fail Problem.side_too_thin }
-  if not (cup.base / size * finest_detail >= 1.0) { fail Problem.base_too_thin }
-  if not (wall < cup.diameter - wall) { fail Problem.no_hollow }
-  if not (cup.base < cup.flame < cup.height) { fail Problem.flame_not_in_cup }
-
+  size = cup.size()
   outside = cup.diameter / size / 2.0
-  hollow = outside - wall / size
-  prove if paths_across > 0.0 { 1.0 / paths_across >= 1.0 / finest_detail }
+  hollow = outside - cup.wall / size
   proof if 1e-6 <= size <= 1e6 {
-    side_is_kept(outside, wall / size)
+    side_is_kept(outside, cup.wall / size)
     length_is_kept(cup.base / size)
     length_is_kept(cup.flame / size)
     length_is_kept(cup.height / size)
@@ -290,9 +219,45 @@ pub fn Scene.of_cylinder(cup: Cylinder, material: Material, wall: F64) -> Scene 
     floor: F32(cup.base / size),
     rim: F32(cup.height / size),
     flame: F32(cup.flame / size),
-    mean_free_path: if paths_across == 0.0 { F32.infinity() } else { F32(1.0 / paths_across) },
-    absorption_odds: absorption_odds(material),
   }
+}
+
+// The scene is the lantern that was asked for, and rounding has spoiled none of its thin parts.
+spec fn Scene.is_true_to(self, lantern: Lantern) -> Bool {
+  match lantern.shape {
+    :globe => @is_true_to_globe(lantern) and @is_true_to_material(lantern, 2.0)
+    :cylinder => @is_true_to_cylinder(lantern) and @is_true_to_material(lantern, 1.0)
+  }
+}
+
+spec fn Scene.is_true_to_globe(self, globe: Lantern) -> Bool {
+  height = globe.height / globe.diameter * 2.0
+  is_within_one_percent(1.0 - F64(@hollow_squared).sqrt(), globe.wall / globe.diameter * 2.0)
+    and (F64(@flame) - (globe.flame / globe.diameter * 2.0 - 1.0)).abs() <= 1e-7
+    and (globe.height == globe.diameter or is_within_one_percent(1.0 + F64(@rim), height))
+    and (globe.height == globe.diameter or is_within_one_percent(1.0 - F64(@rim), 2.0 - height))
+}
+
+spec fn Scene.is_true_to_cylinder(self, cup: Lantern) -> Bool {
+  size = max(cup.diameter, cup.height)
+  radius = F64(@outside_squared).sqrt()
+  is_within_one_percent(radius, cup.diameter / size / 2.0)
+    and is_within_one_percent(radius - F64(@hollow_squared).sqrt(), cup.wall / size)
+    and is_within_one_percent(F64(@floor), cup.base / size)
+    and is_within_one_percent(F64(@rim), cup.height / size)
+    and (F64(@flame) - cup.flame / size).abs() <= 1e-7
+    and @floor <= @flame <= @rim
+}
+
+// `size` is the lantern's, in the scene's units.
+spec fn Scene.is_true_to_material(self, lantern: Lantern, size: F64) -> Bool {
+  rate = lantern.material.scattering + lantern.material.absorption
+  paths_across = rate * lantern.longest_side()
+  paths_across < 1e-30 or is_within_one_percent(F64(@mean_free_path), size / paths_across)
+}
+
+spec fn is_within_one_percent(kept: F64, asked: F64) -> Bool {
+  (kept - asked).abs() <= asked / 100.0
 }
 
 // A globe only touches the table, so nothing gets under one.
@@ -322,15 +287,6 @@ spec fn is_fine_enough(odds: Odds, material: Material, max_steps: u32) -> Bool {
   share = material.absorption / (material.scattering + material.absorption)
   error = (F64(odds) / 2_147_483_648.0 - share).abs()
   error <= 0.000_3 * share or error * F64(max_steps) <= 0.000_3
-}
-
-// Odds are good to 2^-32 a collision, which matters if they're tiny and the walks are very long.
-// The limit is just under a millionth, to let in an absorption that's a millionth of the
-// scattering.
-pub fn Material.is_too_faint(self, max_steps: u32) -> Bool {
-  max_steps > 1_000_000
-    and @absorption != 0.0
-    and @absorption / (@scattering + @absorption) < 0.999_998e-6
 }
 
 fn absorption_odds(material: Material) -> Odds {

@@ -1,10 +1,21 @@
-import ./scene { Cylinder, Globe, Material }
+import ./lantern { Lantern, Material }
 
-const globe = Globe { diameter: 100.0, height: 80.0, flame: 30.0 }
 const wax = Material { scattering: 1.0, absorption: 0.02 }
 
-fn sweep(shape: Globe, material: Material, walls: [F64]) -> List<Scene> {
-  walls.map(wall => Scene(shape, material, wall))
+const globe = Lantern {
+  shape: :globe,
+  diameter: 100.0,
+  height: 80.0,
+  flame: 30.0,
+  wall: 1.0,
+  material: wax,
+}
+
+const cup = Lantern { ..globe, shape: :cylinder, diameter: 60.0 }
+
+// A cylinder gets a base as thick as its wall, so that both differ from lane to lane.
+fn sweep(lantern: Lantern, material: Material, walls: [F64]) -> List<Scene> {
+  walls.map(wall => Scene(Lantern { ..lantern, wall, base: wall, material }))
 }
 
 // The proof is about calls that return. This also tries generated scenes, for a panic or a hang.
@@ -45,7 +56,7 @@ test "lanes give the plain counts when photons meet every fate" {
 test "lanterns that differ in more than their walls don't share their flights" {
   lanterns = sweep(globe, wax, [1.0, 2.0])
     + sweep(globe, Material { ..wax, absorption: 0.0 }, [2.0])
-    + sweep(Globe { ..globe, height: 60.0 }, wax, [1.0, 2.0, 3.0])
+    + sweep(Lantern { ..globe, height: 60.0 }, wax, [1.0, 2.0, 3.0])
   _ = check(lanterns, Batch { seed: 8, count: 100, max_steps: 100 })
 }
 
@@ -58,8 +69,8 @@ test "the counts don't depend on how the cores share the photons" {
 
 test "lanes give the plain counts at the edges of what's allowed" {
   material = Material { scattering: each(0.0, 1e-300, 1999.0), absorption: each(0.0, 0.5) }
-  shape = Globe { diameter: 100.0, height: each(50.001, 100.0), flame: 50.0 }
-  lanterns = sweep(shape, material, [0.000_51, 49.999])
+  lantern = Lantern { ..globe, height: each(50.001, 100.0), flame: 50.0 }
+  lanterns = sweep(lantern, material, [0.000_51, 49.999])
   batch = Batch { seed: 3, count: 70, max_steps: each(u32(1), 50) }
   expect check(lanterns, batch) == check(lanterns[..1], batch) + check(lanterns[1..], batch)
 }
@@ -78,7 +89,7 @@ test "lanes give the plain counts where rounding decides which side of a surface
 
 // With this seed, rounding puts one photon a hair above the globe as it leaves.
 test "no light leaves a closed globe by the top, even from a flame that all but touches it" {
-  closed = Globe { diameter: 120.0, height: 120.0, flame: 119.9649 }
+  closed = Lantern { ..globe, diameter: 120.0, height: 120.0, flame: 119.9649 }
   lanterns = sweep(closed, Material { scattering: 100.0, absorption: 0.0 }, [0.035])
   expect check(lanterns, Batch { seed: 13_941, count: 200, max_steps: 100_000 })[0].out_the_top == 0
 }
@@ -108,42 +119,35 @@ data Design {
   absorption: u8,
 }
 
-// Every Design is a sweep of lanterns that can be built.
-fn Design.scenes(self) -> List<Scene> {
+// Every Design is a sweep of globes that can be built.
+fn Design.globes(self) -> List<Scene> {
   wall = 0.1 + 0.4 * F64(@wall)
   walls = [wall] + @thinner_walls.map(share => wall * F64(share + 1) / 101.0)
   flame = wall + (100.0 - 2.0 * wall) * F64(@flame + 1) / 102.0
   height = 100.0 - (100.0 - flame) * F64(@rim) / 101.0
   material = Material { scattering: F64(@scattering) / 32.0, absorption: F64(@absorption) / 512.0 }
-  sweep(Globe { diameter: 100.0, height, flame }, material, walls[..@wall_count])
+  sweep(Lantern { ..globe, height, flame }, material, walls[..@wall_count])
 }
 
-test "lanes give the plain counts for any lantern" (
+test "lanes give the plain counts for any globe" (
   design: Design,
   seed: u64,
   first: u32,
   count: u8,
   steps: u8,
 ) {
-  tallies = check(design.scenes(), Batch { seed, first, count, max_steps: u32(steps) + 1 })
+  tallies = check(design.globes(), Batch { seed, first, count, max_steps: u32(steps) + 1 })
   if design.absorption == 0 { expect tallies.all(counts => counts.absorbed == 0) }
-}
-
-const cup = Cylinder { diameter: 60.0, height: 80.0, flame: 30.0, base: 2.0 }
-
-// Each has a base as thick as its wall, so that both differ from lane to lane.
-fn cups(shape: Cylinder, material: Material, walls: [F64]) -> List<Scene> {
-  walls.map(wall => Scene.of_cylinder(Cylinder { ..shape, base: wall }, material, wall))
 }
 
 test "lanes give a cylinder's plain counts, however many of them are filled" {
   count = each(0, 1, 15, 16, 17, 127, 128, 129, 257)
   walls = first_walls(each(1, 2, 3, 8, 9))
-  _ = check(cups(cup, wax, walls), Batch { seed: 5, count, max_steps: 1000 })
+  _ = check(sweep(cup, wax, walls), Batch { seed: 5, count, max_steps: 1000 })
 }
 
 test "lanes give a cylinder's plain counts when photons meet every fate" {
-  lanterns = cups(cup, wax, [6.0, 2.0, 6.0, 4.0, 3.0])
+  lanterns = sweep(cup, wax, [6.0, 2.0, 6.0, 4.0, 3.0])
   for counts in check(lanterns[..each(1, 5)], Batch { seed: 9, count: 3000, max_steps: 40 }) {
     expect counts.glow.all(glow => glow > 0) and counts.out_the_top > 0 and counts.out_the_base > 0
     expect counts.absorbed > 0 and counts.cut_off > 0
@@ -151,8 +155,8 @@ test "lanes give a cylinder's plain counts when photons meet every fate" {
 }
 
 test "lanterns of different shapes or widths don't share their lanes" {
-  lanterns = cups(cup, wax, [1.0, 2.0])
-    + cups(Cylinder { ..cup, diameter: 40.0 }, wax, [2.0])
+  lanterns = sweep(cup, wax, [1.0, 2.0])
+    + sweep(Lantern { ..cup, diameter: 40.0 }, wax, [2.0])
     + sweep(globe, wax, [1.0, 2.0])
   _ = check(lanterns, Batch { seed: 8, count: 100, max_steps: 100 })
 }
@@ -160,27 +164,27 @@ test "lanterns of different shapes or widths don't share their lanes" {
 test "lanes give a cylinder's plain counts at the edges of what's allowed" {
   material = Material { scattering: each(0.0, 1e-300, 1999.0), absorption: each(0.0, 0.5) }
   (diameter, height) = each((100.0, 100.0), (0.002, 100.0), (100.0, 0.001))
-  shape = Cylinder { ..cup, diameter, height, flame: each(0.000_900_001, height - 1e-12) }
-  lanterns = cups(shape, material, [0.0005, 0.0009])
+  lantern = Lantern { ..cup, diameter, height, flame: each(0.000_900_001, height - 1e-12) }
+  lanterns = sweep(lantern, material, [0.0005, 0.0009])
   _ = check(lanterns, Batch { seed: 3, count: 70, max_steps: each(u32(1), 50) })
 }
 
 test "the lanes don't leave a cylinder to the plain walk" {
-  lanterns = cups(cup, wax, first_walls(each(1, 2, 4, 8)))
+  lanterns = sweep(cup, wax, first_walls(each(1, 2, 4, 8)))
   batch = Batch { seed: 12, count: 500, max_steps: 1000 }
   expect follow_in_widest_lanes(lanterns, batch) == follow_one_by_one(lanterns, batch)
 }
 
 // Every Design is also a sweep of cylinders, from a dish to a tube, whose bases differ.
-fn Design.cups(self) -> List<Scene> {
+fn Design.cylinders(self) -> List<Scene> {
   wall = 0.1 + 0.4 * F64(@wall)
   height = 10.0 + 4.0 * F64(@rim)
   flame = height * F64(@flame + 1) / 102.0
   material = Material { scattering: F64(@scattering) / 32.0, absorption: F64(@absorption) / 512.0 }
   shares = [1.0] + @thinner_walls.map(share => F64(share + 1) / 101.0)
   shares[..@wall_count].map(share => {
-    shape = Cylinder { diameter: 100.0, height, flame, base: flame * (1.0 - 0.9 * share) }
-    Scene.of_cylinder(shape, material, 0.01 + wall * share)
+    lantern = Lantern { ..cup, diameter: 100.0, height, flame, material }
+    Scene(Lantern { ..lantern, wall: 0.01 + wall * share, base: flame * (1.0 - 0.9 * share) })
   })
 }
 
@@ -191,6 +195,6 @@ test "lanes give the plain counts for any cylinder" (
   count: u8,
   steps: u8,
 ) {
-  tallies = check(design.cups(), Batch { seed, first, count, max_steps: u32(steps) + 1 })
+  tallies = check(design.cylinders(), Batch { seed, first, count, max_steps: u32(steps) + 1 })
   if design.absorption == 0 { expect tallies.all(counts => counts.absorbed == 0) }
 }
