@@ -2,6 +2,7 @@
 import server/scenarios { CommandResult, run_command }
 import ./chance
 import ./command { cells, column, expect_rough_table, expect_table, refusal, with_tool }
+import ./lantern { Lantern, Shape }
 
 test "it tries eight walls, unless it's given some" with scenarios {
   with_tool(() => {
@@ -504,11 +505,11 @@ test "a flame just under the top gets no numbers" with scenarios {
 }
 
 // How far a flight from the flame goes before it's at this radius, in millimeters.
-fn Options.distance_to(self, radius: F64, up: F64) -> F64 {
+fn distance_to(lantern: Lantern, radius: F64, up: F64) -> F64 {
   across_squared = 1.0 - up * up
-  if @shape is :cylinder { return radius / across_squared.sqrt() }
+  if lantern.shape is :cylinder { return radius / across_squared.sqrt() }
 
-  off_center = @flame_height() - @diameter / 2.0
+  off_center = lantern.flame - lantern.diameter / 2.0
   (radius * radius - off_center * off_center * across_squared).sqrt() - off_center * up
 }
 
@@ -541,8 +542,9 @@ test "a flame that gets numbers sends light by the top to within 0.2 points of B
     if landing.at.z > lantern.rim { surplus += 1 }
 
     to_rim = gap / heading.z
-    in_wall = to_rim - options.distance_to(60.0 - wall, heading.z)
-    if to_rim < options.distance_to(60.0, heading.z) and in_wall * 1666.0 < free_paths {
+    in_wall = to_rim - distance_to(options.lantern(wall), 60.0 - wall, heading.z)
+    if to_rim < distance_to(options.lantern(wall), 60.0, heading.z)
+        and in_wall * 1666.0 < free_paths {
       surplus -= 1
     }
   }
