@@ -60,7 +60,9 @@ fn predict(options: Options, walls: [F64]) -> List<report.Row> fails Refusal | T
     }
   }
 
-  claim if succeeds and options.shape is :globe and options.rim_height() == options.diameter {
+  claim if succeeds
+      and options.shape is :globe
+      and options.rim_height().rounded() == options.diameter {
     every row in result { row.counts.out_the_top == 0 }
   }
 
@@ -90,7 +92,7 @@ fn predict(options: Options, walls: [F64]) -> List<report.Row> fails Refusal | T
       (material.absorption != 0.0 or each.absorption_odds == 0)
         and each.shape == options.shape
         and (options.shape is :cylinder
-          or options.rim_height() != options.diameter
+          or options.rim_height().rounded() != options.diameter
           or each.is_closed())
     }
 
@@ -141,8 +143,8 @@ fn explain(options: Options, refusal: Refusal) -> Text {
   reason = "can't try a wall of {refusal.wall} mm: {scene.message(refusal.problem, options.shape)}"
   if options.flame is not none or not refusal.problem.is_about_flame() { return reason }
 
-  place = "a third of the diameter above the table, at about {roughly(options.flame_height())} mm"
-  "{reason}. Without --flame, it's {place}"
+  height = roughly(options.flame_height().rounded())
+  "{reason}. Without --flame, it's a third of the diameter above the table, at about {height} mm"
 }
 
 // Gives a tenth of a millimeter, or three digits of a length that's too small for that.

@@ -2,7 +2,7 @@
 import cli
 import ./lantern { Lantern, Material, Shape }
 import ./model
-import ./outline { Outline, as_typed }
+import ./outline { Length, Outline, as_typed }
 import ./scene { Scene }
 import ./tally { Batch }
 
@@ -63,15 +63,19 @@ pub fn Options.chosen_walls(self) -> [F64] {
   if @walls.is_empty() { default_walls } else { @walls }
 }
 
-// `Outline.new` works out the same two defaults without rounding.
-pub fn Options.rim_height(self) -> F64 { @height else (@diameter / 6.0 * 5.0) }
-pub fn Options.flame_height(self) -> F64 { @flame else (@diameter / 3.0) }
+pub fn Options.rim_height(self) -> Length {
+  if @height is some(mm) { :typed(mm) } else { :fraction(5, 6, @diameter) }
+}
+
+pub fn Options.flame_height(self) -> Length {
+  if @flame is some(mm) { :typed(mm) } else { :fraction(1, 3, @diameter) }
+}
 
 pub fn Options.outline(self) -> Outline {
   claim result.shape == @shape and result.diameter.value() == as_typed(@diameter)
   claim result.height.value() == @typed_height() and result.flame.value() == @typed_flame()
 
-  Outline(@shape, @diameter, @height, @flame)
+  Outline(@shape, @diameter, @rim_height(), @flame_height())
 }
 
 pub fn Options.chosen_material(self) -> Material {
@@ -85,8 +89,8 @@ pub fn Options.lantern(self, wall: F64) -> Lantern {
   Lantern {
     shape: @shape,
     diameter: @diameter,
-    height: @rim_height(),
-    flame: @flame_height(),
+    height: @rim_height().rounded(),
+    flame: @flame_height().rounded(),
     wall,
     base: @base else wall,
     material: @chosen_material(),

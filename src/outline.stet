@@ -3,8 +3,26 @@
 import big
 import ./lantern { Shape }
 
-// Lengths are in sixths of 1e-400 mm. Any float's digits are a whole number of those, and so are
-// the defaults.
+type DivisorOfSix = Int where 1 <= it <= 6 and 6 % it == 0
+
+// A length that hasn't been rounded: a figure that was typed, or a fraction of one.
+pub type Length = typed(F64) | fraction(numerator: Int, denominator: DivisorOfSix, whole: F64)
+
+pub fn Length.rounded(self) -> F64 {
+  match self {
+    :typed(mm) => mm
+    :fraction(numerator, denominator, whole) => whole / F64(denominator) * F64(numerator)
+  }
+}
+
+fn Length.exact(self) -> big.Integer {
+  match self {
+    :typed(mm) => exact(mm)
+    :fraction(numerator, denominator, whole) => sixths_of(whole, 6 / denominator * numerator)
+  }
+}
+
+// These are in sixths of 1e-400 mm, since any Length is a whole number of those.
 pub data Outline { shape: Shape, diameter: big.Integer, height: big.Integer, flame: big.Integer }
 
 // This goes by the digits that the float prints as. Up to 15 of them, those are what was typed.
@@ -22,13 +40,8 @@ fn sixths_of(mm: F64, sixths: Int) -> big.Integer {
 
 fn exact(mm: F64) -> big.Integer { sixths_of(mm, 6) }
 
-pub fn Outline.new(shape: Shape, diameter: F64, height: F64?, flame: F64?) -> Outline {
-  Outline {
-    shape,
-    diameter: exact(diameter),
-    height: if height is some(typed) { exact(typed) } else { sixths_of(diameter, 5) },
-    flame: if flame is some(typed) { exact(typed) } else { sixths_of(diameter, 2) },
-  }
+pub fn Outline.new(shape: Shape, diameter: F64, height: Length, flame: Length) -> Outline {
+  Outline { shape, diameter: exact(diameter), height: height.exact(), flame: flame.exact() }
 }
 
 // Whether this wall closes a top that was meant to be open.
