@@ -1,50 +1,36 @@
 import cli
 import io
-import printf
+import ./checks { Refusal }
 import ./doubling { Walk }
 import ./model
 import ./options { Options, PhotonCount }
 import ./swarm
 import ./plain
 import ./report
-import ./scene { Problem, Scene }
 import ./tally { counted }
 
-spec fn has_problem(options: Options, problem: Problem, wall: F64) -> Bool {
-  match problem {
-    :too_flat => options.shape is :cylinder and options.is_too_flat()
-    :flame_too_high => not options.is_flame_clear(wall)
-    else => scene.has_problem(options.lantern(wall), problem)
-  }
-}
-
-type Refusal { wall: F64, problem: Problem }
-type TooFaint {}
-
-const too_faint_reason =
-  "--max-steps can't be above 1,000,000 if absorption is under a millionth of scattering, but not 0"
-
 // Returns the table's row for each wall, unless any of them is refused.
-fn predict(options: Options, walls: [F64]) -> List<report.Row> fails Refusal | TooFaint {
+fn predict(options: Options, walls: [F64]) -> List<report.Row> fails Refusal {
   spec material = options.chosen_material()
-  spec is_too_faint = material.is_too_faint(options.batch().max_steps)
-  claim succeeds == (not is_too_faint and every wall in walls { options.allows(wall) })
-  claim if fails TooFaint { .. } { is_too_faint }
-  claim if fails Refusal { wall, problem } {
+  claim succeeds == (not options.is_too_faint() and every wall in walls { options.allows(wall) })
+  claim if fails Refusal.too_faint { options.is_too_faint() }
+  claim if fails Refusal.of_wall(wall, problem) {
     not options.allows(wall)
-      and has_problem(options, problem, wall)
+      and checks.has_problem(options, wall, problem)
       and any listed in walls { identical(listed, wall) }
+  }
+
+  // `a_row_can_be_repeated` needs this, to compare the scenes of two runs.
+  claim if succeeds {
+    every wall in walls { options.scene(wall) returns _ }
   }
 
   claim if succeeds {
     result.size == walls.size and every at, row in result {
+      scene = options.scene(walls[at])
       identical(row.wall, walls[at])
-        and model.is_tally(
-          row.counts,
-          options.scene(walls[at]),
-          options.batch_for(options.scene(walls[at])),
-        )
-        and counted(row.counts) == options.batch_for(options.scene(walls[at])).count
+        and model.is_tally(row.counts, scene, options.batch_for(scene))
+        and counted(row.counts) == options.batch_for(scene).count
         and (material.absorption != 0.0 or row.counts.absorbed == 0)
     }
   }
@@ -81,31 +67,9 @@ fn predict(options: Options, walls: [F64]) -> List<report.Row> fails Refusal | T
   claim if options.plain { swarm.follow_each never called } else { plain.follow_each never called }
 
   // Check every thickness first, so that a mistake in the last doesn't wait for the others.
-  typed = options.outline()
-  var scenes = List<Scene>()
-  for done, wall in walls {
-    invariant scenes.size == done and every at, each in scenes {
-      options.scene(walls[at]) returns asked and identical(each, asked)
-    }
+  checks.check(options, walls)
 
-    invariant every each in scenes {
-      (material.absorption != 0.0 or each.absorption_odds == 0)
-        and each.shape == options.shape
-        and (options.shape is :cylinder
-          or options.rim_height().rounded() != options.diameter
-          or each.is_closed())
-    }
-
-    invariant every at in 0..done { options.allows(walls[at]) }
-
-    if typed.is_too_flat() { fail Refusal { wall, problem: :too_flat } }
-    scene = options.scene(wall) catch problem { fail Refusal { wall, problem } }
-    if typed.is_flame_too_high(wall) { fail Refusal { wall, problem: :flame_too_high } }
-    scenes.push(scene)
-  }
-
-  if options.chosen_material().is_too_faint(options.batch().max_steps) { fail TooFaint {} }
-
+  scenes = walls.map(wall => options.scene(wall))
   walk: Walk = if options.plain { :one_by_one } else { :in_lanes }
   counts = if options.enough is some(enough) {
     walk.follow_until(scenes, options.batch(), enough)
@@ -122,6 +86,7 @@ fn predict(options: Options, walls: [F64]) -> List<report.Row> fails Refusal | T
     model.every_photon_is_counted(each, scenes[at], options.batch_for(scenes[at]))
   }
 
+  typed = options.outline()
   List.filled_by(walls.size, at => {
     report.Row { wall: walls[at], is_sealed: typed.is_sealed_by(walls[at]), counts: counts[at] }
   })
@@ -139,28 +104,10 @@ pub proof fn a_row_can_be_repeated(options: Options, walls: [F64], at: Size, pho
   }
 }
 
-fn explain(options: Options, refusal: Refusal) -> Text {
-  reason = "can't try a wall of {refusal.wall} mm: {scene.message(refusal.problem, options.shape)}"
-  if options.flame is not none or not refusal.problem.is_about_flame() { return reason }
-
-  height = roughly(options.flame_height().rounded())
-  "{reason}. Without --flame, it's a third of the diameter above the table, at about {height} mm"
-}
-
-// Gives a tenth of a millimeter, or three digits of a length that's too small for that.
-fn roughly(mm: F64) -> Text {
-  if mm >= 10.0 { "{mm.round_to(1)}" } else { printf.format_double(mm, 'g', 3) }
-}
-
 pub fn main() -> u8 {
   options = cli.read<Options>("lantern") catch e { return cli.report(e) }
-  rows = predict(options, options.chosen_walls()) catch e {
-    reason = match e {
-      Refusal(refusal) => explain(options, refusal)
-      TooFaint(_) => too_faint_reason
-    }
-
-    io.print_error("lantern: {reason}")
+  rows = predict(options, options.chosen_walls()) catch refusal {
+    io.print_error("lantern: {refusal.explain(options)}")
     return 2
   }
 

@@ -3,6 +3,7 @@ import server/scenarios { CommandResult, run_command }
 import ./chance
 import ./command { cells, column, expect_rough_table, expect_table, refusal, with_tool }
 import ./lantern { Lantern, Shape }
+import ./scene { Scene }
 
 test "it tries eight walls, unless it's given some" with scenarios {
   with_tool(() => {
@@ -492,6 +493,9 @@ test "a figure that the step limit has changed is named in the footnote on --max
   })
 }
 
+const too_faint_reason =
+  "--max-steps can't be above 1,000,000 if absorption is under a millionth of scattering, but not 0"
+
 const near_top =
   "the flame must be at least 1/1,000 of the diameter below the rim and the hollow's top"
 
@@ -695,9 +699,7 @@ test "when several reasons are true, the first wall's first reason is given" wit
 
 test "a faint absorption is refused without naming a wall" with scenarios {
   with_tool(() => {
-    rates = "absorption is under a millionth of scattering, but not 0"
-    expect run_command("--absorption 1e-7 --max-steps 1000001 2")
-      == refusal("--max-steps can't be above 1,000,000 if {rates}")
+    expect run_command("--absorption 1e-7 --max-steps 1000001 2") == refusal(too_faint_reason)
   })
 }
 

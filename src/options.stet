@@ -97,11 +97,17 @@ pub fn Options.lantern(self, wall: F64) -> Lantern {
   }
 }
 
-pub fn Options.scene(self, wall: F64) -> Scene { Scene(@lantern(wall)) }
+pub fn Options.scene(self, wall: F64) -> Scene {
+  proved require @lantern(wall).is_allowed()
+
+  Scene(@lantern(wall))
+}
 
 pub fn Options.batch(self) -> Batch {
   Batch { seed: @seed, count: @photons, max_steps: u32(@max_steps) }
 }
+
+pub fn Options.is_too_faint(self) -> Bool { @chosen_material().is_too_faint(@batch().max_steps) }
 
 // The rest is for claims, and is written apart from the code that it's about.
 

@@ -4,49 +4,6 @@ part proofs/scene
 import ./chance { Odds }
 import ./lantern { Lantern, Material, Shape }
 
-// Positions are 32-bit floats, good to about 1e-7 of the radius. A wall or a mean free path has to
-// be much longer than that, or rounding would decide where the photons go. So a lantern's size may
-// be at most 200,000 of either, or of a cylinder's base. The fraction lets in a figure that's on
-// the limit as it was typed.
-const finest_detail = 200_000.000_000_001
-
-// The same goes for the cap that's sliced off, so a rim may be up to this share of the diameter.
-const highest_rim = 0.999_995_000_000_001
-
-pub type Problem =
-  | too_flat
-  | no_size
-  | bad_height
-  | cap_too_thin
-  | negative_rate
-  | too_dense
-  | wall_too_thin
-  | base_too_thin
-  | no_hollow
-  | flame_outside
-  | flame_too_high
-
-pub table message(problem: Problem, shape: Shape) -> Str {
-  :too_flat       | _         => "the diameter can't be more than 100 times the height"
-  :no_size        | _         => "the diameter must be above 0"
-  :bad_height     | :globe    => "the height must be above 0, and no more than the diameter"
-  :bad_height     | :cylinder => "the height must be above 0"
-  :cap_too_thin   | _         => "the height must equal the diameter, or be at least 1/200,000 of it lower"
-  :negative_rate  | _         => "scattering and absorption can't be negative"
-  :too_dense      | :globe    => "(scattering + absorption) * diameter can't be above 200,000"
-  :too_dense      | :cylinder => "the mean free path must be at least 1/200,000 of both the diameter and the height"
-  :wall_too_thin  | :globe    => "the wall must be at least 1/200,000 of the diameter"
-  :wall_too_thin  | :cylinder => "the wall must be at least 1/200,000 of both the diameter and the height"
-  :base_too_thin  | _         => "the base must be at least 1/200,000 of both the diameter and the height"
-  :no_hollow      | _         => "the wall leaves no hollow inside"
-  :flame_outside  | :globe    => "the flame must be in the hollow, clear of the wall and below the rim"
-  :flame_outside  | :cylinder => "the flame must be above the base and below the rim"
-  :flame_too_high | :globe    => "the flame must be at least 1/1,000 of the diameter below the rim and the hollow's top"
-  :flame_too_high | :cylinder => "the flame must be below the rim by at least 1/1,000 of both the diameter and the height"
-}
-
-pub fn Problem.is_about_flame(self) -> Bool { self is :flame_outside | :flame_too_high }
-
 // In the same units as a Scene. z points up.
 pub data Point { x: F32, y: F32, z: F32 }
 
@@ -69,87 +26,24 @@ pub type Scene {
     and outside_squared > 0.0
     and (shape is :globe or rim <= 1.0)
 
-// What each refusal tells the user.
-pub spec fn has_problem(lantern: Lantern, problem: Problem) -> Bool {
-  Lantern { shape, diameter, height, flame, wall, base, material } = lantern
-  match (problem, shape) {
-    (:no_size, _) => not (diameter > 0.0)
-    (:bad_height, :globe) => not (0.0 < height <= diameter)
-    (:bad_height, :cylinder) => not (height > 0.0)
-    (:cap_too_thin, _) => shape is :globe and lantern.is_cap_too_thin()
-    (:negative_rate, _) => not (material.scattering >= 0.0 and material.absorption >= 0.0)
-    (:too_dense, _) => lantern.is_too_dense()
-    (:wall_too_thin, _) => lantern.is_too_thin(wall)
-    (:base_too_thin, _) => shape is :cylinder and lantern.is_too_thin(base)
-    (:no_hollow, _) => not (wall < diameter - wall)
-    (:flame_outside, :globe) => not (wall < flame < min(diameter - wall, height))
-    (:flame_outside, :cylinder) => not (base < flame < height)
-    (:too_flat | :flame_too_high, _) => false  // An Outline decides these.
-  }
-}
-
-// Each test is written so that a NaN fails it.
-fn check(lantern: Lantern) {
-  claim succeeds == lantern.is_allowed()
-  claim every problem: Problem {
-    if fails problem { has_problem(lantern, problem) }
-  }
-
-  Lantern { shape, diameter, height, wall, base, material, .. } = lantern
-  if not (diameter > 0.0) { fail Problem.no_size }
-  if not (height > 0.0) or (shape is :globe and height > diameter) { fail Problem.bad_height }
-  if shape is :globe and not (lantern.is_closed() or height / diameter <= highest_rim) {
-    fail Problem.cap_too_thin
-  }
-
-  if not (material.scattering >= 0.0 and material.absorption >= 0.0) { fail Problem.negative_rate }
-  if not (lantern.paths_across() <= finest_detail) { fail Problem.too_dense }
-  if not is_thick_enough(wall, lantern) { fail Problem.wall_too_thin }
-  if shape is :cylinder and not is_thick_enough(base, lantern) { fail Problem.base_too_thin }
-  if not (wall < diameter - wall) { fail Problem.no_hollow }
-  if not is_flame_inside(lantern) { fail Problem.flame_outside }
-}
-
-fn is_thick_enough(length: F64, lantern: Lantern) -> Bool {
-  length / lantern.size() * finest_detail >= 1.0
-}
-
-fn is_flame_inside(lantern: Lantern) -> Bool {
-  lantern.flame < lantern.height and match lantern.shape {
-    :globe => lantern.wall < lantern.flame < lantern.diameter - lantern.wall
-    :cylinder => lantern.base < lantern.flame
-  }
-}
-
 pub fn Scene.new(lantern: Lantern) -> Scene {
-  claim succeeds == lantern.is_allowed()
-  claim every problem: Problem {
-    if fails problem { has_problem(lantern, problem) }
-  }
-
+  proved require lantern.is_allowed()
   tested claim never panics
-  claim if succeeds { result.shape == lantern.shape }
-  claim if succeeds and lantern.material.absorption == 0.0 { result.absorption_odds == 0 }
-  claim if succeeds and lantern.shape is :globe and lantern.height == lantern.diameter {
-    result.is_closed()
-  }
-
+  claim result.shape == lantern.shape
+  claim if lantern.material.absorption == 0.0 { result.absorption_odds == 0 }
+  claim if lantern.shape is :globe and lantern.height == lantern.diameter { result.is_closed() }
   claim every max_steps: u32 {
-    if succeeds and not lantern.material.is_too_faint(max_steps) {
-      result.absorbs_like(lantern.material, max_steps)
-    }
+    lantern.material.is_too_faint(max_steps) or result.absorbs_like(lantern.material, max_steps)
   }
 
   // No wall or mean free path is under 80 roundings of a position, and no flame is in the wall.
-  claim if succeeds and lantern.shape is :globe and 1e-6 <= lantern.diameter <= 1e6 {
+  claim if lantern.shape is :globe and 1e-6 <= lantern.diameter <= 1e6 {
     result.hollow_squared <= 0.999_981
       and result.mean_free_path >= 0.99e-5
       and result.flame * result.flame <= result.hollow_squared + 1e-6
   }
 
-  claim if succeeds and 1e-6 <= lantern.longest_side() <= 1e6 { result.is_true_to(lantern) }
-
-  check(lantern)
+  claim if 1e-6 <= lantern.longest_side() <= 1e6 { result.is_true_to(lantern) }
 
   // `size` is the lantern's, in the scene's units.
   (clear, size) = match lantern.shape {
@@ -157,11 +51,9 @@ pub fn Scene.new(lantern: Lantern) -> Scene {
     :cylinder => (Scene.clear_cylinder(lantern), 1.0)
   }
 
-  paths_across = lantern.paths_across()
-  prove if paths_across > 0.0 { size / paths_across >= size / 200_000.000_000_001 }
   Scene {
     ..clear,
-    mean_free_path: if paths_across == 0.0 { F32.infinity() } else { F32(size / paths_across) },
+    mean_free_path: mean_free_path(lantern.paths_across(), size),
     absorption_odds: absorption_odds(lantern.material),
   }
 }
@@ -287,6 +179,14 @@ spec fn is_fine_enough(odds: Odds, material: Material, max_steps: u32) -> Bool {
   share = material.absorption / (material.scattering + material.absorption)
   error = (F64(odds) / 2_147_483_648.0 - share).abs()
   error <= 0.000_3 * share or error * F64(max_steps) <= 0.000_3
+}
+
+fn mean_free_path(paths_across: F64, size: F64) -> F32 {
+  proved require 0.0 <= paths_across <= 200_000.000_000_001 and (size == 1.0 or size == 2.0)
+  claim size == 1.0 or result >= 0.99e-5
+  claim paths_across < 1e-30 or is_within_one_percent(F64(result), size / paths_across)
+
+  if paths_across == 0.0 { F32.infinity() } else { F32(size / paths_across) }
 }
 
 fn absorption_odds(material: Material) -> Odds {
