@@ -1,4 +1,4 @@
-// The checks on a lantern's floats. Those on its Outline are tested through the command.
+// The checks on a lantern's floats. Those on its Outline are tested in ties.tests.
 import ./lantern { Material }
 import ./scene { Scene, cup, globe, wax }
 

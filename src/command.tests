@@ -2,6 +2,12 @@
 import server/scenarios { CommandResult, run_command }
 import ./main
 
+// The quickest run that a lantern can have.
+pub const one_clear_photon = "--scattering 0 --absorption 0 --photons 1"
+
+// A power of ten to type after each of a lantern's lengths.
+pub type Exponent = Int where -12 <= it <= 6
+
 pub fn with_tool(steps: fn()) { scenarios.run(main.main, autostart: false, steps) }
 
 // Both walks have to print just these lines.
