@@ -1,8 +1,7 @@
 // One flight in a cylinder. Both walks make it by this function, so it chooses between values and
 // never skips work, as a vector lane must.
 import ./chance { Direction }
-import ./geometry { at_least_zero, moved, shortened }
-import ./plain { Landing }
+import ./geometry { Landing, at_least_zero, moved, shortened }
 import ./scene { Point }
 
 // The flight ends at a collision or at the curved side. It takes the cylinder to be endless, with a

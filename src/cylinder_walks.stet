@@ -5,7 +5,7 @@ part of walks
 // The code for what a flight has done to a walk, and where the walk is then.
 inline fn cylinder_verdict(
   from: Point,
-  landing: plain.Landing,
+  landing: Landing,
   collision: u32,
   scene: Scene,
 ) -> (u32, Point) {

@@ -3,6 +3,7 @@
 part proofs/model
 
 import ./chance { Count, Direction, Sequence }
+import ./geometry { Landing }
 import ./plain
 import ./scene { Point, Scene, band_count }
 import ./tally {
@@ -38,12 +39,7 @@ pub spec fn draw(sequence: Sequence, mean_free_path: F32) -> Flight {
 pub const goes_on = 0
 
 // The column of the fate that a photon meets at the end of a flight, or `goes_on`.
-pub spec fn fate_at(
-  scene: Scene,
-  landing: plain.Landing,
-  absorption_bits: u32,
-  is_last: Bool,
-) -> Int {
+pub spec fn fate_at(scene: Scene, landing: Landing, absorption_bits: u32, is_last: Bool) -> Int {
   if landing.at.z > scene.rim { return top_column }
   if scene.is_under_base(landing.at.z) { return base_column }
   if landing.is_outside { return scene.band_at(landing.at.z) + 1 }

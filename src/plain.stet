@@ -2,6 +2,8 @@
 import parallel
 import ./chance { Count, Direction, Sequence }
 import ./cylinder
+import ./geometry { Landing }
+import ./globe
 import ./model
 import ./scene { Point, Scene }
 import ./tally { Batch, Fate, StepLimit, Tally, column_of, counted }
@@ -84,43 +86,11 @@ fn follow_photon(scene: Scene, seed: u64, photon: Count, max_steps: StepLimit) -
   (:cut_off, steps)
 }
 
-pub data Landing { at: Point, is_outside: Bool }
-
 pub inline fn fly_in(scene: Scene, from: Point, heading: Direction, free_path: F32) -> Landing {
   match scene.shape {
-    :globe => fly(from, heading, free_path, scene.hollow_squared)
+    :globe => globe.fly(from, heading, free_path, scene.hollow_squared)
     :cylinder => cylinder.fly(
       from, heading, free_path, scene.hollow_squared, scene.outside_squared, scene.floor,
     )
   }
-}
-
-// One flight in a globe, which ends at a collision or at the outer surface.
-pub inline fn fly(from: Point, heading: Direction, free_path: F32, hollow_squared: F32) -> Landing {
-  Point { x, y, z } = from
-  var distance = free_path
-
-  // The line of flight comes nearest to the center after this distance, which may be negative.
-  nearest = -(x * heading.x + y * heading.y + z * heading.z)
-  miss_squared = x * x + y * y + z * z - nearest * nearest
-
-  // Only the material uses up a free path, so a stretch across the hollow is added to it.
-  if miss_squared < hollow_squared {
-    half_chord = (hollow_squared - miss_squared).sqrt()
-    enters = if nearest - half_chord > 0.0 { nearest - half_chord } else { 0.0 }
-    leaves = nearest + half_chord
-    if leaves > 0.0 and enters < distance { distance += leaves - enters }
-  }
-
-  to_outside = if miss_squared < 1.0 { nearest + (1.0 - miss_squared).sqrt() } else { nearest }
-  is_outside = distance >= to_outside
-  if is_outside { distance = to_outside }
-
-  at = Point {
-    x: x + distance * heading.x,
-    y: y + distance * heading.y,
-    z: z + distance * heading.z,
-  }
-
-  Landing { at, is_outside }
 }

@@ -6,7 +6,7 @@
 // which is right for most of them. `cross_hollow` moves those that came near a surface again, and
 // `settle` finds the fates in those that may have left the lantern or been stopped.
 //
-// The arithmetic for one lane is in geometry.stet, with the proof that the sieve is safe.
+// The arithmetic for one lane is in globe_geometry.stet, with the proof that the sieve is safe.
 part cylinder_walks
 part proofs/sieve, proofs/passes, proofs/step, proofs/launch, proofs/cylinder_walks
 
@@ -14,10 +14,11 @@ import masks { Lane16 }
 import ./chance { Direction }
 import ./cylinder
 import ./flights { Flights, Slot, Vectors, lane_count, slot_count }
-import ./geometry { Line, line_of, moved }
+import ./geometry { Landing, moved }
+import ./globe
+import ./globe_geometry { Line, line_of }
 import ./ledger { Ledger, no_fate }
 import ./model { Flight }
-import ./plain
 import ./scene { Point, Scene }
 import ./tally { Ending, StepLimit, column_count }
 
@@ -92,11 +93,11 @@ pub inline fn Walks.set_wall<n>(edit self, lane: Lane16, scene: Scene) {
         and identical(@flame[k], old @flame[k]))
   }
 
-  width = geometry.width(scene.hollow_squared)
+  width = globe_geometry.width(scene.hollow_squared)
   @hollow_squared[lane] = scene.hollow_squared
   @floor[lane] = scene.floor
-  @middle[lane] = geometry.middle(scene.hollow_squared)
-  @room[lane] = geometry.room(scene.hollow_squared)
+  @middle[lane] = globe_geometry.middle(scene.hollow_squared)
+  @room[lane] = globe_geometry.room(scene.hollow_squared)
   @flame[lane] = scene.flame
   if width > @widest[0] { @widest = [width; lane_count] }
 }
@@ -165,7 +166,7 @@ inline fn Walks.plan<n>(edit self, flying: Flights, vectors: Vectors, scene: Sce
       collision = collision_code(scene, flying.absorption_bits[slot], @last_tick[slot] == tick)
 
       path = flying.free_path[slot]
-      @margin[slot] = capped_bits(geometry.margin(path, @widest[k], F32.from_bits(collision)))
+      @margin[slot] = capped_bits(globe_geometry.margin(path, @widest[k], F32.from_bits(collision)))
       @collision[slot] = collision
       @move_x[slot] = capped_bits(path * flying.heading_x[slot])
       @move_y[slot] = capped_bits(path * flying.heading_y[slot])
@@ -206,13 +207,17 @@ inline fn Walks.move_row<n>(
   claim every k in 0..lane_count {
     has_bit(result, k)
       == (not (z[k] > rim)
-        and not (geometry.room_needed(Point { x: x[k], y: y[k], z: z[k] }, @middle[k], margin[k])
-          >= @room[k]))
+        and not (globe_geometry.room_needed(
+          Point { x: x[k], y: y[k], z: z[k] },
+          @middle[k],
+          margin[k],
+        ) >= @room[k]))
   }
 
   var needed = zeros
   for k in 0..lane_count {
-    needed[k] = geometry.room_needed(Point { x: x[k], y: y[k], z: z[k] }, @middle[k], margin[k])
+    needed[k] =
+      globe_geometry.room_needed(Point { x: x[k], y: y[k], z: z[k] }, @middle[k], margin[k])
   }
 
   (@x[half][row], @y[half][row], @z[half][row]) = (x, y, z)
@@ -300,7 +305,7 @@ inline fn Walks.measure<n>(edit self, flying: Flights, rows: u64, tick: Tick) {
 
       line = line_of(@point(half_before(tick), row, k), flying.heading(row * n + k % n))
       (@past_nearest[row][k], @miss_squared[row][k]) = (line.past_nearest, line.miss_squared)
-      @length[row][k] = geometry.half_chord(line.miss_squared, @hollow_squared[k])
+      @length[row][k] = globe_geometry.half_chord(line.miss_squared, @hollow_squared[k])
     }
   }
 }
@@ -328,7 +333,8 @@ inline fn Walks.cross_hollow<n>(
     var x = zeros, y = zeros, z = zeros, margin = zeros, reach = zeros
     for k in 0..lane_count {
       slot = row * n + k % n
-      reach[k] = geometry.reach(@past_nearest[row][k], @length[row][k], flying.free_path[slot])
+      reach[k] =
+        globe_geometry.reach(@past_nearest[row][k], @length[row][k], flying.free_path[slot])
       to = moved(@point(half_before(tick), row, k), flying.heading(slot), reach[k])
       (x[k], y[k], z[k]) = (to.x, to.y, to.z)
       margin[k] = F32.from_bits(@collision[slot])
@@ -419,7 +425,7 @@ inline fn Walks.has_stray<n>(self, rows: u64, tick: Tick) -> Bool {
     invariant is_subset(left, rows) and @has_checked(tick, rows, left)
 
     row = pop_row<n>(edit left)
-    if masks.bitmask_x16(k => geometry.is_stray(@point(half_after(tick), row, k))) != 0 {
+    if masks.bitmask_x16(k => globe_geometry.is_stray(@point(half_after(tick), row, k))) != 0 {
       return true
     }
   }

@@ -150,7 +150,7 @@ pub proof fn launch_adds_outlooks<n>(
   }
 
   prove every k in 0..lane_count {
-    walking.flame[k].is_nan() or geometry.is_near(flame_at(walking.flame[k]))
+    walking.flame[k].is_nan() or globe_geometry.is_near(flame_at(walking.flame[k]))
   }
 
   prove every k in 0..lane_count {
@@ -171,7 +171,7 @@ pub proof fn launch_adds_outlooks<n>(
 
 proof fn flame_is_near(height: F32) {
   require -1.0 <= height <= 1.0
-  claim geometry.is_near(flame_at(height))
+  claim globe_geometry.is_near(flame_at(height))
 }
 
 spec fn adds(before: [Ending], after: [Ending], ending: Ending) -> Bool {

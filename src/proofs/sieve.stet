@@ -14,8 +14,8 @@ spec fn has_walk(at: Point) -> Bool { not at.z.is_nan() }
 spec fn wall_of(hollow_squared: F32) -> Wall {
   Wall {
     hollow_squared,
-    middle: geometry.middle(hollow_squared),
-    room: geometry.room(hollow_squared),
+    middle: globe_geometry.middle(hollow_squared),
+    room: globe_geometry.room(hollow_squared),
   }
 }
 
@@ -25,14 +25,14 @@ spec fn plan_of(flight: Flight, is_last: Bool, widest: F32, scene: Scene) -> Pla
     move_x: capped_bits(path * flight.heading.x),
     move_y: capped_bits(path * flight.heading.y),
     move_z: capped_bits(path * flight.heading.z),
-    margin: capped_bits(geometry.margin(path, widest, F32.from_bits(collision))),
+    margin: capped_bits(globe_geometry.margin(path, widest, F32.from_bits(collision))),
     collision,
   }
 }
 
 spec fn is_safe(at: Point, margin: u32, wall: Wall, scene: Scene) -> Bool {
   not (at.z > scene.rim)
-    and not (geometry.room_needed(at, wall.middle, F32.from_bits(margin)) >= wall.room)
+    and not (globe_geometry.room_needed(at, wall.middle, F32.from_bits(margin)) >= wall.room)
 }
 
 spec fn Lane.drifted(self, plan: Plan) -> Lane {
@@ -47,7 +47,7 @@ spec fn Lane.drifted(self, plan: Plan) -> Lane {
 
 spec fn Lane.measured(self, heading: Direction, wall: Wall) -> Lane {
   line = line_of(@from, heading)
-  Lane { ..self, line, length: geometry.half_chord(line.miss_squared, wall.hollow_squared) }
+  Lane { ..self, line, length: globe_geometry.half_chord(line.miss_squared, wall.hollow_squared) }
 }
 
 spec fn Lane.crossed(
@@ -58,7 +58,7 @@ spec fn Lane.crossed(
   wall: Wall,
   scene: Scene,
 ) -> Lane {
-  length = geometry.reach(@line.past_nearest, @length, path)
+  length = globe_geometry.reach(@line.past_nearest, @length, path)
   to = moved(@from, heading, length)
   Lane { ..self, to, length, is_safe: is_safe(to, collision, wall, scene) }
 }
@@ -79,16 +79,16 @@ spec fn Turn.plan(self) -> Plan { plan_of(@flight, @is_last, @widest, @scene) }
 
 spec fn Turn.can_start(self, from: Point) -> Bool {
   @scene.shape is :globe
-    and geometry.is_near(from)
+    and globe_geometry.is_near(from)
     and flights.is_sound(@flight)
-    and geometry.is_wall(@wall.hollow_squared, @widest)
+    and globe_geometry.is_wall(@wall.hollow_squared, @widest)
     and identical(@wall, wall_of(@wall.hollow_squared))
 }
 
-spec fn Turn.landing(self, from: Point) -> plain.Landing {
+spec fn Turn.landing(self, from: Point) -> Landing {
   (heading, path, hollow_squared) = (@flight.heading, @flight.free_path, @wall.hollow_squared)
   match @scene.shape {
-    :globe => plain.fly(from, heading, path, hollow_squared)
+    :globe => globe.fly(from, heading, path, hollow_squared)
     :cylinder => cylinder.fly(from, heading, path, hollow_squared, @scene.outside_squared, @floor)
   }
 }
@@ -102,7 +102,7 @@ spec fn Turn.is_step(self, from: Point, to: Point, code: u32) -> Bool {
   if fate != model.goes_on { return code % 256 == fate and not has_walk(to) }
   code == no_fate
     and identical(to, @landing(from).at)
-    and if @scene.shape is :globe { geometry.is_within(to, 8.0) } else { has_walk(to) }
+    and if @scene.shape is :globe { globe_geometry.is_within(to, 8.0) } else { has_walk(to) }
 }
 
 spec fn Turn.crossed(self, lane: Lane) -> Lane {
@@ -119,11 +119,11 @@ proof fn stop_is_too_wide(collision: u32) {
 proof fn drift_takes_step(turn: Turn, lane: Lane) {
   spec to = lane.drifted(turn.plan()).to
 
-  require turn.can_start(lane.from), geometry.is_clear(lane.from, turn.wall.hollow_squared)
+  require turn.can_start(lane.from), globe_geometry.is_clear(lane.from, turn.wall.hollow_squared)
   require is_safe(to, turn.plan().margin, turn.wall, turn.scene)
 
   claim turn.is_step(lane.from, to, no_fate),
-    geometry.is_clear(to, turn.wall.hollow_squared),
+    globe_geometry.is_clear(to, turn.wall.hollow_squared),
     has_walk(to)
 
   (from, heading, path) = (lane.from, turn.flight.heading, turn.flight.free_path)
@@ -131,36 +131,36 @@ proof fn drift_takes_step(turn: Turn, lane: Lane) {
   moves_are_whole(from, heading, path)
   prove identical(to, moved(from, heading, path))
   margin_is_whole(to, hollow_squared, path, turn.widest, collision)
-  geometry.stays_in_wall(from, heading, path, hollow_squared, turn.widest)
-  geometry.stays_inside(from, heading, path, hollow_squared)
-  geometry.full_flight(from, heading, path, hollow_squared)
+  globe_geometry.stays_in_wall(from, heading, path, hollow_squared, turn.widest)
+  globe_geometry.stays_inside(from, heading, path, hollow_squared)
+  globe_geometry.full_flight(from, heading, path, hollow_squared)
 }
 
 proof fn moves_are_whole(from: Point, heading: Direction, path: F32) {
-  require geometry.is_near(from), heading.is_unit(), 0.0 <= path <= geometry.longest_path
+  require globe_geometry.is_near(from), heading.is_unit(), 0.0 <= path <= geometry.longest_path
   claim identical(F32.from_bits(capped_bits(path * heading.x)), path * heading.x)
   claim identical(F32.from_bits(capped_bits(path * heading.y)), path * heading.y)
   claim identical(F32.from_bits(capped_bits(path * heading.z)), path * heading.z)
-  claim geometry.is_within(moved(from, heading, path), 8.0)
+  claim globe_geometry.is_within(moved(from, heading, path), 8.0)
 }
 
 proof fn margin_is_whole(to: Point, hollow_squared: F32, path: F32, widest: F32, collision: u32) {
-  spec margin = geometry.margin(path, widest, F32.from_bits(collision))
+  spec margin = globe_geometry.margin(path, widest, F32.from_bits(collision))
 
-  require geometry.is_within(to, 8.0),
-    geometry.is_wall(hollow_squared, widest),
+  require globe_geometry.is_within(to, 8.0),
+    globe_geometry.is_wall(hollow_squared, widest),
     0.0 <= path <= geometry.longest_path
   require collision == no_fate
     or collision == too_wide + ledger.absorbed
     or collision == too_wide + ledger.cut_off
-  require geometry.is_well_inside(to, hollow_squared, F32.from_bits(capped_bits(margin)))
+  require globe_geometry.is_well_inside(to, hollow_squared, F32.from_bits(capped_bits(margin)))
 
-  claim collision == no_fate, geometry.is_clear(to, hollow_squared)
-  claim geometry.is_well_inside(to, hollow_squared, geometry.margin(path, widest, 0.0))
+  claim collision == no_fate, globe_geometry.is_clear(to, hollow_squared)
+  claim globe_geometry.is_well_inside(to, hollow_squared, globe_geometry.margin(path, widest, 0.0))
 
   if collision != no_fate { stop_is_too_wide(collision) }
   prove 0.0 <= margin <= 20.0
-  geometry.room_keeps_clear(to, hollow_squared, F32.from_bits(capped_bits(margin)))
+  globe_geometry.room_keeps_clear(to, hollow_squared, F32.from_bits(capped_bits(margin)))
   prove margin < 1.0
   prove collision == no_fate
   prove identical(F32.from_bits(collision), F32(0.0))
@@ -172,15 +172,15 @@ proof fn crossing_takes_step(turn: Turn, lane: Lane) {
   require turn.can_start(lane.from), turn.crossed(lane).is_safe
 
   claim turn.is_step(lane.from, to, no_fate),
-    geometry.is_clear(to, turn.wall.hollow_squared),
+    globe_geometry.is_clear(to, turn.wall.hollow_squared),
     has_walk(to)
 
   (from, heading, path) = (lane.from, turn.flight.heading, turn.flight.free_path)
   (hollow_squared, collision) = (turn.wall.hollow_squared, turn.plan().collision)
-  geometry.full_flight(from, heading, path, hollow_squared)
+  globe_geometry.full_flight(from, heading, path, hollow_squared)
   if collision != no_fate { stop_is_too_wide(collision) }
-  geometry.room_keeps_clear(to, hollow_squared, F32.from_bits(collision))
-  geometry.stays_inside(from, heading, turn.crossed(lane).length, hollow_squared)
+  globe_geometry.room_keeps_clear(to, hollow_squared, F32.from_bits(collision))
+  globe_geometry.stays_inside(from, heading, turn.crossed(lane).length, hollow_squared)
 }
 
 proof fn settling_takes_step(turn: Turn, lane: Lane) {
@@ -196,7 +196,7 @@ proof fn settling_takes_step(turn: Turn, lane: Lane) {
   )
   claim if has_walk(to) { identical(to, crossed.to) }
 
-  geometry.full_flight(
+  globe_geometry.full_flight(
     lane.from, turn.flight.heading, turn.flight.free_path, turn.wall.hollow_squared,
   )
   landing = turn.landing(lane.from)
@@ -247,7 +247,7 @@ spec fn Turn.may_skip(self, lane: Lane, crosses: Bool, settles: Bool) -> Bool {
   if settles { return crosses }
   if crosses { return @crossed(lane).is_safe }
   is_safe(lane.drifted(@plan()).to, @plan().margin, @wall, @scene)
-    and (not has_walk(lane.from) or geometry.is_clear(lane.from, @wall.hollow_squared))
+    and (not has_walk(lane.from) or globe_geometry.is_clear(lane.from, @wall.hollow_squared))
 }
 
 proof fn sieve_takes_step(turn: Turn, lane: Lane, crosses: Bool, settles: Bool) {
@@ -264,7 +264,7 @@ proof fn sieve_takes_step(turn: Turn, lane: Lane, crosses: Bool, settles: Bool) 
   }
 
   claim if has_walk(after.to) and not (after.is_alive and not after.is_safe) {
-    geometry.is_clear(after.to, turn.wall.hollow_squared)
+    globe_geometry.is_clear(after.to, turn.wall.hollow_squared)
   }
 
   if not has_walk(lane.from) {

@@ -12,7 +12,7 @@ pub spec fn Walks.is_set_up<n>(self) -> Bool {
       and (@flame[k].is_nan()
         or (-1.0 <= @flame[k] <= 1.0
           and identical(@wall(k), wall_of(@hollow_squared[k]))
-          and geometry.is_wall(@hollow_squared[k], @widest[0])))
+          and globe_geometry.is_wall(@hollow_squared[k], @widest[0])))
   }
 }
 
@@ -27,7 +27,7 @@ pub spec fn Walks.is_busy<n>(self, tick: Tick, row: Int) -> Bool {
 // The lanes are proved to make the model's flight from such a point.
 spec fn is_in_reach(scene: Scene, at: Point) -> Bool {
   match scene.shape {
-    :globe => geometry.is_near(at)
+    :globe => globe_geometry.is_near(at)
     :cylinder => at.z.abs() <= 1.0
   }
 }
@@ -58,7 +58,7 @@ pub spec fn Walks.is_exposed<n>(self, scene: Scene, rows: Int, tick: Tick, set: 
       every k in 0..lane_count {
         if row < rows and not has_bit(set, row) and @is_walking(tick, row, k) {
           scene.shape is :globe
-            and geometry.is_clear(@point(half_after(tick), row, k), @hollow_squared[k])
+            and globe_geometry.is_clear(@point(half_after(tick), row, k), @hollow_squared[k])
         }
       }
     }
@@ -79,7 +79,7 @@ spec fn Walks.has_checked<n>(self, tick: Tick, rows: u64, left: u64) -> Bool {
   every row in 0..slot_count / n {
     every k in 0..lane_count {
       if has_bit(rows, row) and not has_bit(left, row) {
-        not geometry.is_stray(@point(half_after(tick), row, k))
+        not globe_geometry.is_stray(@point(half_after(tick), row, k))
       }
     }
   }
@@ -240,11 +240,12 @@ proof fn ticks_pay(before: [Ending], after: [Ending], codes: [u32], rows: u64) {
 
 proof fn stop_is_near(turn: Turn, from: Point, to: Point, code: u32) {
   require turn.scene.shape is :globe, turn.is_step(from, to, code), has_walk(to)
-  claim if geometry.is_clear(to, turn.wall.hollow_squared) or not geometry.is_stray(to) {
-    geometry.is_near(to)
+  claim if globe_geometry.is_clear(to, turn.wall.hollow_squared)
+      or not globe_geometry.is_stray(to) {
+    globe_geometry.is_near(to)
   }
 
-  if not geometry.is_stray(to) { geometry.no_stray_is_near(to) }
+  if not globe_geometry.is_stray(to) { globe_geometry.no_stray_is_near(to) }
 }
 
 proof fn short_flight_ends_alike(
@@ -260,7 +261,9 @@ proof fn short_flight_ends_alike(
     == model.ending(scene, at, flight, steps_left)
 
   if scene.shape is :globe {
-    geometry.shortening_changes_nothing(at, flight.heading, flight.free_path, scene.hollow_squared)
+    globe_geometry.shortening_changes_nothing(
+      at, flight.heading, flight.free_path, scene.hollow_squared,
+    )
   }
 }
 
@@ -330,7 +333,7 @@ spec fn Walks.has_stepped<n>(
     })
     and (not has_walk(lane.to)
       or (lane.is_alive and not lane.is_safe)
-      or geometry.is_clear(lane.to, @hollow_squared[k]))
+      or globe_geometry.is_clear(lane.to, @hollow_squared[k]))
 }
 
 // Every lane is as `settle` should find it, and `codes` has what that will book.
@@ -481,7 +484,9 @@ proof fn tick_follows_model<n>(
   prove now.is_exposed(scene, rows, tick, exposed)
   prove every row in 0..rows {
     every k in 0..lane_count {
-      if now.is_walking(tick, row, k) { geometry.is_near(now.point(half_after(tick), row, k)) }
+      if now.is_walking(tick, row, k) {
+        globe_geometry.is_near(now.point(half_after(tick), row, k))
+      }
     }
   } by {
     stop_is_near(

@@ -1,5 +1,5 @@
-// Why the pieces in geometry.stet add up to a plain flight, and why its shortcuts are safe.
-part of geometry
+// Why the pieces in globe_geometry.stet add up to a plain flight, and why its shortcuts are safe.
+part of globe_geometry
 
 // What's left of `slack`, once the test of a point has been rounded.
 const clearance = 1.4e-5
@@ -176,7 +176,7 @@ proof fn margin_keeps_clear(at: Point, hollow_squared: F32, path: F32, widest: F
   margin_bounds(off, path, widest, leeway)
 }
 
-// These two are `plain.fly`'s distances, in its own words.
+// These two are `globe.fly`'s distances, in its own words.
 spec fn plain_reach(line: Line, path: F32, hollow_squared: F32) -> F32 {
   if not (line.miss_squared < hollow_squared) { return path }
   (nearest, half) = (-line.past_nearest, (hollow_squared - line.miss_squared).sqrt())
@@ -190,7 +190,7 @@ spec fn plain_to_outside(line: Line) -> F32 {
 }
 
 proof fn plain_flight(from: Point, heading: Direction, path: F32, hollow_squared: F32) {
-  spec landing = plain.fly(from, heading, path, hollow_squared)
+  spec landing = globe.fly(from, heading, path, hollow_squared)
   spec distance = plain_reach(line_of(from, heading), path, hollow_squared)
   spec to_outside = plain_to_outside(line_of(from, heading))
   claim landing.is_outside == (distance >= to_outside)
