@@ -143,7 +143,7 @@ simd fn follow_in_lanes<n>(group: [Scene], batch: Batch) -> Tallies? {
     if not swarm.book.has_walks() { break }
     spec (before, last_tick) = (swarm, tick)
     Rows { vacant, exposed } = match lantern.shape {
-      :globe => try swarm.walking.step(
+      :globe => try swarm.walking.step_in_globe(
         edit swarm.flying,
         edit swarm.book,
         edit tick,

@@ -64,11 +64,11 @@ spec fn Lane.crossed(
 }
 
 spec fn Lane.code(self, up: F32, collision: u32, scene: Scene) -> u32 {
-  verdict(@line, @length, @from.z, up, collision, scene).0
+  globe_verdict(@line, @length, @from.z, up, collision, scene).0
 }
 
 spec fn Lane.settled(self, up: F32, collision: u32, scene: Scene) -> Lane {
-  z = verdict(@line, @length, @from.z, up, collision, scene).1
+  z = globe_verdict(@line, @length, @from.z, up, collision, scene).1
   Lane { ..self, to: Point { ..@to, z }, is_alive: not z.is_nan() }
 }
 
