@@ -11,16 +11,45 @@ const enough_for_evenness = 1000
 
 const bars: List<Text> = ["▁", "▂", "▃", "▄", "▅", "▆", "▇", "█"]
 
-const headings: List<Text> = [
-  "wall mm", "brightness", "evenness", "bottom..rim", "photons", "escaped", "(by top)", "(by base)",
-  "absorbed", "cut off", "mean steps",
-]
+// These are printed in this order.
+table Column | heading: Str {
+  wall       | "wall mm"
+  brightness | "brightness"
+  evenness   | "evenness"
+  profile    | "bottom..rim"
+  photons    | "photons"
+  escaped    | "escaped"
+  by_top     | "(by top)"
+  by_base    | "(by base)"
+  absorbed   | "absorbed"
+  cut_off    | "cut off"
+  mean_steps | "mean steps"
+}
 
-// Where "photons" is. Only a table for --enough has that.
-const photons_launched = 4
+fn Column.is_shown(self, shape: Shape, enough: Int?) -> Bool {
+  match self {
+    :photons => enough is not none
+    :by_base => shape is :cylinder
+    else => true
+  }
+}
 
-// Where "(by base)" is. A globe has no base, so its table leaves that out.
-const by_base = 7
+fn Column.cell(self, row: Row) -> Text {
+  counts = row.counts
+  match self {
+    :wall => if row.is_sealed { "*{row.wall}" } else { "{row.wall}" }
+    :brightness => brightness(counts)
+    :evenness => evenness(counts)
+    :profile => profile(counts)
+    :photons => "{counts.photons()}"
+    :escaped => "{counts.escaped()}"
+    :by_top => "{counts.out_the_top}"
+    :by_base => "{counts.out_the_base}"
+    :absorbed => "{counts.absorbed}"
+    :cut_off => "{counts.cut_off}"
+    :mean_steps => (F64(counts.steps) / F64(counts.photons())).to_fixed(1)
+  }
+}
 
 fn percent(part: Int, whole: Int) -> Text { "{(100.0 * F64(part) / F64(whole)).to_fixed(1)}%" }
 
@@ -53,34 +82,11 @@ fn profile(counts: Tally) -> Text {
   text
 }
 
-fn cells(row: Row) -> List<Text> {
-  counts = row.counts
-  [
-    if row.is_sealed { "*{row.wall}" } else { "{row.wall}" },
-    brightness(counts),
-    evenness(counts),
-    profile(counts),
-    "{counts.photons()}",
-    "{counts.escaped()}",
-    "{counts.out_the_top}",
-    "{counts.out_the_base}",
-    "{counts.absorbed}",
-    "{counts.cut_off}",
-    (F64(counts.steps) / F64(counts.photons())).to_fixed(1),
-  ]
-}
-
 pub fn text(shape: Shape, rows: [Row], enough: Int? = none) -> Text {
-  var lines = [headings] + rows.map(row => cells(row))
-  if shape is :globe {
-    for edit line in lines { _ = line.remove(by_base) }
-  }
-
-  if enough is none {
-    for edit line in lines { _ = line.remove(photons_launched) }
-  }
-
-  var output = unicode.format_table(lines, List.filled(lines[0].size, unicode.Align.right))
+  columns = Column.all.filter(column => column.is_shown(shape, enough))
+  headings: List<Text> = columns.map(column => column.heading)
+  lines = [headings] + rows.map(row => columns.map(column => column.cell(row)))
+  var output = unicode.format_table(lines, List.filled(columns.size, unicode.Align.right))
   if rows.any(row => row.is_sealed) {
     output.add("* This wall seals the top, so no candle could burn inside. Lower --height.\n")
   }
