@@ -1,28 +1,14 @@
 // Doubles each wall's photons until enough light gets through it.
 import ./model
-import ./plain
 import ./scene { Scene }
-import ./swarm
 import ./tally { Batch, Tally, column_count }
+import ./tracer { Tracer }
 
 const max_doublings = 8
 
-pub type Walk = in_lanes | one_by_one
-
-// Returns the counts for each scene.
-pub fn Walk.follow_each(self, scenes: [Scene], batch: Batch) -> List<Tally> {
-  claim result.size == scenes.size
-  claim every at, counts in result { model.is_tally(counts, scenes[at], batch) }
-
-  match self {
-    :in_lanes => swarm.follow_each(scenes, batch)
-    :one_by_one => plain.follow_each(scenes, batch)
-  }
-}
-
 // Returns the counts for each scene, once its brightest band has enough or the doublings run out.
 // Each scene stops by itself, so that its counts don't depend on which others are listed.
-pub fn Walk.follow_until(self, scenes: [Scene], batch: Batch, enough: Int) -> List<Tally> {
+pub fn follow_until(tracer: Tracer, scenes: [Scene], batch: Batch, enough: Int) -> List<Tally> {
   claim result.size == scenes.size
   claim every at, each in result {
     model.is_tally(each, scenes[at], model.doubled(scenes[at], batch, enough, 8))
@@ -35,7 +21,7 @@ pub fn Walk.follow_until(self, scenes: [Scene], batch: Batch, enough: Int) -> Li
     }
   }
 
-  var counts = @follow_each(scenes, batch), launched = batch
+  var counts = tracer.follow_each(scenes, batch), launched = batch
   for done in 0..max_doublings {
     invariant counts.size == scenes.size and launched.count == batch.count * (1 << done)
     invariant every at, each in counts {
@@ -54,14 +40,20 @@ pub fn Walk.follow_until(self, scenes: [Scene], batch: Batch, enough: Int) -> Li
       break
     }
 
-    @double_dim(edit counts, edit launched, scenes, enough)
+    double_dim(tracer, edit counts, edit launched, scenes, enough)
   }
 
   counts
 }
 
 // Doubles `launched`, and brings the counts that fall short up to date with it.
-fn Walk.double_dim(self, edit counts: [Tally], edit launched: Batch, scenes: [Scene], enough: Int) {
+fn double_dim(
+  tracer: Tracer,
+  edit counts: [Tally],
+  edit launched: Batch,
+  scenes: [Scene],
+  enough: Int,
+) {
   require counts.size == scenes.size
   proved require every at, each in counts {
     if each.falls_short(enough) { model.is_tally(each, scenes[at], launched) }
@@ -82,7 +74,7 @@ fn Walk.double_dim(self, edit counts: [Tally], edit launched: Batch, scenes: [Sc
   early = launched
   late = Batch { ..early, first: early.first + early.count }
   launched.count *= 2
-  more = @follow_each(dim.map(at => scenes[at]), late)
+  more = tracer.follow_each(dim.map(at => scenes[at]), late)
   prove every scene in scenes {
     every column in 0..column_count {
       model.total(scene, launched, launched.count, column)

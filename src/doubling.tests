@@ -1,4 +1,5 @@
 import ./lantern { Lantern, Material, Shape }
+import ./plain
 
 // Absorbs enough that these walls need very different numbers of photons.
 const smoky = Material { scattering: 0.2, absorption: 0.6 }
@@ -32,19 +33,19 @@ type FewWanted = Int where 1 <= it <= 40
 
 test "each wall gets the counts that doubling it alone by hand would give" (
   shape: Shape,
-  walk: Walk,
+  tracer: Tracer,
   seed: u64,
   count: FewPhotons,
   enough: FewWanted,
 ) {
   batch = Batch { seed, count, max_steps: 20 }
-  expect walk.follow_until(lanterns(shape), batch, enough)
+  expect follow_until(tracer, lanterns(shape), batch, enough)
     == lanterns(shape).map(lantern => by_hand(lantern, batch, enough))
 }
 
 test "the walls of one run stop at different doublings, from none to eight" {
   batch = Batch { seed: 1, count: 20, max_steps: 20 }
-  tallies = each(Walk.all).follow_until(lanterns(:globe), batch, 4)
+  tallies = follow_until(each(Tracer.all), lanterns(:globe), batch, 4)
   expect tallies == lanterns(:globe).map(lantern => by_hand(lantern, batch, 4))
   expect tallies.map(counts => counts.photons() / 20) == [16, 1, 256, 4, 16, 2, 256, 2, 8, 64]
 }

@@ -1,13 +1,14 @@
 import cli
 import io
 import ./checks { Refusal }
-import ./doubling { Walk }
+import ./doubling
 import ./model
 import ./options { Options, PhotonCount }
-import ./swarm
 import ./plain
 import ./report
+import ./swarm
 import ./tally { counted }
+import ./tracer { Tracer }
 
 // Returns the table's row for each wall, unless any of them is refused.
 fn predict(options: Options, walls: [F64]) -> List<report.Row> fails Refusal {
@@ -70,11 +71,11 @@ fn predict(options: Options, walls: [F64]) -> List<report.Row> fails Refusal {
   checks.check(options, walls)
 
   scenes = walls.map(wall => options.scene(wall))
-  walk: Walk = if options.plain { :one_by_one } else { :in_lanes }
+  tracer: Tracer = if options.plain { :one_by_one } else { :in_lanes }
   counts = if options.enough is some(enough) {
-    walk.follow_until(scenes, options.batch(), enough)
+    doubling.follow_until(tracer, scenes, options.batch(), enough)
   } else {
-    walk.follow_each(scenes, options.batch())
+    tracer.follow_each(scenes, options.batch())
   }
 
   prove every at, each in counts {
