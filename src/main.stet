@@ -78,6 +78,7 @@ fn predict(options: Options, walls: [F64]) -> List<report.Row> fails Refusal {
     tracer.follow_each(scenes, options.batch())
   }
 
+  // Each walk claims only that its counts are the model's. These follow from that.
   prove every at, each in counts {
     counted(each) == options.batch_for(scenes[at]).count
       and (scenes[at].absorption_odds != 0 or each.absorbed == 0)

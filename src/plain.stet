@@ -12,22 +12,6 @@ import ./tally { Batch, Fate, StepLimit, Tally, column_of, counted }
 pub fn follow_each(scenes: [Scene], batch: Batch) -> List<Tally> {
   claim result.size == scenes.size
   claim every at, counts in result { model.is_tally(counts, scenes[at], batch) }
-  claim every counts in result { counted(counts) == batch.count }
-  claim every at, counts in result {
-    if scenes[at].absorption_odds == 0 { counts.absorbed == 0 }
-  }
-
-  claim every at, counts in result {
-    if scenes[at].is_closed() { counts.out_the_top == 0 }
-  } by {
-    model.every_photon_is_counted(counts, scenes[at], batch)
-  }
-
-  claim every at, counts in result {
-    if scenes[at].shape is :globe { counts.out_the_base == 0 }
-  } by {
-    model.every_photon_is_counted(counts, scenes[at], batch)
-  }
 
   parallel.map(scenes, scene => follow(scene, batch))
 }

@@ -11,7 +11,7 @@ import ./ledger { Ledger }
 import ./model
 import ./plain
 import ./scene { Scene }
-import ./tally { Batch, Tally, column_count, counted }
+import ./tally { Batch, Tally, column_count }
 import ./walks { Rows, Tick, Walks, pop_row }
 
 const group_size = 8
@@ -274,27 +274,6 @@ pub fn follow_each(scenes: [Scene], batch: Batch) -> List<Tally> {
 
   claim result.size == scenes.size
   claim every at, counts in result { model.is_tally(counts, scenes[at], batch) }
-  claim every at, counts in result { counted(counts) == batch.count } by {
-    model.every_photon_is_counted(counts, scenes[at], batch)
-  }
-
-  claim every at, counts in result {
-    if scenes[at].absorption_odds == 0 { counts.absorbed == 0 }
-  } by {
-    model.every_photon_is_counted(counts, scenes[at], batch)
-  }
-
-  claim every at, counts in result {
-    if scenes[at].is_closed() { counts.out_the_top == 0 }
-  } by {
-    model.every_photon_is_counted(counts, scenes[at], batch)
-  }
-
-  claim every at, counts in result {
-    if scenes[at].shape is :globe { counts.out_the_base == 0 }
-  } by {
-    model.every_photon_is_counted(counts, scenes[at], batch)
-  }
 
   groups = groups_of(scenes)
 
