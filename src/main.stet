@@ -71,6 +71,19 @@ fn predict(options: Options, walls: [F64]) -> List<report.Row> fails Refusal {
   checks.check(options, walls)
 
   scenes = walls.map(wall => options.scene(wall))
+  prove every at, scene in scenes {
+    options.scene(walls[at]) returns _ and identical(scene, options.scene(walls[at]))
+  }
+
+  prove every scene in scenes {
+    scene.shape == options.shape
+      and scene.absorbs_like(material, options.batch().max_steps)
+      and (material.absorption != 0.0 or scene.absorption_odds == 0)
+      and (options.shape is :cylinder
+        or options.rim_height().rounded() != options.diameter
+        or scene.is_closed())
+  }
+
   tracer: Tracer = if options.plain { :one_by_one } else { :in_lanes }
   counts = if options.enough is some(enough) {
     doubling.follow_until(tracer, scenes, options.batch(), enough)
