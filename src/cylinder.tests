@@ -1,14 +1,14 @@
-type Percent = Int where 0 <= it < 100
+import ./geometry { Hundredths, expect_path_is_spent, off_heading, stretch }
 
 // Both walks and their model rest on `fly`. This measures a flight by sampling points along it.
 test "a flight uses up its free path in the wall and the base, unless it gets out first" (
-  start: Percent,
+  start: Hundredths,
   start_bits: u32,
-  start_height: Percent,
+  start_height: Hundredths,
   heading_bits: u32,
-  path: Percent,
-  hollow: Percent,
-  base: Percent,
+  path: Hundredths,
+  hollow: Hundredths,
+  base: Hundredths,
 ) {
   radius = each(F32(0.5), 0.1)
   (out, off_axis) = (chance.direction(start_bits), radius * F32(start) / 100.0)
@@ -18,29 +18,18 @@ test "a flight uses up its free path in the wall and the base, unless it gets ou
   (outside_squared, hollow_squared) = (radius * radius, radius * radius * F32(hollow) / 100.0)
   landing = fly(from, heading, free_path, hollow_squared, outside_squared, floor)
 
-  (dx, dy, dz) =
-    (F64(landing.at.x - from.x), F64(landing.at.y - from.y), F64(landing.at.z - from.z))
-  length = (dx * dx + dy * dy + dz * dz).sqrt()
-  expect (dx * heading.x + dy * heading.y + dz * heading.z - length).abs() < 1e-5 * (1.0 + length)
+  flown = stretch(from, landing.at)
+  expect off_heading(flown, heading) < 1e-5 * (1.0 + flown.length)
+  expect_path_is_spent(flown, free_path, landing.is_outside, (x, y, z) => {
+    x * x + y * y >= hollow_squared or z <= floor
+  })
 
-  samples = 2000
-  var in_material = 0.0, squared = 0.0
-  for sample in 1..=samples {
-    share = F64(sample) / F64(samples)
-    squared = (from.x + share * dx).powi(2) + (from.y + share * dy).powi(2)
-    if squared >= hollow_squared or from.z + share * dz <= floor {
-      in_material += length / F64(samples)
-    }
-  }
-
-  // A flight crosses the hollow's surface at most twice, and each can cost one sample.
-  tolerance = 2.0 * length / F64(samples) + 1e-5
+  squared = F64(landing.at.x).powi(2) + F64(landing.at.y).powi(2)
   if landing.is_outside {
-    expect (squared - outside_squared).abs() < 1e-6 and in_material < free_path + tolerance
+    expect (squared - outside_squared).abs() < 1e-6
   } else {
     expect squared < outside_squared + 1e-6
     expect squared > hollow_squared - 1e-6 or landing.at.z < floor + 1e-6
-    expect (in_material - free_path).abs() < tolerance
   }
 }
 
