@@ -19,6 +19,8 @@ const open_globe = Lantern {
 }
 
 const closed_globe = Lantern { ..open_globe, height: 100.0, flame: 50.0 }
+const tall_cup = Lantern { ..open_globe, shape: :cylinder, diameter: 60.0, wall: 20.0, base: 15.0 }
+const wide_cup = Lantern { ..tall_cup, diameter: 150.0 }
 
 // Allows four standard errors.
 fn is_share(count: Int, probability: F64) -> Bool {
@@ -26,7 +28,7 @@ fn is_share(count: Int, probability: F64) -> Bool {
   (F64(count) - expected).abs() <= 4.0 * (expected * (1.0 - probability)).sqrt()
 }
 
-test "a tinted wall dims the light by the Beer-Lambert law" {
+test "a tinted globe's wall dims the light by the Beer-Lambert law" {
   wall = each(1.0, 8.0, 30.0)
   counts = follow(Scene(Lantern { ..closed_globe, wall, material: tinted }), batch)
   expect is_share(counts.through_wall(), (-0.1 * wall).exp())
@@ -34,21 +36,44 @@ test "a tinted wall dims the light by the Beer-Lambert law" {
   expect counts.steps == photons
 }
 
-// The share of the flame's light that heads for the open globe's surface below this height.
-fn share_below(height: F64) -> F64 {
-  rise = height - open_globe.flame
-  ring_squared = height * (open_globe.diameter - height)
+test "a tinted cylinder's wall and base each dim the light by the Beer-Lambert law" {
+  thickness = each(1.0, 8.0)
+
+  // These add up the light at each slope, through an endless tube and through an endless slab.
+  slopes = List.filled_by(1000, at => (F64(at) + 0.5) / 1000.0)
+  through_tube = slopes.sum(up => (-0.1 * thickness / (1.0 - up * up).sqrt()).exp()) / 1000.0
+  through_slab = slopes.sum(down => (-0.1 * thickness / down).exp()) / 2000.0
+
+  cup = Lantern { ..tall_cup, wall: 3.0, base: 3.0, material: tinted }
+  tube = Lantern { ..cup, diameter: 20.0, height: 2000.0, flame: 1000.0, wall: thickness }
+  dish = Lantern { ..cup, diameter: 2000.0, height: 20.0, flame: 10.0, base: thickness }
+  expect is_share(follow(Scene(tube), batch).through_wall(), through_tube)
+  expect is_share(follow(Scene(dish), batch).out_the_base, through_slab)
+}
+
+// The share of the flame's light that heads for the outside below this height, or for the table.
+fn share_below(lantern: Lantern, height: F64) -> F64 {
+  rise = height - lantern.flame
+  ring_squared = match lantern.shape {
+    :globe => height * (lantern.diameter - height)
+    :cylinder => (lantern.diameter / 2.0).powi(2)
+  }
+
   (1.0 + rise / (rise * rise + ring_squared).sqrt()) / 2.0
 }
 
-test "through a clear wall, each band gets light by its solid angle" {
-  counts = follow(Scene(open_globe), batch)
+// A cup's lowest band is all base, and its top's share includes the wall's upper edge.
+test "through a clear lantern, the bands, the top and any base get light by their solid angles" {
+  lantern = each(open_globe, tall_cup, wide_cup)
+  counts = follow(Scene(lantern), batch)
   for band, glow in counts.glow {
-    expect is_share(glow, share_below(10.0 * F64(band + 1)) - share_below(10.0 * F64(band)))
+    low = 10.0 * F64(band)
+    expect is_share(glow, share_below(lantern, low + 10.0) - share_below(lantern, low))
   }
 
-  expect is_share(counts.out_the_top, 1.0 - share_below(80.0))
-  expect counts.escaped() == photons
+  expect is_share(counts.out_the_top, 1.0 - share_below(lantern, 80.0))
+  expect is_share(counts.out_the_base, share_below(lantern, 0.0))
+  expect counts.escaped() == photons and counts.steps == photons
 }
 
 test "a flame at the center of a closed globe lights it evenly" {
@@ -68,94 +93,6 @@ test "a limit of one step cuts off just the photons that scatter" {
   expect counts.photons() == photons and counts.steps == photons
 }
 
-// A second opinion that shares no code with the walk, and doesn't intersect lines with spheres. It
-// creeps along in millimeters, and asks at each point whether it's in the material.
-fn creep(material: Material, wall: F64, edit rng: random.Rng) -> Fate {
-  radius = open_globe.diameter / 2.0
-  rate = material.scattering + material.absorption
-  var x = 0.0, y = 0.0, z = open_globe.flame - radius
-  loop {
-    up = 2.0 * rng.float() - 1.0
-    bearing = tau * rng.float()
-    (east, north) = ((1.0 - up * up).sqrt() * bearing.cos(), (1.0 - up * up).sqrt() * bearing.sin())
-    var path_left = -(1.0 - rng.float()).ln() / rate
-    while path_left > 0.0 {
-      from_center = (x * x + y * y + z * z).sqrt()
-      if z + radius > open_globe.height { return :out_the_top }
-      if from_center > radius {
-        return :through_wall(((z + radius) / 10.0).to_int_clamped(0, 7))
-      }
-
-      // It can safely go as far as the nearest surface.
-      past_hollow = from_center - (radius - wall)
-      var stride = max(min(past_hollow.abs(), radius - from_center), 0.01)
-      if past_hollow > 0.0 {
-        stride = min(stride, path_left)
-        path_left -= stride
-      }
-
-      (x, y, z) = (x + stride * east, y + stride * north, z + stride * up)
-    }
-
-    if z + radius > open_globe.height { return :out_the_top }
-    if rng.chance(material.absorption / rate) { return :absorbed }
-  }
-}
-
-// Whether two counts of the same thing are within four standard errors of each other.
-fn agree(a: Int, b: Int) -> Bool { F64((a - b).abs()) <= 4.0 * F64(a + b).sqrt() }
-
-test "a wall that scatters and absorbs agrees with a separate model" {
-  set_time_limit(120s)
-  wax = Material { scattering: 0.8, absorption: 0.02 }
-  var rng = random.new(7), model = Tally {}
-  for _ in 0..photons { model.record(creep(wax, 5.0, edit rng), 0) }
-
-  counts = follow(Scene(Lantern { ..open_globe, wall: 5.0, material: wax }), batch)
-  for band in 0..band_count { expect agree(counts.glow[band], model.glow[band]) }
-  expect agree(counts.through_wall(), model.through_wall())
-  expect agree(counts.out_the_top, model.out_the_top)
-  expect agree(counts.absorbed, model.absorbed)
-}
-
-const tall_cup = Lantern { ..open_globe, shape: :cylinder, diameter: 60.0, wall: 20.0, base: 15.0 }
-const wide_cup = Lantern { ..tall_cup, diameter: 150.0 }
-
-// The share of the flame's light that heads for the table, or for the cup's side below this height.
-fn share_under(cup: Lantern, height: F64) -> F64 {
-  (rise, radius) = (height - cup.flame, cup.diameter / 2.0)
-  (1.0 + rise / (rise * rise + radius * radius).sqrt()) / 2.0
-}
-
-// The lowest band is all base, and the top's share includes the wall's upper edge.
-test "through a clear cylinder, the bands, the top and the base get light by their solid angles" {
-  cup = each(tall_cup, wide_cup)
-  counts = follow(Scene(cup), batch)
-  for band, glow in counts.glow {
-    low = 10.0 * F64(band)
-    expect is_share(glow, share_under(cup, low + 10.0) - share_under(cup, low))
-  }
-
-  expect is_share(counts.out_the_top, 1.0 - share_under(cup, 80.0))
-  expect is_share(counts.out_the_base, share_under(cup, 0.0))
-  expect counts.escaped() == photons and counts.steps == photons
-}
-
-test "a tinted cylinder's wall and base each dim the light by the Beer-Lambert law" {
-  thickness = each(1.0, 8.0)
-
-  // These add up the light at each slope, through an endless tube and through an endless slab.
-  slopes = List.filled_by(1000, at => (F64(at) + 0.5) / 1000.0)
-  through_tube = slopes.sum(up => (-0.1 * thickness / (1.0 - up * up).sqrt()).exp()) / 1000.0
-  through_slab = slopes.sum(down => (-0.1 * thickness / down).exp()) / 2000.0
-
-  cup = Lantern { ..tall_cup, wall: 3.0, base: 3.0, material: tinted }
-  tube = Lantern { ..cup, diameter: 20.0, height: 2000.0, flame: 1000.0, wall: thickness }
-  dish = Lantern { ..cup, diameter: 2000.0, height: 20.0, flame: 10.0, base: thickness }
-  expect is_share(follow(Scene(tube), batch).through_wall(), through_tube)
-  expect is_share(follow(Scene(dish), batch).out_the_base, through_slab)
-}
-
 // In a lantern that's nearly all material, and too large to leave, only the draws decide a walk.
 test "a photon is absorbed at the same step in a cylinder as in a globe" {
   murky = Material { scattering: 10.0, absorption: 1.0 }
@@ -167,26 +104,43 @@ test "a photon is absorbed at the same step in a cylinder as in a globe" {
   }
 }
 
-// This is `creep` for a cup that's 80 mm high. It asks at each point whether it has left the cup.
-fn creep_in_cup(cup: Lantern, material: Material, wall: F64, edit rng: random.Rng) -> Fate {
-  radius = cup.diameter / 2.0
-  rate = material.scattering + material.absorption
-  var x = 0.0, y = 0.0, z = cup.flame
+// How far a point is past the hollow's surface, and how far it is short of the curved outside.
+fn depths(lantern: Lantern, x: F64, y: F64, z: F64) -> (F64, F64) {
+  radius = lantern.diameter / 2.0
+  match lantern.shape {
+    :globe => {
+      to_side = radius - (x * x + y * y + (z - radius) * (z - radius)).sqrt()
+      (lantern.wall - to_side, to_side)
+    }
+    :cylinder => {
+      to_side = radius - (x * x + y * y).sqrt()
+      (max(lantern.wall - to_side, lantern.base - z), to_side)
+    }
+  }
+}
+
+// A second opinion that shares no code with the walk, and doesn't intersect lines with surfaces. It
+// creeps along in millimeters, and asks at each point whether it's in the material or has left.
+fn creep(lantern: Lantern, edit rng: random.Rng) -> Fate {
+  rate = lantern.material.scattering + lantern.material.absorption
+  var x = 0.0, y = 0.0, z = lantern.flame
   loop {
     up = 2.0 * rng.float() - 1.0
     bearing = tau * rng.float()
     (east, north) = ((1.0 - up * up).sqrt() * bearing.cos(), (1.0 - up * up).sqrt() * bearing.sin())
     var path_left = -(1.0 - rng.float()).ln() / rate
     loop {
-      from_axis = (x * x + y * y).sqrt()
-      if z > cup.height { return :out_the_top }
-      if z < 0.0 { return :out_the_base }
-      if from_axis > radius { return :through_wall((z / 10.0).to_int_clamped(0, 7)) }
+      (past_hollow, to_side) = depths(lantern, x, y, z)
+      if z > lantern.height { return :out_the_top }
+      if z < 0.0 and lantern.shape is :cylinder { return :out_the_base }
+      if to_side < 0.0 {
+        return :through_wall((8.0 * z / lantern.height).to_int_clamped(0, 7))
+      }
+
       if path_left <= 0.0 { break }
 
       // It can safely go as far as the nearest surface.
-      past_hollow = max(from_axis - (radius - wall), cup.base - z)
-      to_outside = min(radius - from_axis, min(z, cup.height - z))
+      to_outside = min(to_side, min(z, lantern.height - z))
       var stride = max(min(past_hollow.abs(), to_outside), 0.01)
       if past_hollow > 0.0 {
         stride = min(stride, path_left)
@@ -196,18 +150,27 @@ fn creep_in_cup(cup: Lantern, material: Material, wall: F64, edit rng: random.Rn
       (x, y, z) = (x + stride * east, y + stride * north, z + stride * up)
     }
 
-    if rng.chance(material.absorption / rate) { return :absorbed }
+    if rng.chance(lantern.material.absorption / rate) { return :absorbed }
   }
 }
 
-test "a cylinder that scatters and absorbs agrees with a separate model" {
-  set_time_limit(120s)
-  (cup, wall) = each((Lantern { ..tall_cup, base: 2.0 }, 8.0), (wide_cup, 3.0))
-  wax = Material { scattering: 0.4, absorption: 0.01 }
-  var rng = random.new(7), model = Tally {}
-  for _ in 0..photons { model.record(creep_in_cup(cup, wax, wall, edit rng), 0) }
+// Whether two counts of the same thing are within four standard errors of each other.
+fn agree(a: Int, b: Int) -> Bool { F64((a - b).abs()) <= 4.0 * F64(a + b).sqrt() }
 
-  counts = follow(Scene(Lantern { ..cup, wall, material: wax }), batch)
+test "a lantern that scatters and absorbs agrees with a separate model" {
+  set_time_limit(120s)
+  wax = Material { scattering: 0.8, absorption: 0.02 }
+  paler_wax = Material { scattering: 0.4, absorption: 0.01 }
+  lantern = each(
+    Lantern { ..open_globe, material: wax },
+    Lantern { ..tall_cup, wall: 8.0, base: 2.0, material: paler_wax },
+    Lantern { ..wide_cup, wall: 3.0, material: paler_wax },
+  )
+
+  var rng = random.new(7), model = Tally {}
+  for _ in 0..photons { model.record(creep(lantern, edit rng), 0) }
+
+  counts = follow(Scene(lantern), batch)
   for band in 0..band_count { expect agree(counts.glow[band], model.glow[band]) }
   expect agree(counts.through_wall(), model.through_wall())
   expect agree(counts.out_the_top, model.out_the_top)
