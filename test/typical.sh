@@ -1,13 +1,22 @@
 #!/bin/sh
-# Runs the built program at full size. Only here do the lanes run as real vector instructions.
+# Runs the built program at full size. Here and in extremes.sh, unlike in the other tests, the lanes
+# run as real vector instructions.
 set -e
 
-# Both walks must print the same table, with each of 8 walls accounting for 100,000 photons.
+# Both walks must print the same table, with each of 8 walls accounting for 100,000 photons. What
+# escapes is the glow, the top's light and the base's, which only a cylinder has a column for.
 check() {
   "$PROGRAM" "$@" > lanes
   "$PROGRAM" --plain "$@" > plain
   diff lanes plain
-  awk '/^ / { rows++; if ($5 + $7 + $8 != 100000) bad = 1 } END { exit bad || rows != 8 }' lanes
+  awk -F '  +' 'NR == 1 { for (at = 1; at <= NF; at++) column[$at] = at; next }
+    function cell(heading) { return heading in column ? $column[heading] : 0 }
+    /\.$/ { next }  # A footnote.
+    { rows++; sub(/^ +/, "")
+      if (cell("escaped") + cell("absorbed") + cell("cut off") != 100000) bad = 1
+      gap = (cell("escaped") - cell("(by top)") - cell("(by base)")) / 1000 - cell("brightness")
+      if (gap > 0.051 || gap < -0.051) bad = 1 }
+    END { exit bad || rows != 8 }' lanes
 }
 
 check
@@ -40,26 +49,17 @@ wall mm  brightness  evenness  bottom..rim  escaped  (by top)  absorbed  cut off
       2       59.3%     61.5%     █▇▆▆▆▅▅▅    95366     36066      4634        0        19.4
 END
 
-# A cylinder's table has one more column, and what escapes includes the top's and the base's light.
-check_cylinder() {
-  "$PROGRAM" --shape cylinder "$@" > lanes
-  "$PROGRAM" --shape cylinder --plain "$@" | diff lanes -
-  awk '/^ / { rows++; glow = ($5 - $6 - $7) / 1000 - $2
-      if ($5 + $8 + $9 != 100000 || glow > 0.051 || glow < -0.051) bad = 1 }
-    END { exit bad || rows != 8 }' lanes
-}
-
-check_cylinder
+check --shape cylinder
 # The owner worked out that a 2 mm wall is about 39% bright and 42% even.
 awk '$1 == 2 { ok = $2 + 0 > 38 && $2 + 0 < 40 && $3 + 0 > 40 && $3 + 0 < 44 } END { exit !ok }' lanes
 
-check_cylinder --material porcelain --height 300 --base 0.5 --max-steps 100
+check --shape cylinder --material porcelain --height 300 --base 0.5 --max-steps 100
 awk '/^ / { if ($7 == 0 || $8 == 0 || $9 == 0) exit 1 }' lanes
 
-check_cylinder --absorption 0
+check --shape cylinder --absorption 0
 awk '/^ / { if ($8 != 0) exit 1 }' lanes
 
-check_cylinder --scattering 0 --absorption 0
+check --shape cylinder --scattering 0 --absorption 0
 
 # Only the 8 mm row of the usual porcelain run is rough, so --enough should double just that one.
 "$PROGRAM" --material porcelain --enough 1000 > lanes
