@@ -16,10 +16,8 @@ These cover globes and cylinders alike.
 7. A globe's row is marked `*` exactly when its wall closes a top that I asked to have open.
 
 ## Other rules
-- A figure that's exactly on a limit of 1/200,000 is accepted.
 - The chance that a collision absorbs a photon is rounded to a multiple of 2^-31, so one that's
-  under about 2e-10 counts as none. To keep that from adding up, `--max-steps` can't be above
-  1,000,000 if absorption is under a millionth of scattering, but not 0.
+  under about 2e-10 counts as none.
 - A refusal gives one reason, for the first listed wall that has any. A cylinder that's too flat is
   refused for that before anything else, unless its height isn't above 0. A flame that's outside the
   hollow, or at or above the rim, is refused for that, and not for the limit of 1/1,000. An absorption

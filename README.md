@@ -1,8 +1,17 @@
 # Lantern Glow Predictor
-How thin should a lantern's wall be? This command follows photons from the flame through wax or
-porcelain, and prints how brightly and evenly each wall thickness will glow.
+How thin should a lantern's wall be? Candle makers and potters can ask this command before they cast
+one. It follows photons from the flame through wax or porcelain, and prints how brightly and evenly each
+wall thickness will glow.
 
-Build it with `stet build -o tmp/lantern`, and then:
+Here is what you can rely on. It's proved that every photon is counted exactly once, that a seed gives the
+same counts however the photons are followed, and that a material that absorbs nothing never records an
+absorption. It's also proved that a lantern gets no numbers if it can't be built, or is too fine to
+simulate. That the counts follow the physics is only tested, and so is the table that's made from them.
+"How exact it is" lists the known errors, which are small for an ordinary lantern.
+
+## Running it
+Build it with `stet build -o tmp/lantern`. With no options, it tries eight walls in a wax globe that's
+120 mm wide, with 100,000 photons each:
 
     $ tmp/lantern
     wall mm  brightness  evenness  bottom..rim  escaped  (by top)  absorbed  cut off  mean steps
@@ -15,7 +24,8 @@ Build it with `stet build -o tmp/lantern`, and then:
           7       26.6%     66.0%     █▇▆▆▆▆▆▅    77038     50404     22962        0        93.5
           8       23.1%     65.7%     █▇▆▆▆▆▆▅    73314     50242     26686        0       108.0
 
-To try your own thicknesses, material or shape, all in millimeters (`--help` lists every option):
+You can give your own thicknesses, material and measurements. Lengths are in millimeters, and `--help`
+lists every option.
 
     tmp/lantern --material porcelain 0.5 1 1.5 2
     tmp/lantern --scattering 1.2 --absorption 0.02 --diameter 90 --height 70 --flame 25 2 4 6
@@ -27,8 +37,10 @@ The lantern is a globe, unless you ask for a cylinder, such as a wax hurricane o
           2       60.2%     17.5%     ▃█▇▅▄▃▂▁    89850     28048       1629     10150        0        42.2
           4       42.8%     19.1%     ▄█▇▅▄▃▂▂    81184     36305       2042     18816        0        76.8
 
-`--base` is the thickness of its floor. Without it, each row's base is as thick as that row's wall.
+`--base` is the thickness of its floor, and is refused for a globe. Without it, each row's base is as
+thick as that row's wall.
 
+### Reading the table
 - **Brightness** is the share of the flame's light that comes out through the curved wall.
 - **Evenness** is the dimmest band's light as a share of the brightest's, over eight bands of equal
   area from the bottom to the rim. The bars show those bands. Chance tends to lower a high figure: at
@@ -72,14 +84,20 @@ underside. None of it returns.
 There's no refraction or surface reflection, there's no candle, and the table reflects nothing. The two
 materials are made up. For a real one, give its *reduced* scattering coefficient.
 
-### Limits on the shape
-Past these two limits the answers would be wrong, so the run is refused, with a reason, exit code 2 and
-no table, even if only one wall is at fault. A figure that's exactly on a limit, as you typed it, is
-accepted.
+### Limits
+A run is refused if its lantern can't be built, or if its answers would be wrong. You get a reason, exit
+code 2 and no table, even if only one wall is at fault. A lantern's *size* is the larger of its diameter
+and its height.
+
+A lantern can be built if its wall leaves a hollow, its flame is strictly inside that hollow and below the
+rim, and neither rate is negative. A globe can't be higher than it's wide. The other limits keep the
+answers right, and a figure that's exactly on one, as you typed it, is accepted.
+- The wall and the mean free path, which is the mean distance between collisions, must each be at least
+  1/200,000 of the size. So must a cylinder's base, and the cap that's sliced off a globe, if there is one.
 - A cylinder's diameter can't be more than 100 times its height.
-- The flame must be at least 1/1,000 of the lantern's size below the rim, and as far below the top of a
-  globe's hollow, which is at the diameter minus the wall. The size is the larger of the diameter and
-  the height.
+- The flame must be at least 1/1,000 of the size below the rim, and as far below the top of a globe's
+  hollow, which is at the diameter minus the wall.
+- `--max-steps` can't be above 1,000,000 if absorption is under a millionth of scattering, but not 0.
 
 Without `--flame`, the flame is a third of the diameter above the table, which is too high for a low
 cup. A refusal about it then gives its height, and names `--flame`.
@@ -100,7 +118,7 @@ within the limits above, and a point is 1% of the photons or of evenness:
 - Flights have 8 million lengths, so what a nearly clear wall absorbs can be out by about one photon in
   17 million. That may be all of it.
 
-A cylinder has two of its own:
+A cylinder has two more errors of its own:
 - In a flat dish, few of the headings' heights lead straight to each band, so evenness can read low.
   In the flattest that's allowed, it's up to 2.5 points low.
 - No heading is within 0.3 degrees of upright, so in a long tube no light goes straight to an end that's
@@ -127,83 +145,60 @@ for a cylinder, though it can be faster for a few photons with very long walks. 
 follows only the new photons, and only through the walls that are still short.
 
 ## What's proved, and what's tested
-Proved for both shapes, for every lantern, seed, number of photons and step limit, in runs that finish:
-- The SIMD walk and the plain walk (`--plain`) give exactly the same counts, in every band, and the
-  same number of steps. That covers rounding, and how the walls and photons are shared among cores.
-  A wall's counts don't depend on which other walls are listed.
-- In both walks, the photons that leave by the side, the top or the base, are absorbed or are cut off
-  add up to exactly the number asked for, or the number that `--enough` doubled it to.
-- With `--enough`, a row is doubled just while none of its bands has enough, and at most eight times.
-  One that's left short has had 256 times `--photons`. Every row's counts are exactly those that its
-  wall gets without `--enough`, from the same number of photons.
-- In both walks, a material that absorbs nothing never records an absorption.
-- If any wall is refused, no wall gets counts. The refusal picks a wall that you listed, and a problem
-  that it really has.
-- A row is flagged for the `*` just when it's a globe's, the height isn't the diameter, and the wall is at
-  least the diameter minus the height, with no rounding.
+These are proved for both shapes, and for every lantern, seed, number of photons and step limit, in runs
+that finish:
+- The SIMD walk and the plain walk give exactly the same counts in every band, and the same number of
+  steps, however the work is shared among cores and whichever other walls are listed. `--plain` decides
+  which is called, and the SIMD loop always ends.
+- The photons that escape, are absorbed or are cut off add up to exactly the number launched. A material
+  that absorbs nothing records no absorption. No light leaves a globe by a base, or a closed one by the top.
+- `--enough` doubles a row just while none of its bands has enough, and at most eight times. The row's
+  counts are exactly those that its wall gets from as many photons without `--enough`.
+- A run gets counts just when it's within all of the limits, and a refusal of a wall picks one that you
+  listed and a problem that it really has. A row is flagged for the `*` just when its wall seals the top.
+  The `*` and the limits of 100 times and 1/1,000 go by the digits that your figures print as, and the
+  other limits hold give or take the rounding of those figures.
+- For a size from a nanometer to a kilometer, the lantern that's simulated is the one that you asked for.
+  Its wall and height, a globe's cap, and a cylinder's radius and base are each within 1%. So is the mean
+  free path, unless it's over 1e30 times the size. The flame is within a ten-millionth of a globe's radius,
+  or of a cylinder's size, of where you put it.
 - The chance of absorption is rounded by at most 0.03% of itself, or else by so little that it adds up
-  to at most 0.03 points within the step limit. A run is refused if its absorption is too faint for
-  its step limit, even if the rules below accept its lantern. What counts as too faint is only tested.
+  to at most 0.03 points within the step limit.
 
-For a globe:
-- No light leaves by a base, and none leaves a closed globe by the top.
-- It's accepted just when it can be built and is within the limits on detail. That means
-  that the flame is in the hollow and below the rim, the rim is no higher than the globe, no rate is
-  negative, and the wall, the mean free path and any sliced-off cap are each at least 1/200,000 of
-  the diameter, give or take the rounding of those figures. The flame must also be at least 1/1,000 of
-  the diameter below the rim and the top of the hollow, with no rounding.
-- For a diameter from a nanometer to a kilometer, the lantern that's simulated is the one that was
-  asked for. In 32-bit numbers, its wall, height, cap and mean free path are each within 1%, unless
-  that path is over 1e30 diameters, as in a clear material. Its flame is within a ten-millionth of the
-  radius of where you put it.
+The proofs start once your options have become measurements, rates, a seed and limits, and they stop at
+the counts and flags that are handed to the table. The two walks share their random numbers, their rule
+for a single flight and their choice of band, so a mistake in one of those would be in both.
 
-For a cylinder, whose size is the larger of its diameter and height:
-- It's accepted just when its wall leaves a hollow, its flame is strictly above the base and below the
-  rim, no rate is negative, and the wall, the base and the mean free path are each at least 1/200,000 of
-  its size, give or take the rounding of those figures. Its diameter must also be at most 100 times its
-  height, and its flame at least 1/1,000 of its size below the rim, with no rounding.
-- For a size from a nanometer to a kilometer, the cylinder that's simulated is the one that was asked
-  for. In 32-bit numbers, its radius, wall, base, height and mean free path are each within 1%, unless
-  that path is over 1e30 times its size. Its flame is within a ten-millionth of that size of where you
-  put it.
+These are only tested:
+- The counts follow the physics, and each photon is counted under the right way out. They agree with the
+  Beer-Lambert law, with solid angles and with a separately written model. Single flights are measured
+  against the geometry, and the sampling against the library's math.
+- The limits leave only small errors, and the one on `--max-steps` begins at the absorption given above.
+- The options, their defaults and the two materials are read correctly, and bad values are refused. A
+  figure of up to 15 digits prints as you typed it, so a tie is settled as typed.
+- Brightness, evenness, the table, its marks and footnotes, the exit code and the wording of a refusal are
+  right. That includes which reason is given when several are true.
+- Nothing panics, the built program's vector instructions do what the source says, and the SIMD walk does
+  its own work.
 
-It's also proved that the SIMD loop always ends, and that `--plain` decides which walk is called.
+Each run checks that no count overflows, and that rounding hasn't left a photon in the SIMD walk well
+outside a globe. If it had, the plain walk would redo that part of the batch, with the same counts. No run
+has been seen to need that.
 
-The proofs start once your options have been turned into measurements, rates, a seed and limits, and
-"asked for" means those. "With no rounding" means on the decimal digits that those measurements print as.
-The proofs stop at the counts and flags that are handed to the table. They show that the two walks agree,
-and not that they follow the physics. The walks share their random numbers, their rule for a single
-flight and their choice of band, so a mistake in one of those would be in both.
+## Finding your way around
+`predict` in src/main.stet has the main claims, and does a run's steps in order.
 
-Only tested, for both shapes:
-- The physics, including which way out a photon is counted under. Single flights are measured against
-  the geometry, and the sampling against the library's math. The counts agree with the Beer-Lambert
-  law, with solid angles and with a separately written model.
-- That the limits of 1/200,000, 1/1,000 and 100 times leave only small errors.
-- That a measurement of up to 15 digits prints as you typed it, so that a tie is settled as typed.
-- Reading the options: that each sets the figure that it names, the defaults, the two materials' rates,
-  refusing `--base` for a globe and refusing a bad `--enough`.
-- Working out brightness and evenness from the side's counts alone, wording and printing the table, its
-  marks, its `photons` column and its footnotes, or the refusal, and the exit code. That includes which
-  of several true reasons is given, and what a refusal says about the default flame.
-- That nothing panics, and that the built program's vector instructions do what the source says.
-- That the SIMD walk does the work itself, and doesn't leave it to the plain one as described below.
-
-Checked at run time:
-- No count overflows.
-- No photon in the SIMD walk has been left well outside a globe by rounding. If one were, its part
-  of the batch would be done by the plain walk, with the same counts. No run has been seen to do so.
-
-### Finding your way around the proofs
-src/model.stet says what the counts should be, and each walk is proved to give them. The longer
-arguments are in src/proofs/, and proofs/found/ has searches that `stet prove` has saved.
-
-| In src/proofs/ | Why |
+| In src/ | What's there |
 |-|-|
-| scene | a lantern's measurements and its chance of absorption survive rounding |
-| chance | a heading's squared length is within `heading_error` of 1 |
-| geometry | `slack` is enough for that error and all rounding, so that a shortcut lands where the plain flight does |
-| sieve, passes | each lane in a globe takes the model's step, whichever passes its row goes through |
-| cylinder_walks | each lane in a cylinder takes the model's step, and a row that's skipped has no walk |
-| ledger, step, launch | what a lane has counted, plus what its walks will add, changes only when a photon is launched |
-| swarm, model | the lanes add up to the model's counts, and those count each photon once |
+| options, lantern, outline | These hold the command line, and each row's lantern in floats and exactly as typed. |
+| checks | This has every check on a lantern, in order, and the message for each. |
+| scene | This turns a lantern into the 32-bit numbers that photons are followed in. |
+| tracer, doubling | The first picks a walk, and the second repeats it for `--enough`. |
+| plain, globe, cylinder | These are the plain walk, and one flight in each shape. |
+| swarm, walks, globe_walks, cylinder_walks | These are the SIMD walk, and its step in each shape. |
+| model | This says what the counts should be, and each walk is proved to give them. |
+| report | This makes the table. |
+| proofs/ | These are the longer arguments, and each file begins by saying what it shows. |
+
+proofs/found/ has searches that `stet prove` has saved. Run `stet prove` and `stet test --scripts` after
+a change.
