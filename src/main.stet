@@ -70,7 +70,7 @@ fn predict(options: Options, walls: [F64]) -> List<report.Row> fails Refusal {
   // Check every thickness first, so that a mistake in the last doesn't wait for the others.
   checks.check(options, walls)
 
-  scenes = walls.map(wall => options.scene(wall))
+  scenes = List.filled_by(walls.size, at => options.scene(walls[at]))
   prove every at, scene in scenes {
     options.scene(walls[at]) returns _ and identical(scene, options.scene(walls[at]))
   }
